@@ -1,0 +1,159 @@
+// The slot table: the bus's settings and its devices, and the text that they're read from.
+import time
+
+// These ranges are far wider than any serial bus needs. They keep the arithmetic within an Int.
+pub type Count = Int where 1 <= it <= 1_000_000_000
+pub type SlotLength = Duration where 1ms <= it <= 1h
+pub type Interval = Duration where 0s < it <= 8760h
+
+pub data Bus { slot: SlotLength, budget: Count, baud: Count }
+pub data Device { name: Text, address: u8, period: Interval, reply_size: Count, deadline: Interval }
+
+pub data Table { bus: Bus, devices: List<Device> }
+  where devices.all(device => device.can_be_served(bus.slot))
+
+// A poll can come anywhere in its slot, so even samples from neighboring slots can be two slots
+// apart.
+pub fn Device.can_be_served(self, slot: SlotLength) -> Bool {
+  @period >= slot and @deadline >= slot * 2
+}
+
+// How long the line takes to carry that many bytes, each with a start bit and a stop bit.
+pub fn Bus.wire_time(self, bytes: u32) -> Duration {
+  (Int(bytes) * 10 * 1_000_000).ceil_div(@baud) * 1us
+}
+
+// A mistake in the table. It has no line if it's about the table as a whole.
+pub data Mistake { line: Int?, message: Text }
+
+// The words of one line, without its comment.
+type Line { number: Int, words: List<Text> }
+
+fn Line.mistake(self, message: Str) -> Mistake { Mistake { line: @number, message } }
+
+const line_kinds: List<Text> = ["slot", "budget", "baud", "device"]
+const device_fields: List<Text> = ["address", "period", "reply", "deadline"]
+
+pub fn parse(text: Str) -> Table {
+  lines = split_lines(text)
+  bus = parse_bus(lines)
+  var devices = List<Device>()
+  for line in lines {
+    if line.words[0] != "device" { continue }
+    device = parse_device(line)
+    if not device.can_be_served(bus.slot) {
+      fail line.mistake("the period must be at least one slot ({bus.slot}), and the deadline two")
+    }
+
+    for other in devices {
+      if other.name == device.name { fail line.mistake("{other.name} is listed twice") }
+      if other.address == device.address {
+        fail line.mistake("address {other.address} already belongs to {other.name}")
+      }
+    }
+
+    devices.push(device)
+  }
+
+  if devices.is_empty() {
+    fail Mistake { line: none, message: "there's no device line" }
+  }
+
+  Table { bus, devices }
+}
+
+fn split_lines(text: Str) -> List<Line> {
+  var lines = List<Line>()
+  for index, raw in text.trim_prefix("\u{feff}").lines() {
+    line = Line { number: index + 1, words: raw.cut('#').0.words().map(word => copy word) }
+    kind = line.words.first() else continue
+    if not line_kinds.has(kind) {
+      fail line.mistake("expected slot, budget, baud or device, but found {kind}")
+    }
+
+    lines.push(line)
+  }
+
+  lines
+}
+
+fn parse_bus(lines: [Line]) -> Bus {
+  slot_line = setting_line(lines, "slot")
+  budget_line = setting_line(lines, "budget")
+  baud_line = setting_line(lines, "baud")
+  slot = SlotLength.of(slot_line.interval("slot", slot_line.words[1]))
+    else fail slot_line.mistake("slot must be from 1ms to 1h")
+  bus = Bus {
+    slot,
+    budget: budget_line.count("budget", budget_line.words[1]),
+    baud: baud_line.count("baud", baud_line.words[1]),
+  }
+
+  needed = bus.wire_time(u32(bus.budget))
+  if needed >= slot {
+    fail budget_line.mistake(
+      "{bus.budget} bytes take {needed} at {bus.baud} baud, which must be less than a slot ({slot})"
+    )
+  }
+
+  bus
+}
+
+// Returns the one line that gives this setting, which has exactly two words.
+fn setting_line(lines: [Line], name: Str) -> Line {
+  found = lines.filter(line => line.words[0] == name)
+  line = found.first() else fail Mistake { line: none, message: "there's no {name} line" }
+  if found.get(1) is some(repeat) { fail repeat.mistake("{name} is given twice") }
+  if line.words.size != 2 { fail line.mistake("{name} takes one value") }
+  line
+}
+
+fn parse_device(line: Line) -> Device {
+  name = line.words.get(1) else ""
+  if name.is_empty() or name.has('=') { fail line.mistake("a device needs a name") }
+  if name.char_list().any(c => c.is_unsafe_to_print()) {
+    fail line.mistake("a device's name can't have control characters")
+  }
+
+  var fields = Map<Text, Text>()
+  for word in line.words[2..] {
+    (key, some(value)) =
+      word.cut('=') else fail line.mistake("expected KEY=VALUE, but found {word}")
+    if not device_fields.has(key) {
+      fail line.mistake("expected address, period, reply or deadline, but found {key}")
+    }
+
+    if fields.has(key) { fail line.mistake("{key} is given twice") }
+    fields[key] = value
+  }
+
+  for key in device_fields {
+    if not fields.has(key) { fail line.mistake("{name} has no {key}") }
+  }
+
+  Device {
+    name,
+    address: line.address(fields["address"]),
+    period: line.interval("period", fields["period"]),
+    reply_size: line.count("reply", fields["reply"]),
+    deadline: line.interval("deadline", fields["deadline"]),
+  }
+}
+
+fn Line.address(self, word: Str) -> u8 {
+  if word.parse_digits(10) is some(number) and u8.of(number) is some(address) { return address }
+  fail @mistake("address must be from 0 to 255")
+}
+
+fn Line.count(self, what: Str, word: Str) -> Count {
+  if word.parse_digits(10) is some(number) and Count.of(number) is some(count) { return count }
+  fail @mistake("{what} must be a whole number from 1 to a billion")
+}
+
+fn Line.interval(self, what: Str, word: Str) -> Interval {
+  if time.parse_duration(word) is some(length) and Interval.of(length) is some(interval) {
+    return interval
+  }
+
+  fail @mistake("{what} must be a time such as 250ms, above zero and at most a year")
+}
