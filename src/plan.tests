@@ -1,0 +1,42 @@
+const bus = Bus { slot: 10ms, budget: 40, baud: 115_200 }
+
+fn device(name: Str, period: Duration, deadline: Duration) -> Device {
+  Device { name, address: 1, period, reply_size: 11, deadline }
+}
+
+fn gap_for(period: Duration, deadline: Duration) -> Int {
+  longest_gap(device("a", period, deadline), bus)
+}
+
+test gap_for {
+  10ms, 20ms   => 1
+  100ms, 1s    => 10
+  109ms, 1s    => 10
+  100ms, 110ms => 10
+  100ms, 109ms => 9
+  1s, 100ms    => 9
+}
+
+// Proposes two devices of 21 bytes, with gaps of 2 and 4.
+fn propose(first_of_a: Int, first_of_b: Int) -> Plan {
+  (a, b) = (device("a", 20ms, 1s), device("b", 40ms, 1s))
+  entries = [
+    Entry { device: a, gap: 2, first: first_of_a },
+    Entry { device: b, gap: 4, first: first_of_b },
+  ]
+  check(Table { bus, devices: [a, b] }, entries, 4)
+}
+
+test "a proposal that fits is a plan, which repeats" {
+  plan = propose(0, 3)
+  for slot, load in [21, 0, 21, 21, 21, 0, 21, 21] { expect plan.load(slot) == load }
+}
+
+test "a proposal that doesn't fit is refused, even for the cycle's last slot" {
+  expect propose(1, 3) fails Overflow { slot: 3, bytes: 42, budget: 40, names: ["a", "b"] }
+}
+
+test "a device's next slot may be this one" {
+  entry = Entry { device: device("a", 1s, 2s), gap: 3, first: 1 }
+  for from, next in [1, 1, 4, 4, 4, 7] { expect entry.next_slot(from) == next }
+}
