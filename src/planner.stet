@@ -17,10 +17,24 @@ pub fn make_plan(given: Table) -> Plan {
 
   longest =
     given.devices.map(device => SlotCount(min(plan.longest_gap(device, given.bus), max_cycle)))
-  gaps = if cycle_of(longest) is none { round_gaps(longest) } else { longest }
-  var layout = Layout.new(given, gaps)
-  layout.spread()
+  layout = best_layout(given, longest)
   plan.check(given, layout.entries, layout.cycle)
+}
+
+// Returns the first layout that fits, trying the gaps that were asked for before shorter ones. If
+// none does, returns the one that came closest.
+fn best_layout(given: Table, longest: [SlotCount]) -> Layout {
+  var misses = List<Layout>()
+  for gaps in [copy longest, round_gaps(longest), nested_gaps(longest)] {
+    empty = Layout.new(given, gaps) else continue
+    for order in [empty.largest_first(), empty.fastest_first()] {
+      layout = empty.spread(order)
+      if layout.peak() <= given.bus.budget { return layout }
+      misses.push(layout)
+    }
+  }
+
+  misses.min_by(layout => layout.peak()) else panic("rounded gaps always have a layout")
 }
 
 // Returns how many slots pass before these gaps repeat, or none if that's too many.
@@ -42,11 +56,31 @@ fn round_gaps(longest: [SlotCount]) -> List<SlotCount> {
   })
 }
 
+// Shortens the gaps so that each divides the longer ones. That costs extra polls, but gaps with no
+// common factor, such as 2 and 3, meet in some slot wherever they start.
+fn nested_gaps(longest: [SlotCount]) -> List<SlotCount> {
+  rising = longest.sorted()
+  shortest = rising.first() else return []
+  var best = Map<Int, SlotCount>(), fewest_polls = F64.infinity()
+  for base in shortest / 2 + 1..=shortest {
+    var gaps = Map<Int, SlotCount>(), gap = base, polls = 0.0
+    for limit in rising {
+      gap = limit / gap * gap
+      gaps[limit] = gap
+      polls += 1.0 / F64(gap)
+    }
+
+    if polls < fewest_polls { (best, fewest_polls) = (gaps, polls) }
+  }
+
+  longest.map(limit => best[limit])
+}
+
 // Entries whose gaps are settled, and the bytes in each slot from those that have been placed.
 type Layout { entries: List<Entry>, cycle: SlotCount, loads: List<Int> }
 
-fn Layout.new(given: Table, gaps: [SlotCount]) -> Layout {
-  cycle = cycle_of(gaps) else panic("the gaps were chosen to repeat soon enough")
+fn Layout.new(given: Table, gaps: [SlotCount]) -> Layout? {
+  cycle = try cycle_of(gaps)
   Layout {
     entries: List.filled_by(gaps.size, i => Entry {
       device: given.devices[i],
@@ -74,12 +108,23 @@ fn Layout.place(edit self, index: Int, first: Int) {
   for slot in first..@cycle by @entries[index].gap { @loads[slot] += bytes }
 }
 
-// Puts each entry where there's most room, the largest first.
-fn Layout.spread(edit self) {
-  var order = List.filled_by(@entries.size, index => index)
-  order.sort_by(index => (-@bytes(index), @entries[index].gap))
+fn Layout.peak(self) -> Int { @loads.max() else panic("a cycle has at least one slot") }
+
+fn Layout.largest_first(self) -> List<Int> {
+  List.filled_by(@entries.size, i => i).sorted_by(i => (-@bytes(i), @entries[i].gap))
+}
+
+fn Layout.fastest_first(self) -> List<Int> {
+  List.filled_by(@entries.size, i => i).sorted_by(i => (@entries[i].gap, -@bytes(i)))
+}
+
+// Puts each entry in turn where there's most room.
+fn Layout.spread(self, order: [Int]) -> Layout {
+  var layout = self
   for index in order {
-    first = @peaks(index).find_min_by(peak => peak) else panic("a gap is at least one slot")
-    @place(index, first)
+    first = layout.peaks(index).find_min_by(peak => peak) else panic("a gap is at least one slot")
+    layout.place(index, first)
   }
+
+  layout
 }

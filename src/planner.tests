@@ -41,6 +41,17 @@ test "periods that would take too long to repeat are shortened" {
   expect gaps_in(made) == [96, 100, 100, 72_000]
 }
 
+test "periods that would always meet are shortened, but only if they have to be" {
+  expect gaps_in(make_plan(table_of(40, [(2, 20), (3, 20)]))) == [2, 3]
+  expect gaps_in(make_plan(table_of(20, [(2, 20), (3, 20)]))) == [2, 2]
+  expect gaps_in(make_plan(table_of(20, [(3, 20), (5, 20), (5, 20)]))) == [2, 4, 4]
+}
+
+test "fast devices go first if slow ones would leave them no room" {
+  made = make_plan(table_of(21, [(2, 20), (4, 21), (4, 21)]))
+  expect gaps_in(made) == [2, 4, 4]
+}
+
 type Tenths = Int where 10 <= it <= 99
 type Bytes = Int where 11 <= it <= 40
 data Wish { period: Tenths, spare: Tenths, bytes: Bytes }
