@@ -3,8 +3,9 @@ import ./frame
 import ./plan { Entry, Plan, SlotCount, max_cycle }
 import ./slot_table { Table }
 
-// Returns a plan, or fails with a `plan.Overflow`.
-pub fn make_plan(given: Table) -> Plan {
+// Returns a plan, or fails with a `plan.Overflow`. Packing is a hard problem, so each search gives
+// up once it has looked at `effort` slots.
+pub fn make_plan(given: Table, effort: Int = 10_000_000) -> Plan {
   claim if succeeds {
     result.bus == given.bus and result.entries.size == given.devices.size
   }
@@ -17,13 +18,13 @@ pub fn make_plan(given: Table) -> Plan {
 
   longest =
     given.devices.map(device => SlotCount(min(plan.longest_gap(device, given.bus), max_cycle)))
-  layout = best_layout(given, longest)
+  layout = best_layout(given, longest, effort)
   plan.check(given, layout.entries, layout.cycle)
 }
 
 // Returns the first layout that fits, trying the gaps that were asked for before shorter ones. If
 // none does, returns the one that came closest.
-fn best_layout(given: Table, longest: [SlotCount]) -> Layout {
+fn best_layout(given: Table, longest: [SlotCount], effort: Int) -> Layout {
   var misses = List<Layout>()
   for gaps in [copy longest, round_gaps(longest), nested_gaps(longest)] {
     empty = Layout.new(given, gaps) else continue
@@ -32,6 +33,9 @@ fn best_layout(given: Table, longest: [SlotCount]) -> Layout {
       if layout.peak() <= given.bus.budget { return layout }
       misses.push(layout)
     }
+
+    var search = Search { layout: empty, budget: given.bus.budget, effort_left: effort }
+    if search.place_all(empty.largest_first()) { return search.layout }
   }
 
   misses.min_by(layout => layout.peak()) else panic("rounded gaps always have a layout")
@@ -104,8 +108,14 @@ fn Layout.peaks(self, index: Int) -> List<Int> {
 
 fn Layout.place(edit self, index: Int, first: Int) {
   @entries[index].first = first
-  bytes = @bytes(index)
-  for slot in first..@cycle by @entries[index].gap { @loads[slot] += bytes }
+  @add_load(index, @bytes(index))
+}
+
+fn Layout.take_back(edit self, index: Int) { @add_load(index, -@bytes(index)) }
+
+fn Layout.add_load(edit self, index: Int, bytes: Int) {
+  entry = @entries[index]
+  for slot in entry.first..@cycle by entry.gap { @loads[slot] += bytes }
 }
 
 fn Layout.peak(self) -> Int { @loads.max() else panic("a cycle has at least one slot") }
@@ -127,4 +137,23 @@ fn Layout.spread(self, order: [Int]) -> Layout {
   }
 
   layout
+}
+
+// Tries every placement, for a tight table that spreading can't fit.
+type Search { layout: Layout, budget: Int, effort_left: Int }
+
+// Returns whether it placed all of these entries within the budget.
+fn Search.place_all(edit self, waiting: [Int]) -> Bool {
+  index = waiting.first() else return true
+  @effort_left -= @layout.cycle
+  room = @budget - @layout.bytes(index)
+  for first, peak in @layout.peaks(index) {
+    if peak > room { continue }
+    if @effort_left < 0 { return false }
+    @layout.place(index, first)
+    if @place_all(waiting[1..]) { return true }
+    @layout.take_back(index)
+  }
+
+  false
 }

@@ -52,6 +52,33 @@ test "fast devices go first if slow ones would leave them no room" {
   expect gaps_in(made) == [2, 4, 4]
 }
 
+test "a table that only fits one way is planned" {
+  tight = table_of(66, [(2, 33), (2, 33), (2, 22), (2, 22), (2, 22)])
+  expect make_plan(tight).load(each(0, 1)) == 66
+  expect make_plan(tight, effort: 0) fails plan.Overflow { bytes: 77, .. }
+}
+
+// Whether the devices fit with their exact periods, beside these loads in a cycle of twelve slots.
+fn can_fit(devices: [(Int, Int)], loads: [Int], budget: Int) -> Bool {
+  (period, bytes) = devices.first() else return loads.all(load => load <= budget)
+  for first in 0..period {
+    next = List.filled_by(12, slot => loads[slot] + if slot % period == first { bytes } else { 0 })
+    if can_fit(devices[1..], next, budget) { return true }
+  }
+
+  false
+}
+
+type ShortPeriod = Int where 1 <= it <= 4
+type SmallTable = List<(ShortPeriod, Bytes)> where 1 <= it.size <= 5
+
+test "a small table is accepted at the least budget that its periods allow" (small: SmallTable) {
+  devices = small.map(((period, bytes)) => (Int(period), Int(bytes)))
+  budgets = List.filled_by(201, budget => budget)
+  least = budgets.partition_point(budget => not can_fit(devices, List.filled(12, 0), budget))
+  expect gaps_in(make_plan(table_of(least, devices))) == devices.map(device => device.0)
+}
+
 type Tenths = Int where 10 <= it <= 99
 type Bytes = Int where 11 <= it <= 40
 data Wish { period: Tenths, spare: Tenths, bytes: Bytes }
@@ -70,7 +97,8 @@ test "a table gets a plan that keeps the rules, or is told of an overflow" (
     deadline: 10ms + 1ms * wishes[i].spare,
   })
 
-  made = make_plan(Table { bus: Bus { slot: 10ms, budget, baud: 1_000_000 }, devices }) catch e {
+  given = Table { bus: Bus { slot: 10ms, budget, baud: 1_000_000 }, devices }
+  made = make_plan(given, effort: 10_000) catch e {
     expect e.bytes > budget
     expect e.bytes == e.names.sum(name => wishes[name.to_int() else panic("a number")].bytes)
     return
