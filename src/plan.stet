@@ -8,6 +8,9 @@ pub const max_cycle = 100_000
 
 pub type SlotCount = Int where 1 <= it <= max_cycle
 
+// A time since slot 0 began. A thousand years is well short of where a Duration's sums are clamped.
+pub type Elapsed = Duration where 0s <= it <= 8_760_000h
+
 // A device is polled in slot `first`, and then every `gap` slots.
 pub data Entry { device: Device, gap: SlotCount, first: Int } where 0 <= first < gap
 

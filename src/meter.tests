@@ -1,0 +1,50 @@
+import ./planner
+import ./slot_table
+
+// Each slot of 100 ms has polls of 20, 30 and 50 bytes, and a byte takes 0.5 ms.
+fn full_meter() -> Meter {
+  text = """
+    slot 100ms
+    budget 100
+    baud 20000
+    device a address=1 period=100ms reply=10 deadline=1s
+    device b address=2 period=100ms reply=20 deadline=1s
+    device c address=3 period=100ms reply=40 deadline=1s
+    """
+  Meter.new(planner.make_plan(slot_table.parse(text)))
+}
+
+fn Meter.poll(edit self, slot: Size, bytes: u32, now: Duration) -> Duration? {
+  end = try @begin_turn(slot, bytes, now)
+  @charge()
+  end
+}
+
+test "silent devices share the slot by their bytes, in any order" {
+  var meter = full_meter()
+  expect meter.poll(0, 20, 0ms) == 20ms
+  expect meter.poll(0, 30, 20ms) == 50ms
+  expect meter.poll(0, 50, 50ms) == 100ms
+  expect meter.charged == 100
+  expect meter.poll(1, 50, 100ms) == 150ms
+  expect meter.poll(1, 20, 150ms) == 170ms
+  expect meter.charged == 70
+}
+
+test "a quick reply leaves more time for the others" {
+  var meter = full_meter()
+  expect meter.poll(0, 50, 0ms) == 50ms
+  expect meter.poll(0, 20, 30ms) == 58ms
+}
+
+test "a poll that's too late gives up its share, and isn't charged" {
+  var meter = full_meter()
+  expect meter.poll(0, 50, 50ms) is none
+  expect meter.poll(0, 20, 50ms) == 70ms
+  expect meter.charged == 20
+}
+
+test "a poll gets no turn outside its slot" {
+  var meter = full_meter()
+  expect meter.poll(1, 20, each(99ms, 200ms)) is none
+}
