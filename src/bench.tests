@@ -1,0 +1,91 @@
+// Simulated instruments on a simulated wire, which keeps its own account of what it carried.
+import tasks
+import ./frame { reply }
+import ./poller { Line }
+import ./slot_table { Table }
+
+// A device doesn't answer the requests that it gets from `from` until `until`.
+pub data Silence { address: u8, from: Duration = 0s, until: Duration = forever }
+
+pub data Answer { address: u8, asked_at: Duration, arrives_at: Duration, reading: List<u8> }
+
+pub shared port Bench = Wire { put, take_input, time_to_input, answers, fullest_slot, collisions }
+
+pub type Wire {
+  given: Table,
+  start: MonotonicTime,
+  silences: List<Silence>,
+  turnaround: Duration,
+  bytes_by_slot: Map<Int, Int> = Map(),
+  busy_until: Duration = 0s,
+  collision_count: Int = 0,
+  in_flight: Deque<(Duration, List<u8>)> = Deque(),
+  answered: List<Answer> = [],
+}
+
+pub fn Wire.new(
+  given: Table,
+  start: MonotonicTime,
+  silences: [Silence],
+  turnaround: Duration = 0s,
+) -> Wire {
+  Wire { given, start, silences, turnaround }
+}
+
+fn Wire.now(self) -> Duration { Clock.monotonic() - @start }
+
+// Counts each byte in the slot in which it begins to cross, and returns when the last has crossed.
+fn Wire.carry(edit self, from: Duration, size: Int) -> Duration {
+  if from < @busy_until { @collision_count += 1 }
+  for byte in 0..size {
+    @bytes_by_slot.increment((from + 10s * byte / @given.bus.baud) / @given.bus.slot)
+  }
+
+  @busy_until = from + 10s * size / @given.bus.baud
+  @busy_until
+}
+
+fn Wire.put(edit self, request: [u8]) {
+  (address, asked_at) = (request[1], @now())
+  heard_at = @carry(asked_at, request.size)
+  if @silences.any(gap => gap.address == address and gap.from <= asked_at < gap.until) { return }
+  size = @given.devices.first_where(device => device.address == address)?.reply_size
+    else panic("no device has that address")
+  reading = List.filled_by(size, i => u8.wrap(@answered.size + i))
+  bytes = reply(address, request[2], reading)
+  arrives_at = @carry(heard_at + @turnaround, bytes.size)
+  @in_flight.push_back((arrives_at, bytes))
+  @answered.push(Answer { address, asked_at, arrives_at, reading })
+}
+
+fn Wire.take_input(edit self) -> List<u8> {
+  var input = List<u8>()
+  while @time_to_input() <= 0s and @in_flight.pop_front() is some((_, bytes)) {
+    input.extend(bytes)
+  }
+
+  input
+}
+
+fn Wire.time_to_input(self) -> Duration {
+  if @in_flight.first() is some(next) { next.0 - @now() } else { forever }
+}
+
+fn Wire.answers(self) -> List<Answer> { @answered }
+fn Wire.fullest_slot(self) -> Int { @bytes_by_slot.values().max() else 0 }
+fn Wire.collisions(self) -> Int { @collision_count }
+
+pub data FakeLine {}
+
+pub FakeLine is Line {
+  fn send(self, bytes: [u8]) -> Line.send {
+    Bench.put(bytes)
+    :sent
+  }
+
+  fn read(self) -> Line.read { :ok(Bench.take_input()) }
+
+  fn wait_for_input(self) -> Line.wait_for_input {
+    if Timer.sleep(Bench.time_to_input()) is :woke { :ready } else { :canceled }
+  }
+}

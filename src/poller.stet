@@ -1,0 +1,151 @@
+// Polls the devices, with a task for each, and one more that watches their deadlines.
+import logging
+import semaphore
+import tasks
+import ./frame { Poll }
+import ./plan { Entry, Plan }
+import ./rig { Rig }
+
+// The serial line. Only `wait_for_input` waits.
+pub port Line {
+  send(bytes: [u8]) -> sent | stuck | closed
+  read() -> ok(List<u8>) | closed
+  wait_for_input() within forever -> ready
+}
+
+pub table LineFailure | message: Str {
+  stuck               | "the bus isn't taking requests"
+  closed              | "the bus was disconnected"
+}
+
+// The line carries one exchange at a time.
+shared port Talking = semaphore.Semaphore
+
+// Polls until it's canceled, or fails with a LineFailure.
+pub fn run(planned: Plan) {
+  with Talking = semaphore.Semaphore.new(1) {
+    _ = tasks.all(
+      () => watch_deadlines(planned),
+      () => tasks.each_index(planned.entries.size, device => poll_device(planned, device)),
+    )
+  }
+}
+
+// Checking twice in each slot leaves half of the slot that's allowed for a late wake.
+fn watch_deadlines(planned: Plan) {
+  while Timer.sleep(planned.bus.slot / 2) is :woke {
+    now = Rig.now()
+    for device, entry in planned.entries {
+      if Rig.check_deadline(device, now) { log_stale(entry) }
+    }
+  }
+}
+
+fn log_stale(entry: Entry) {
+  logging.error("stale", [
+    ("device", "{entry.device.name}"),
+    ("deadline", "{entry.device.deadline}"),
+  ])
+}
+
+fn poll_device(planned: Plan, device: Int) {
+  entry = planned.entries[device]
+  var poll = Poll {
+    address: entry.device.address,
+    sequence: 0,
+    reply_size: entry.device.reply_size,
+  }
+
+  var slot = entry.next_slot(0)
+  while sleep_until(planned.bus.slot * slot) {
+    semaphore.with_permit(
+      Talking,
+      () => take_turn(entry, device, slot, poll),
+    ) catch tasks.CancelReason(_) {
+      return
+    }
+
+    poll.sequence +%= 1
+
+    // After a stall, the slots that have gone by aren't made up, since the others are spoken for.
+    slot = entry.next_slot(max(slot + 1, Rig.now().elapsed / planned.bus.slot))
+  }
+}
+
+// Returns false if the task was canceled.
+fn sleep_until(elapsed: Duration) -> Bool {
+  while not tasks.is_canceled() {
+    left = elapsed - Rig.now().elapsed
+    if left <= 0s { return true }
+
+    // Linux may overshoot by a thousandth of a wait, which for a slow device is more than its slot.
+    _ = Timer.sleep(left - left / 100)
+  }
+
+  false
+}
+
+fn take_turn(entry: Entry, device: Int, slot: Size, poll: Poll) {
+  // Nothing is sent without a turn, and a turn sends one request.
+  claim before Line.send(_) { Rig.begin_turn returned some(_) }
+  claim Line.send.calls.size <= 1
+
+  fields: [(LogLine, LogLine)] = [("device", "{entry.device.name}")]
+  asked = Rig.now()
+  end = Rig.begin_turn(slot, frame.poll_bytes(entry.device), asked.elapsed) else {
+    logging.log(:warn, "poll missed", fields, [("slot", slot)])
+    return
+  }
+
+  reply = exchange(poll, end) catch failure {
+    Rig.charge()
+    fail failure
+  }
+
+  now = Rig.now()
+  (went_stale, has_recovered) = atomic Rig {
+    Rig.charge()
+
+    // A deadline that passed since the last check is flagged before a new sample can hide it.
+    is_news = Rig.check_deadline(device, now)
+    (is_news, reply is some(reading) and Rig.record_sample(device, reading, asked, now))
+  }
+
+  numbers: [(LogLine, Int)] = [("slot", slot), ("slot_bytes", Rig.slot_load())]
+  if reply is not none {
+    logging.log(:debug, "poll", fields, numbers)
+  } else if not tasks.is_canceled() {
+    // Once a device is flagged, more warnings would only bury the others'.
+    logging.log(
+      if Rig.freshness(device).is_stale { :debug } else { :warn },
+      "timeout",
+      fields,
+      numbers,
+    )
+  }
+
+  if went_stale { log_stale(entry) }
+  if has_recovered { logging.info("recovered", fields) }
+}
+
+// Sends the request, and returns the reply's data if it comes by `end`.
+fn exchange(poll: Poll, end: Duration) -> List<u8>? {
+  match Line.send(poll.request()) {
+    :sent => {}
+    :stuck => fail LineFailure.stuck
+    :closed => fail LineFailure.closed
+  }
+
+  var received = List<u8>()
+  loop {
+    // The time is read first, so that a reply that came while this program was held up still
+    // counts.
+    left = end - Rig.now().elapsed
+    :ok(bytes) = Line.read() else fail LineFailure.closed
+    received.append(bytes)
+    if poll.find_reply(received) is some(reading) { return reading }
+    if left <= 0s or tasks.is_canceled() { return none }
+    poll.drop_searched(edit received)
+    _ = tasks.race(() => Line.wait_for_input(), () => Timer.sleep(left))
+  }
+}
