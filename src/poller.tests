@@ -85,3 +85,165 @@ test "a device that goes silent is flagged, and cleared when it answers again" {
     `info: recovered device="a"`,
   ]
 }
+
+// Every sample is one that its device sent, in order, and none that arrived is missing.
+fn Outcome.expect_true_samples(self, given: Table, stopped_at: Duration) {
+  for device in given.devices {
+    sent = @answers.filter(answer => answer.address == device.address)
+    logged = @events.filter_map(event => {
+      if event.device == device.name and event.what is :sample(reading) {
+        copy reading
+      } else {
+        none
+      }
+    })
+
+    expect logged == sent.first_items(logged.size).map(answer => answer.reading)
+    expect logged.size >= sent.count(answer => answer.arrives_at < stopped_at)
+  }
+}
+
+type Slots = Int where 1 <= it <= 4
+type Millis = Int where 0 <= it <= 1500
+type ReplySize = Int where 1 <= it <= 30
+type Habit = answers | pauses(from: Millis, length: Millis) | is_dead
+data Instrument { period: Slots, spare: Slots, reply_size: ReplySize, habit: Habit }
+type Instruments = List<Instrument> where 1 <= it.size <= 6
+
+test "on any bus, samples stay fresh and silent devices are flagged in time" (
+  instruments: Instruments,
+) {
+  var text = "", silences = List<Silence>()
+  for i, one in instruments {
+    text.add("device d{i} address={i} reply={one.reply_size} ")
+    text.add("period={one.period * 100}ms deadline={100 + one.spare * 100}ms\n")
+    match one.habit {
+      :answers => {}
+      :pauses(from, length) =>
+        silences.push(Silence { address: u8(i), from: 1ms * from, until: 1ms * (from + length) })
+      :is_dead => silences.push(Silence { address: u8(i) })
+    }
+  }
+
+  given = tightest_table(text)
+  outcome = poll_for(2s, given, silences, turnaround: 1ms)
+  outcome.expect_true_samples(given, 2s)
+  expect not Log.lines.any(line => line.contains("missed"))
+}
+
+// Gives the devices the least budget that's accepted, and a line on which that takes half a slot.
+fn tightest_table(devices: Str) -> Table {
+  for budget in 11..=240 {
+    given = slot_table.parse("slot 100ms\nbudget {budget}\nbaud {budget * 200}\n{devices}")
+    _ = planner.make_plan(given, effort: 0) catch _ { continue }
+    return given
+  }
+
+  panic("240 bytes is enough for all six at once")
+}
+
+test "in any order of tasks, dead devices take no time from the one that answers" {
+  given = slot_table.parse(full_bus)
+  alive = each(1, 3)
+  silences = given.devices.filter_map(device => {
+    if device.address == alive { none } else { Silence { address: device.address } }
+  })
+
+  outcome = simulate(only: [], () => poll_for(1s, given, silences, turnaround: 8ms))
+  outcome.expect_true_samples(given, 1s)
+  expect outcome.story("b") == "S" and outcome.story("d") == "S"
+}
+
+test "a device is flagged after its deadline, and within a slot of it" {
+  given = slot_table.parse(full_bus)
+  began = Clock.now()
+  outcome = poll_for(1s, given, [Silence { address: 2, from: 300ms }])
+  last = outcome.answers.last_where(answer => answer.address == 2) else panic("b answers at first")
+  flag = outcome.events.first_where(event => event.what is :stale) else panic("b is flagged")
+  expect 250ms < flag.time - began - last.asked_at <= 350ms
+}
+
+test "polling goes on after the sequence number wraps" {
+  text = "slot 10ms\nbudget 11\nbaud 115200\ndevice a address=0 period=10ms reply=1 deadline=20ms"
+  expect poll_for(2999ms, slot_table.parse(text), []).story("a") == ".".repeat(300)
+}
+
+test "a reply that comes after its turn isn't taken for the next poll's" {
+  sim.set_max_delay(0ms)
+  text = "slot 10ms\nbudget 11\nbaud 115200\ndevice a address=0 period=10ms reply=1 deadline=20ms"
+  given = slot_table.parse(text)
+  planned = planner.make_plan(given)
+  start = Clock.monotonic()
+  with Rig = State.new(planned, start),
+      Bench = Wire.new(given, start, [], 12ms),
+      Line = FakeLine {} {
+    tasks.limit_waits(100ms, () => run(planned))
+    expect Rig.take_events().map(event => event.what) == [:stale]
+  }
+}
+
+test "after the master is held up, it keeps to the budget and owns up to the gap" {
+  sim.set_max_delay(0ms)
+  given = slot_table.parse(full_bus)
+  planned = planner.make_plan(given)
+  start = Clock.monotonic()
+  stall_at = 1ms * each(200, 215, 260)
+  stall = 1ms * each(500, 540, 585)
+  with Rig = State.new(planned, start), Bench = Wire.new(given, start, []), Line = FakeLine {} {
+    always(
+      () => is_within_budget(given) and Bench.collisions() == 0,
+      () => {
+        _ = tasks.all(
+          () => tasks.limit_waits(1500ms, () => run(planned)),
+          () => {
+            _ = tasks.sleep(stall_at)
+            Timer.block_core(stall)
+          },
+        )
+      },
+    )
+    outcome = Outcome { events: Rig.take_events(), answers: Bench.answers() }
+    outcome.expect_true_samples(given, 1500ms)
+    for device in given.devices { expect outcome.story(device.name).replace(".", "") == "SR" }
+    expect Log.lines.any(line => line.starts_with("warn: poll missed"))
+  }
+}
+
+test "whatever is lost or late, no slot is over its budget and no reply is talked over" {
+  given = slot_table.parse(full_bus)
+  planned = planner.make_plan(given)
+  start = Clock.monotonic()
+  silences = [Silence { address: 2, from: 100ms }]
+  with Rig = State.new(planned, start),
+      Bench = Wire.new(given, start, silences),
+      Line = FakeLine {} {
+    always(
+      () => is_within_budget(given) and Bench.collisions() == 0,
+      () => simulate(() => tasks.limit_waits(600ms, () => run(planned))),
+    )
+    Outcome { events: Rig.take_events(), answers: Bench.answers() }.expect_true_samples(
+      given,
+      600ms,
+    )
+  }
+}
+
+test "a line that fails stops the polling" {
+  given = slot_table.parse(full_bus)
+  planned = planner.make_plan(given)
+  start = Clock.monotonic()
+  with Rig = State.new(planned, start), Bench = Wire.new(given, start, []), Line = FakeLine {} {
+    Line.send.answer_next(:stuck)
+    expect run(planned) fails :stuck
+  }
+
+  with Rig = State.new(planned, start), Bench = Wire.new(given, start, []), Line = FakeLine {} {
+    Line.send.answer_next(:closed)
+    expect run(planned) fails :closed
+  }
+
+  with Rig = State.new(planned, start), Bench = Wire.new(given, start, []), Line = FakeLine {} {
+    Line.read.answer_next(:closed)
+    expect run(planned) fails :closed
+  }
+}
