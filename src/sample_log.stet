@@ -1,0 +1,71 @@
+// The sample log, a CSV file that's only ever added to.
+import codec
+import cores
+import csv
+import io
+import tasks
+import time
+import ./rig { Event, Rig }
+
+// The event comes last, so that a row that a crash or a failing disk cut short can't pass for a
+// sample with less data.
+const header = "time,device,data,event\n"
+const write_interval = 250ms
+
+// Samples wait in memory while a write is under way, so a dead disk can't be waited on forever.
+const write_limit = 1m
+
+pub data WriteFailure { message: Text }
+
+// Creates the log if it's missing, so that a bad path is found before any polling.
+pub fn prepare(path: Path) { append(path, "") }
+
+// Runs `work`, and writes the rig's events as they come. The last of them are written even if
+// `work` fails or is canceled. If a write fails, `work` is canceled.
+pub fn write_during<E: Copy>(path: Path, work: fn() fails E) {
+  var failure: E? = none
+  _ = tasks.all(
+    () => {
+      work() catch e { failure = e }
+      tasks.cancel_siblings()
+    },
+    () => while tasks.sleep(write_interval) is :woke { write_events(path) },
+  )
+  write_events(path)
+  if failure is some(e) { fail e }
+}
+
+fn write_events(path: Path) {
+  events = Rig.take_events()
+  if not events.is_empty() { append(path, format(events)) }
+}
+
+// Another thread waits for the disk, so that the polling keeps its time.
+fn append(path: Path, lines: Str) {
+  tasks.uncanceled(write_limit, () => {
+    cores.without_blocking(() => io.append_lines(path, lines, header))
+  }) catch e {
+    fail WriteFailure {
+      message: match e {
+        io.Error(reason) => "{reason}"
+        cores.Interrupted(_) => "a write took over {write_limit}"
+      },
+    }
+  }
+}
+
+fn format(events: [Event]) -> Text {
+  var lines = ""
+  for event in events {
+    (kind, reading) = match event.what {
+      :sample(bytes) => ("sample", codec.hex(bytes))
+      :stale => ("stale", "")
+      :recovered => ("recovered", "")
+    }
+
+    row: List<Text> = [time.format_ms(event.time), event.device, reading, kind]
+    csv.add_exact_row(edit lines, row, ',', :lf)
+  }
+
+  lines
+}
