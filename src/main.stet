@@ -1,19 +1,37 @@
+// buspoll TABLE --bus PORT --log FILE [--for DURATION] [--verbose]
 // buspoll TABLE --dry-run
 import cli
 import io
+import logging
+import sockets
 import system
+import tasks
 import ./dry_run
 import ./plan { Plan }
 import ./planner
+import ./poller { Line }
+import ./rig { Rig }
+import ./sample_log
+import ./serial_line
 import ./slot_table
 
 // Polls the instruments on a serial bus, as a slot table asks.
 data Options {
-  slot_table: cli.File,  // the bus's settings and its devices
-  dry_run: Bool,         // print the planned slots, and don't touch the bus
-} where dry_run, "--dry-run is required"
+  slot_table: cli.File,            // the bus's settings and its devices
+  bus: cli.File?,                  // the serial port
+  log: cli.File?,                  // the CSV file that samples are added to
+  run_time: slot_table.Interval?,  // stop after this long, and not only at Ctrl-C
+  verbose: Bool,                   // report every poll on standard error
+  dry_run: Bool,                   // print the planned slots, and don't touch the bus
+}
 
-Options is cli.Cli { slot_table as "TABLE" }
+Options is cli.Cli {
+  slot_table as "TABLE"
+  bus as "--bus PORT"
+  log as "--log FILE"
+  run_time as "--for DURATION"
+  verbose as "-v --verbose"
+}
 
 table Cause | exit_code: u8 {
   refused   | 1
@@ -37,11 +55,63 @@ fn read_plan(file: cli.File) -> Plan {
   }
 }
 
-fn run(options: Options) {
-  planned = read_plan(options.slot_table)
+fn print_plan(planned: Plan) {
   io.with_stdout(add => dry_run.print(planned, add)) catch e {
     fail Failure { cause: :broken, message: "the output is incomplete: {e}" }
   }
+}
+
+fn poll(planned: Plan, bus: Path, log: Path, run_time: Duration, level: logging.Level) {
+  line = serial_line.open(bus, planned.bus.baud) catch e {
+    fail Failure { cause: :not_begun, message: "can't use the bus {bus.display()}: {e.message}" }
+  }
+
+  sample_log.prepare(log) catch e {
+    fail Failure { cause: :not_begun, message: "can't write the log: {e.message}" }
+  }
+
+  // From here on, standard error has only JSON records, even for a failure that ends the run.
+  with Log = logging.JsonLogger.new(min_level: level),
+      Line = take line,
+      Rig = rig.State.new(planned, Clock.monotonic()) {
+    // A signal is the usual way to stop, so it ends the program with 0 once the log is written.
+    _ = sockets.until_signal([:int, :term, :hup], sample_log.write_limit, () => {
+      sample_log.write_during(log, () => tasks.limit_waits(run_time, () => poller.run(planned)))
+    }) catch e {
+      fail Failure {
+        cause: :broken,
+        message: match e {
+          poller.LineFailure(failure) => failure.message
+          sample_log.WriteFailure(failure) => "samples were lost: {failure.message}"
+        },
+      }
+    }
+  }
+}
+
+fn run(options: Options) {
+  // A dry run doesn't open the bus or the log, and nothing else can reach them.
+  claim if options.dry_run { poll never called }
+  claim never uses Exec except [poll]
+  claim never uses files except [files.read, poll]
+
+  planned = read_plan(options.slot_table)
+  if options.dry_run { return print_plan(planned) }
+  (some(bus), some(log)) = (options.bus, options.log)
+    else fail Failure { cause: :not_begun, message: "give both --bus and --log, or --dry-run" }
+
+  for input in [options.slot_table, bus] {
+    is_same = io.is_same_file(input.path(), log.path()) catch e {
+      fail Failure { cause: :not_begun, message: "{e}" }
+    }
+
+    if is_same {
+      fail Failure { cause: :not_begun, message: "the log can't be {input.text()}" }
+    }
+  }
+
+  level: logging.Level = if options.verbose { :debug } else { :info }
+  poll(planned, bus.path(), log.path(), options.run_time else forever, level)
 }
 
 fn main() -> u8 {

@@ -1,7 +1,7 @@
 // These tests run the real main on a simulated machine.
 import server/scenarios { CommandResult, run_command }
 
-const rig = """
+const three_devices = """
   slot 20ms
   budget 60
   baud 115200
@@ -30,23 +30,35 @@ test "a dry run prints each slot and its load" with scenarios {
     The plan repeats every 4 slots of 20ms. The fullest has 40 of 60 bytes.
 
     """
-  with_table(rig, () => {
+  with_table(three_devices, () => {
     expect run_command("rig --dry-run") == CommandResult { stdout: expected }
   })
 }
 
 test "a table that doesn't fit is refused, with the slot that overflows" with scenarios {
   stderr = "buspoll: slot 0 overflows: it needs 74 bytes for strain, flow, and the budget is 60\n"
-  with_table(rig.replace("40ms", "20ms"), () => {
+  with_table(three_devices.replace("40ms", "20ms"), () => {
     expect run_command("rig --dry-run") == CommandResult { exit_code: 1, stderr }
   })
 }
 
 test "a mistake in the table is reported with its line" with scenarios {
-  with_table(rig.replace("oven", "flow"), () => {
+  with_table(three_devices.replace("oven", "flow"), () => {
     expect run_command("rig --dry-run")
       == CommandResult { exit_code: 1, stderr: "buspoll: rig:6: flow is listed twice\n" }
     expect run_command("x --dry-run")
       == CommandResult { exit_code: 2, stderr: "buspoll: \"x\": no such file or folder\n" }
+  })
+}
+
+// test/live.py does the polling, since the simulated machine has no serial port.
+test "a run that can't begin leaves no log" with scenarios {
+  with_table(three_devices, () => {
+    expect run_command("rig --log out").stderr
+      == "buspoll: give both --bus and --log, or --dry-run\n"
+    expect run_command("rig --bus tty --log ./rig")
+      == CommandResult { exit_code: 2, stderr: "buspoll: the log can't be rig\n" }
+    expect run_command("rig --bus tty --log out --dry-run").exit_code == 0
+    expect scenarios.read_file("out") is none
   })
 }

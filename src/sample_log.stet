@@ -13,7 +13,7 @@ const header = "time,device,data,event\n"
 const write_interval = 250ms
 
 // Samples wait in memory while a write is under way, so a dead disk can't be waited on forever.
-const write_limit = 1m
+pub const write_limit = 1m
 
 pub data WriteFailure { message: Text }
 

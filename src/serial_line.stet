@@ -1,0 +1,71 @@
+// The real serial line.
+import exec
+import net
+import ./poller { Line }
+import ./slot_table { Count }
+
+pub type SerialLine { connection: net.Conn }
+
+pub data OpenFailure { message: Text }
+
+const not_a_port = "it isn't a serial port"
+
+// Opens the port for raw bytes: eight data bits, no parity, one stop bit and no flow control.
+pub fn open(path: Path, baud: Count) -> SerialLine {
+  connection = match Exec.open_stream(path, :both) {
+    :ok(opened) => opened
+    :failed(:invalid) => fail OpenFailure { message: not_a_port }
+    :failed(reason) => fail OpenFailure { message: "{reason}" }
+  }
+
+  :ok(found) = Exec.modes(connection) else fail OpenFailure { message: not_a_port }
+
+  // The default modes have eight data bits, which no flag can ask for. The speed is set below.
+  var modes = exec.TerminalModes { input: 0, output: 0, local: 0, characters: found.characters }
+  modes.set([:clocal], true)
+  modes.set_character(:min, 1)
+  modes.set_character(:time, 0)
+  if Exec.set_modes(connection, modes) is :failed(reason) {
+    fail OpenFailure { message: "it can't be set to raw bytes: {reason}" }
+  }
+
+  // A second master would talk over this one.
+  if Exec.control_line(connection, :exclusive(true)) is :failed(reason) {
+    fail OpenFailure { message: "it can't be reserved: {reason}" }
+  }
+
+  // A driver may pick another speed. Within 2%, the two ends still understand each other.
+  is_set = Exec.control_line(connection, :speed(baud)) is :done
+    and Exec.line_status(connection) is :ok(status)
+    and (status.speed - baud).abs() * 50 <= baud
+  if not is_set { fail OpenFailure { message: "it can't run at {baud} baud" } }
+  SerialLine { connection }
+}
+
+pub SerialLine is Line {
+  // It doesn't wait for room, since requests that queued up would go out in some later slot.
+  fn send(self, bytes: [u8]) -> Line.send {
+    match Net.write_some(@connection, bytes) {
+      :sent(count) => if count == bytes.size { :sent } else { :stuck }
+      :closed => :closed
+      :secured => panic("a serial port doesn't use TLS")
+    }
+  }
+
+  fn read(self) -> Line.read {
+    var bytes = List<u8>()
+    match Net.read_some(@connection, edit bytes, 65_536) {
+      :ok(_) => :ok(bytes)
+      :closed | :broken => :closed
+    }
+  }
+
+  fn wait_for_input(self) -> Line.wait_for_input {
+    match Net.wait_for_any([@connection.id()], []) {
+      :ready(_) => :ready
+      :timed_out => :timed_out
+      :canceled => :canceled
+      :malformed => :malformed
+    }
+  }
+}

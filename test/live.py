@@ -1,0 +1,120 @@
+#!/usr/bin/env python3
+# Runs the built program against instruments on a pseudo-terminal. The slots are long, so that a
+# busy machine doesn't make it miss one.
+import csv
+import json
+import os
+import select
+import signal
+import subprocess
+import sys
+from datetime import datetime
+
+sys.dont_write_bytecode = True
+sys.path.insert(0, os.path.join(os.path.dirname(os.path.abspath(__file__)), "..", "demo"))
+from instruments import Instruments
+
+TABLE = """
+slot 400ms
+budget 200
+baud 115200
+device strain address=10 period=400ms reply=64 deadline=800ms
+device flow   address=13 period=400ms reply=30 deadline=1s
+device oven   address=3  period=800ms reply=4  deadline=2s
+"""
+
+
+def start(log, *options, table=TABLE):
+    with open("table", "w") as file:
+        file.write(table)
+    rig = Instruments(table)
+    command = [os.environ["PROGRAM"], "table", "--bus", rig.port, "--log", log, *options]
+    return rig, subprocess.Popen(command, stdout=subprocess.DEVNULL, stderr=subprocess.PIPE)
+
+
+def wait_for_first_poll(rig):
+    assert select.select([rig.line], [], [], 20)[0], "nothing was polled"
+
+
+def finish(master, exit_code):
+    errors = master.communicate(timeout=20)[1].decode()
+    assert master.returncode == exit_code, (master.returncode, errors)
+    return errors
+
+
+def rows_in(log, device):
+    with open(log) as file:
+        return [row for row in csv.DictReader(file) if row["device"] == device]
+
+
+def samples_in(log, device):
+    return [row["data"] for row in rows_in(log, device) if row["event"] == "sample"]
+
+
+def seconds(row):
+    return datetime.strptime(row["time"], "%Y-%m-%dT%H:%M:%S.%fZ").timestamp()
+
+
+def a_device_goes_silent_and_recovers():
+    rig, master = start("silent.csv", "--for", "4.2s", "--verbose")
+    wait_for_first_poll(rig)
+    rig.serve(1)
+    rig.silent = {"flow"}
+    rig.serve(2)
+    rig.silent = set()
+    rig.serve(1.5)
+    records = [json.loads(line) for line in finish(master, 0).splitlines()]
+    assert {record["msg"] for record in records} == {"poll", "timeout", "stale", "recovered"}
+    assert {record["device"] for record in records if record["msg"] != "poll"} == {"flow"}
+    for device, sent in rig.sent.items():
+        assert samples_in("silent.csv", device) == sent, device
+    assert len(rig.sent["strain"]) == 11
+
+    flow = rows_in("silent.csv", "flow")
+    events = [row["event"] for row in flow]
+    assert [event for event in events if event != "sample"] == ["stale", "recovered"], events
+    flag = events.index("stale")
+    assert 1000 <= round(1000 * (seconds(flow[flag]) - seconds(flow[flag - 1]))) <= 1400
+
+
+def a_signal_loses_no_sample():
+    for kind in signal.SIGINT, signal.SIGTERM:
+        rig, master = start(f"{kind.name}.csv")
+        wait_for_first_poll(rig)
+        rig.serve(0.6)
+        master.send_signal(kind)
+        assert finish(master, 0) == ""
+        assert samples_in(f"{kind.name}.csv", "strain") == rig.sent["strain"] != []
+
+
+def an_unplugged_bus_ends_the_run():
+    rig, master = start("unplugged.csv")
+    wait_for_first_poll(rig)
+    rig.serve(0.6)
+    rig.unplug()
+    assert json.loads(finish(master, 3))["msg"] == "buspoll: the bus was disconnected"
+    assert samples_in("unplugged.csv", "strain") == rig.sent["strain"] != []
+
+
+def a_run_that_cannot_begin_sends_nothing():
+    for log, options, exit_code in [("no/folder.csv", [], 2), ("dry.csv", ["--dry-run"], 0)]:
+        rig, master = start(log, *options)
+        finish(master, exit_code)
+        assert not select.select([rig.line], [], [], 0)[0] and not os.path.exists(log)
+
+
+def every_address_is_polled():
+    devices = [f"device d{i} address={i} period=4s reply=200 deadline=6s" for i in range(256)]
+    table = "\n".join(["slot 2s", "budget 30000", "baud 921600", *devices])
+    rig, master = start("all.csv", "--for", "3.9s", table=table)
+    wait_for_first_poll(rig)
+    rig.serve(4)
+    finish(master, 0)
+    assert all(len(sent) == 1 for sent in rig.sent.values())
+
+
+a_device_goes_silent_and_recovers()
+a_signal_loses_no_sample()
+an_unplugged_bus_ends_the_run()
+a_run_that_cannot_begin_sends_nothing()
+every_address_is_polled()
