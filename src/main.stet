@@ -14,6 +14,7 @@ import ./rig { Rig }
 import ./sample_log
 import ./serial_line
 import ./slot_table
+import ./status { Unprinted }
 
 // Polls the instruments on a serial bus, as a slot table asks.
 data Options {
@@ -21,7 +22,7 @@ data Options {
   bus: cli.File?,                  // the serial port
   log: cli.File?,                  // the CSV file that samples are added to
   run_time: slot_table.Interval?,  // stop after this long, and not only at Ctrl-C
-  verbose: Bool,                   // report every poll on standard error
+  verbose: Bool,                   // report every poll
   dry_run: Bool,                   // print the planned slots, and don't touch the bus
 }
 
@@ -70,13 +71,15 @@ fn poll(planned: Plan, bus: Path, log: Path, run_time: Duration, level: logging.
     fail Failure { cause: :not_begun, message: "can't write the log: {e.message}" }
   }
 
-  // From here on, standard error has only JSON records, even for a failure that ends the run.
-  with Log = logging.JsonLogger.new(min_level: level),
-      Line = take line,
-      Rig = rig.State.new(planned, Clock.monotonic()) {
+  with Line = take line,
+      Rig = rig.State.new(planned, Clock.monotonic()),
+      Unprinted = status.Backlog.new(),
+      Log = status.JsonLines { min_level: level } {
     // A signal is the usual way to stop, so it ends the program with 0 once the log is written.
     _ = sockets.until_signal([:int, :term, :hup], sample_log.write_limit, () => {
-      sample_log.write_during(log, () => tasks.limit_waits(run_time, () => poller.run(planned)))
+      status.print_during(() => {
+        sample_log.write_during(log, () => tasks.limit_waits(run_time, () => poller.run(planned)))
+      })
     }) catch e {
       fail Failure {
         cause: :broken,

@@ -29,17 +29,17 @@ def start(log, *options, table=TABLE):
         file.write(table)
     rig = Instruments(table)
     command = [os.environ["PROGRAM"], "table", "--bus", rig.port, "--log", log, *options]
-    return rig, subprocess.Popen(command, stdout=subprocess.DEVNULL, stderr=subprocess.PIPE)
+    return rig, subprocess.Popen(command, stdout=subprocess.PIPE, stderr=subprocess.PIPE)
 
 
 def wait_for_first_poll(rig):
     assert select.select([rig.line], [], [], 20)[0], "nothing was polled"
 
 
-def finish(master, exit_code):
-    errors = master.communicate(timeout=20)[1].decode()
-    assert master.returncode == exit_code, (master.returncode, errors)
-    return errors
+def finish(master, exit_code=0, message=""):
+    output, errors = master.communicate(timeout=20)
+    assert (master.returncode, errors.decode()) == (exit_code, message), (master.returncode, errors)
+    return output.decode()
 
 
 def rows_in(log, device):
@@ -63,7 +63,7 @@ def a_device_goes_silent_and_recovers():
     rig.serve(2)
     rig.silent = set()
     rig.serve(1.5)
-    records = [json.loads(line) for line in finish(master, 0).splitlines()]
+    records = [json.loads(line) for line in finish(master).splitlines()]
     assert {record["msg"] for record in records} == {"poll", "timeout", "stale", "recovered"}
     assert {record["device"] for record in records if record["msg"] != "poll"} == {"flow"}
     for device, sent in rig.sent.items():
@@ -83,7 +83,7 @@ def a_signal_loses_no_sample():
         wait_for_first_poll(rig)
         rig.serve(0.6)
         master.send_signal(kind)
-        assert finish(master, 0) == ""
+        assert finish(master) == ""
         assert samples_in(f"{kind.name}.csv", "strain") == rig.sent["strain"] != []
 
 
@@ -92,29 +92,33 @@ def an_unplugged_bus_ends_the_run():
     wait_for_first_poll(rig)
     rig.serve(0.6)
     rig.unplug()
-    assert json.loads(finish(master, 3))["msg"] == "buspoll: the bus was disconnected"
+    finish(master, 3, "buspoll: the bus was disconnected\n")
     assert samples_in("unplugged.csv", "strain") == rig.sent["strain"] != []
 
 
 def a_run_that_cannot_begin_sends_nothing():
-    for log, options, exit_code in [("no/folder.csv", [], 2), ("dry.csv", ["--dry-run"], 0)]:
+    no_folder = "buspoll: can't write the log: \"no/log.csv\": no such file or folder\n"
+    for log, options, ending in [("no/log.csv", [], (2, no_folder)), ("dry.csv", ["--dry-run"], ())]:
         rig, master = start(log, *options)
-        finish(master, exit_code)
+        finish(master, *ending)
         assert not select.select([rig.line], [], [], 0)[0] and not os.path.exists(log)
 
 
-def every_address_is_polled():
-    devices = [f"device d{i} address={i} period=4s reply=200 deadline=6s" for i in range(256)]
+def every_address_is_polled_though_nobody_reads_the_output():
+    # The long names fill the output's pipe in the first slot.
+    names = [f"{'d' * 800}{i}" for i in range(256)]
+    devices = [f"device {names[i]} address={i} period=4s reply=200 deadline=6s" for i in range(256)]
     table = "\n".join(["slot 2s", "budget 30000", "baud 921600", *devices])
-    rig, master = start("all.csv", "--for", "3.9s", table=table)
+    rig, master = start("all.csv", "--for", "3.9s", "--verbose", table=table)
     wait_for_first_poll(rig)
     rig.serve(4)
-    finish(master, 0)
     assert all(len(sent) == 1 for sent in rig.sent.values())
+    master.wait(timeout=20)
+    finish(master)
 
 
 a_device_goes_silent_and_recovers()
 a_signal_loses_no_sample()
 an_unplugged_bus_ends_the_run()
 a_run_that_cannot_begin_sends_nothing()
-every_address_is_polled()
+every_address_is_polled_though_nobody_reads_the_output()
