@@ -3,12 +3,15 @@
 ## Open questions
 - **What does the rig's bus speak?** The spec says only that it's of the rig's own design. This
   program assumes a half-duplex line, with one request and one reply at a time, in frames of its
-  own. They have to be replaced if the rig's differ.
+  own (README.md). If the rig's differ, change src/frame.stet, and the ten bytes in src/plan.stet's
+  `bytes_in`.
 - **Does the budget count only replies?** Here it counts every byte on the wire: the request, the
   reply and their framing. That's the safer reading of "no slot exceeds the bus bandwidth".
 - **May a device be polled more often than its period?** Here it may, since the spec asks for "at
   least one slot" in each. That happens when its deadline needs it, or when the table fits no other
   way.
+- **May the table have more than the spec lists?** Here it also needs the slot's length, the line's
+  speed and each device's address, since the bus can't be driven without them.
 
 ## What must always hold
 1. No slot carries more bytes than my budget, in the plan or on the wire.
@@ -19,3 +22,25 @@
 5. A silent device is flagged no later than one slot after its deadline passes, and never before.
 6. Every sample in my log is what that device sent for that poll, and a normal stop loses none.
 7. A dry run never touches the bus.
+
+## Other rules
+- A budget that would take a whole slot or more at the line's speed is refused.
+- Names and addresses are unique. An address is 0 to 255, a slot 1 ms to 1 h, a period or a deadline
+  at most a year, and a size, a budget or a speed at most a billion.
+- A period is rounded down to whole slots. A plan repeats within 100,000 slots, so a slower device
+  is polled at least that often, and periods that wouldn't repeat by then are shortened.
+- Slots are numbered from 0. A refusal names the fullest slot of the layout that came closest.
+- The order of the polls within a slot isn't fixed.
+- Until a device's first sample, its deadline counts from the start of the run.
+- A stale device is still polled, and its next fresh sample clears the flag. Until then its timeouts
+  are only reported with `--verbose`. Stale devices don't change the exit code.
+- A poll that times out or is missed isn't tried again before the device's next slot. A damaged
+  reply, one of the wrong size and one that comes after its turn all count as timeouts.
+- The log is added to, never replaced, and can't be the table or the bus. It's written and synced
+  four times a second, so a kill or a power cut loses the latest samples. A row that was cut short
+  has no whole event word.
+- The run ends if the bus is disconnected or stops taking requests, or if a write to the log fails
+  or takes over a minute.
+- The port is reserved while it's polled, so that only root can open it too.
+- If standard output isn't read, the polling goes on. Once 10,000 records are waiting, more are
+  dropped and counted. Those still waiting 2 s after a stop are lost.
