@@ -20,6 +20,9 @@ pub fn Device.can_be_served(self, slot: SlotLength) -> Bool {
 
 // How long the line takes to carry that many bytes, each with a start bit and a stop bit.
 pub fn Bus.wire_time(self, bytes: u32) -> Duration {
+  // It's the first whole microsecond by which all of the bits have been sent.
+  claim (result.micros() - 1) * @baud < bytes * 10 * 1_000_000 <= result.micros() * @baud
+
   (Int(bytes) * 10 * 1_000_000).ceil_div(@baud) * 1us
 }
 
