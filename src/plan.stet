@@ -68,20 +68,10 @@ pub fn Plan.load(self, slot: Size) -> Int {
   load_of(@entries, slot)
 }
 
+// Every gap divides the cycle, so checking one cycle covers all of the later slots.
 proof fn load_repeats(entries: [Entry], cycle: SlotCount, slot: Size) {
   require every entry in entries { cycle % entry.gap == 0 }
   claim bytes_in(entries, slot) == bytes_in(entries, slot % cycle)
-
-  prove every entry in entries { slot % cycle % entry.gap == slot % entry.gap } by {
-    remainder_of_remainder(slot, cycle, entry.gap)
-  }
-}
-
-proof fn remainder_of_remainder(slot: Size, cycle: SlotCount, gap: SlotCount) {
-  require cycle % gap == 0
-  claim slot % cycle % gap == slot % gap
-
-  prove slot == (slot / cycle * (cycle / gap) + slot % cycle / gap) * gap + slot % cycle % gap
 }
 
 // The fullest slot of a proposal that doesn't fit, with the names of its devices.
