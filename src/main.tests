@@ -42,6 +42,34 @@ test "a table that doesn't fit is refused, with the slot that overflows" with sc
   })
 }
 
+// Returns a table whose devices are all polled in every slot, from their names and reply sizes.
+fn crowded(slot: Duration, budget: Int, baud: Int, devices: [(Str, Int)]) -> Text {
+  var text = "slot {slot}\nbudget {budget}\nbaud {baud}\n"
+  for i, (name, size) in devices {
+    text.add("device {name} address={i} period={slot} reply={size} deadline={slot * 2}\n")
+  }
+
+  text
+}
+
+fn expect_refusal(text: Str, reason: Str) {
+  stderr = "buspoll: slot 0 overflows: {reason}\n"
+  with_table(text, () => {
+    for command in ["rig --dry-run", "rig --bus tty --log out"] {
+      expect run_command(command) == CommandResult { exit_code: 1, stderr }
+    }
+
+    expect scenarios.read_file("out") is none
+  })
+}
+
+test "a table whose bytes leave no time to answer is refused" with scenarios {
+  expect_refusal(
+    crowded(50ms, 575, 115_200, [("a", 105), ("b", 105), ("c", 105), ("d", 105), ("e", 105)]),
+    "it leaves less than 1ms each for a, b, c, d, e to answer",
+  )
+}
+
 test "a mistake in the table is reported with its line" with scenarios {
   with_table(three_devices.replace("oven", "flow"), () => {
     expect run_command("rig --dry-run")
