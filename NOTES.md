@@ -14,8 +14,10 @@
   speed and each device's address, since the bus can't be driven without them.
 
 ## What must always hold
-1. No slot carries more bytes than my budget, in the plan or on the wire.
-2. If my table is refused for its load, I'm told a slot that really overflows.
+1. No slot carries more bytes than my budget, in the plan or on the wire, and no slot of a plan
+   leaves less than 1 ms to answer.
+2. If my table is refused for its load, I'm told a slot that really is over the budget or leaves
+   less than 1 ms to answer.
 3. Every device in an accepted table has a slot in each of its periods.
 4. While a device answers, its newest sample is never older than its deadline, whichever other
    devices have gone silent.
@@ -29,7 +31,8 @@
   at most a year, and a size, a budget or a speed at most a billion.
 - A period is rounded down to whole slots. A plan repeats within 100,000 slots, so a slower device
   is polled at least that often, and periods that wouldn't repeat by then are shortened.
-- Slots are numbered from 0. A refusal names the fullest slot of the layout that came closest.
+- Slots are numbered from 0. A refusal is about the layout that came closest to the budget. It names
+  the fullest slot if that's over the budget, and otherwise the one with the least time to answer.
 - The order of the polls within a slot isn't fixed.
 - Until a device's first sample, its deadline counts from the start of the run.
 - A stale device is still polled, and its next fresh sample clears the flag. Until then its timeouts

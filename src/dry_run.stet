@@ -15,7 +15,7 @@ pub fn print(planned: Plan, add: fn([u8]) fails io.Error) {
   add("{"slot".pad_start(slot_width)}  {"bytes".pad_start(bytes_width)}  load  devices\n")
   var peak = 0
   for slot in 0..planned.cycle {
-    bytes = planned.load(slot)
+    bytes = planned.load(slot).bytes
     peak = max(peak, bytes)
     var line = "{slot}".pad_start(slot_width) + "{bytes}".pad_start(bytes_width + 2)
     line += "{(bytes * 100).ceil_div(budget)}%".pad_start(6)

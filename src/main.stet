@@ -50,9 +50,14 @@ fn read_plan(file: cli.File) -> Plan {
   }
 
   planner.make_plan(given) catch overflow {
-    message = "slot {overflow.slot} overflows: it needs {overflow.bytes} bytes for "
-      + "{overflow.names.join(", ")}, and the budget is {overflow.budget}"
-    fail Failure { cause: :refused, message }
+    names = overflow.names.join(", ")
+    reason = if overflow.bytes > overflow.budget {
+      "it needs {overflow.bytes} bytes for {names}, and the budget is {overflow.budget}"
+    } else {
+      "it leaves less than {plan.min_time_to_answer} each for {names} to answer"
+    }
+
+    fail Failure { cause: :refused, message: "slot {overflow.slot} overflows: {reason}" }
   }
 }
 

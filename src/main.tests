@@ -70,6 +70,26 @@ test "a table whose bytes leave no time to answer is refused" with scenarios {
   )
 }
 
+test "a slot that's a byte short of time is refused, and one over the budget is told so"
+    with scenarios {
+  expect_refusal(
+    crowded(10ms, 90, 100_000, [("left", 30), ("right", 31)]),
+    "it leaves less than 1ms each for left, right to answer",
+  )
+  expect_refusal(
+    crowded(10ms, 90, 100_000, [("left", 30), ("right", 41)]),
+    "it needs 91 bytes for left, right, and the budget is 90",
+  )
+}
+
+test "a slot with too many polls is refused, however few its bytes" with scenarios {
+  names = List.filled_by(10, i => "tc{i}")
+  expect_refusal(
+    crowded(10ms, 500, 1_000_000, names.map(name => (name[..], 1))),
+    "it leaves less than 1ms each for {names.join(", ")} to answer",
+  )
+}
+
 test "a mistake in the table is reported with its line" with scenarios {
   with_table(three_devices.replace("oven", "flow"), () => {
     expect run_command("rig --dry-run")

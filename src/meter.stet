@@ -11,7 +11,7 @@ pub type Meter {
   claim @waiting + @on_wire + @charged <= @planned.bus.budget
 
 pub fn Meter.new(take planned: Plan) -> Meter {
-  waiting = planned.load(0)
+  waiting = planned.load(0).bytes
   Meter { planned, slot: 0, waiting }
 }
 
@@ -35,7 +35,10 @@ pub fn Meter.begin_turn(edit self, slot: Size, bytes: u32, now: Elapsed) -> Dura
 
   length = @planned.bus.slot.micros()
   if slot < @slot or now.micros() / length != slot { return none }
-  if slot > @slot { (@slot, @waiting, @charged) = (slot, @planned.load(slot), 0) }
+  if slot > @slot {
+    (@slot, @waiting, @charged) = (slot, @planned.load(slot).bytes, 0)
+  }
+
   if bytes > @waiting {
     panic("a device asks once in each of its slots, and in no other")
   }

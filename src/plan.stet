@@ -6,6 +6,9 @@ import ./slot_table { Bus, Device, Table }
 // The most slots before a plan repeats. It bounds the planner's work and the dry run's length.
 pub const max_cycle = 100_000
 
+// The least time that a slot may leave each of its devices to answer.
+pub const min_time_to_answer = 1ms
+
 pub type SlotCount = Int where 1 <= it <= max_cycle
 
 // A time since slot 0 began. A thousand years is well short of where a Duration's sums are clamped.
@@ -45,10 +48,51 @@ pub spec fn bytes_in(entries: [Entry], slot: Int) -> Int {
   })
 }
 
-fn load_of(entries: [Entry], slot: Size) -> Int {
-  claim result == bytes_in(entries, slot)
+pub spec fn polls_in(entries: [Entry], slot: Int) -> Int {
+  entries.count(entry => slot % entry.gap == entry.first)
+}
 
-  entries.sum(entry => if entry.is_due(slot) { Int(frame.poll_bytes(entry.device)) } else { 0 })
+// Whether `time` is enough for the bytes, at ten bits each, and for each of the polls to wait
+// `to_answer` for its device. Times are in microseconds, and nothing is rounded.
+pub spec fn has_time(bus: Bus, time: Int, bytes: Int, polls: Int, to_answer: Int) -> Bool {
+  bytes * 10 * 1_000_000 <= (time - polls * to_answer) * bus.baud
+}
+
+// Whether the slot leaves each of its polls that many microseconds to answer.
+pub spec fn leaves(bus: Bus, entries: [Entry], slot: Int, to_answer: Int) -> Bool {
+  has_time(bus, bus.slot.micros(), bytes_in(entries, slot), polls_in(entries, slot), to_answer)
+}
+
+// Some polls, and the bytes that they put on the wire.
+pub data Load { bytes: Size = 0, polls: Size = 0 }
+
+// Each poll's equal part of the `time` that the bytes don't take. It's under a microsecond if they
+// take all of it, or more.
+pub fn Load.time_to_answer(self, bus: Bus, time: Duration) -> Duration {
+  require @polls > 0, @bytes <= bus.budget, 0s <= time <= bus.slot
+
+  // It's the most whole microseconds that every poll can have.
+  claim every to_answer: Int {
+    if to_answer > 0 {
+      has_time(bus, time.micros(), @bytes, @polls, to_answer) == (to_answer <= result.micros())
+    }
+  }
+
+  (time - bus.wire_time(u32(@bytes))) / @polls
+}
+
+fn load_of(entries: [Entry], slot: Size) -> Load {
+  claim result.bytes == bytes_in(entries, slot) and result.polls == polls_in(entries, slot)
+
+  var load = Load {}
+  for entry in entries {
+    if entry.is_due(slot) {
+      load.bytes += frame.poll_bytes(entry.device)
+      load.polls += 1
+    }
+  }
+
+  load
 }
 
 pub type Plan {
@@ -58,11 +102,14 @@ pub type Plan {
 }
   claim every entry in @entries { @cycle % entry.gap == 0 and is_often_enough(entry, @bus) }
   claim every slot in 0..@cycle { bytes_in(@entries, slot) <= @bus.budget }
+  claim every slot in 0..@cycle { leaves(@bus, @entries, slot, 1000) }
 
-// The bytes that are planned for a slot.
-pub fn Plan.load(self, slot: Size) -> Int {
-  // No slot is over the budget, however long the polling goes on.
-  claim result == bytes_in(@entries, slot) and result <= @bus.budget
+// What's planned for a slot.
+pub fn Plan.load(self, slot: Size) -> Load {
+  claim result.bytes == bytes_in(@entries, slot) and result.polls == polls_in(@entries, slot)
+
+  // No slot is over the budget or leaves under 1 ms to answer, however long the polling goes on.
+  claim result.bytes <= @bus.budget and leaves(@bus, @entries, slot, 1000)
 
   proof load_repeats(@entries, @cycle, slot)
   load_of(@entries, slot)
@@ -72,13 +119,27 @@ pub fn Plan.load(self, slot: Size) -> Int {
 proof fn load_repeats(entries: [Entry], cycle: SlotCount, slot: Size) {
   require every entry in entries { cycle % entry.gap == 0 }
   claim bytes_in(entries, slot) == bytes_in(entries, slot % cycle)
+  claim polls_in(entries, slot) == polls_in(entries, slot % cycle)
 }
 
-// The fullest slot of a proposal that doesn't fit, with the names of its devices.
+// The worst slot of a proposal that doesn't fit, with the names of its devices. It's the fullest if
+// that's over the budget, and otherwise the one with the least time to answer.
 pub data Overflow { slot: Size, bytes: Int, budget: Int, names: List<Text> }
 
-// Accepts the proposal if every slot is within the budget. It's a bug to propose entries that
-// aren't the table's devices, or that are too far apart.
+pub spec fn Overflow.is_real(self, bus: Bus) -> Bool {
+  @bytes > bus.budget or not has_time(bus, bus.slot.micros(), @bytes, @names.size, 1000)
+}
+
+fn overflow_at(bus: Bus, entries: [Entry], slot: Size) -> Overflow {
+  claim result.slot == slot and result.budget == bus.budget
+  claim result.bytes == bytes_in(entries, slot) and result.names.size == polls_in(entries, slot)
+
+  names = entries.filter(entry => entry.is_due(slot)).map(entry => entry.device.name)
+  Overflow { slot, bytes: load_of(entries, slot).bytes, budget: bus.budget, names }
+}
+
+// Accepts the proposal if every slot is within the budget and leaves time to answer. It's a bug to
+// propose entries that aren't the table's devices, or that are too far apart.
 pub fn check(given: Table, entries: [Entry], cycle: SlotCount) -> Plan {
   require entries.size == given.devices.size
   require every i in 0..entries.size { entries[i].device == given.devices[i] }
@@ -86,24 +147,39 @@ pub fn check(given: Table, entries: [Entry], cycle: SlotCount) -> Plan {
     cycle % entry.gap == 0 and entry.gap <= longest_gap(entry.device, given.bus)
   }
 
-  claim succeeds == every slot in 0..cycle { bytes_in(entries, slot) <= given.bus.budget }
+  claim succeeds == every slot in 0..cycle {
+    bytes_in(entries, slot) <= given.bus.budget and leaves(given.bus, entries, slot, 1000)
+  }
+
   claim if succeeds { result.bus == given.bus and result.entries == entries }
   claim if fails Overflow(overflow) {
-    overflow.bytes == bytes_in(entries, overflow.slot) and overflow.bytes > given.bus.budget
+    overflow.bytes == bytes_in(entries, overflow.slot)
+      and overflow.names.size == polls_in(entries, overflow.slot)
+      and overflow.budget == given.bus.budget
+      and overflow.is_real(given.bus)
   }
 
-  var fullest: Size = 0, bytes = load_of(entries, 0)
+  bus = given.bus
+  var fullest: Size = 0, bytes = 0, tightest: Size = 0, least_time = forever
   for slot in 0..cycle {
+    invariant every done in 0..slot { bytes_in(entries, done) <= bytes }
+    invariant if least_time < min_time_to_answer {
+      not leaves(bus, entries, tightest, 1000) and tightest < cycle
+    } else {
+      bytes > bus.budget or every done in 0..slot { leaves(bus, entries, done, 1000) }
+    }
+
     load = load_of(entries, slot)
-    if load > bytes { (fullest, bytes) = (slot, load) }
+    if load.bytes > bytes { (fullest, bytes) = (slot, load.bytes) }
+    if load.polls == 0 or load.bytes > bus.budget { continue }
+    time = load.time_to_answer(bus, bus.slot)
+    prove leaves(bus, entries, slot, 1000) == (time >= min_time_to_answer)
+    if time < least_time { (tightest, least_time) = (slot, time) }
   }
 
-  if bytes > given.bus.budget {
-    names = entries.filter(entry => entry.is_due(fullest)).map(entry => entry.device.name)
-    fail Overflow { slot: fullest, bytes, budget: given.bus.budget, names }
-  }
-
-  Plan { bus: given.bus, entries, cycle }
+  if bytes > bus.budget { fail overflow_at(bus, entries, fullest) }
+  if least_time < min_time_to_answer { fail overflow_at(bus, entries, tightest) }
+  Plan { bus, entries, cycle }
 }
 
 // Wherever a period begins, one of the device's slots begins within it. Times are in microseconds.

@@ -29,11 +29,35 @@ fn propose(first_of_a: Int, first_of_b: Int) -> Plan {
 
 test "a proposal that fits is a plan, which repeats" {
   plan = propose(0, 3)
-  for slot, load in [21, 0, 21, 21, 21, 0, 21, 21] { expect plan.load(slot) == load }
+  for slot, load in [21, 0, 21, 21, 21, 0, 21, 21] { expect plan.load(slot).bytes == load }
 }
 
 test "a proposal that doesn't fit is refused, even for the cycle's last slot" {
   expect propose(1, 3) fails Overflow { slot: 3, bytes: 42, budget: 40, names: ["a", "b"] }
+}
+
+// Proposes a slot for each list of sizes on the wire. A byte takes 0.1 ms.
+fn propose_slots(slots: [List<Int>]) -> Plan {
+  var entries = List<Entry>()
+  for first, sizes in slots {
+    for bytes in sizes {
+      sized = Device { ..device("{bytes}", 1s, 2s), reply_size: bytes - 10 }
+      entries.push(Entry { device: sized, gap: slots.size, first })
+    }
+  }
+
+  devices = entries.map(entry => entry.device)
+  check(Table { bus: Bus { slot: 10ms, budget: 95, baud: 100_000 }, devices }, entries, slots.size)
+}
+
+test "a slot has to leave 1 ms for each of its polls, unless it's empty" {
+  expect propose_slots([[90], [], [40, 40], [20, 20, 30]]).cycle == 4
+  expect propose_slots([[90], [], [40, 41]]) fails Overflow { slot: 2, names: ["40", "41"], .. }
+}
+
+test "a refusal names a slot that's over the budget, or else the one with the least time" {
+  expect propose_slots([[91], [30, 30, 25], [40, 41]]) fails Overflow { slot: 1, bytes: 85, .. }
+  expect propose_slots([[30, 30, 35], [96]]) fails Overflow { slot: 1, bytes: 96, .. }
 }
 
 test "a device's next slot may be this one" {

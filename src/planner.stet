@@ -14,7 +14,7 @@ pub fn make_plan(given: Table, effort: Int = 10_000_000) -> Plan {
     every i in 0..given.devices.size { result.entries[i].device == given.devices[i] }
   }
 
-  claim if fails plan.Overflow(overflow) { overflow.bytes > given.bus.budget }
+  claim if fails plan.Overflow(overflow) { overflow.is_real(given.bus) }
 
   longest =
     given.devices.map(device => SlotCount(min(plan.longest_gap(device, given.bus), max_cycle)))

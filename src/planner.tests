@@ -19,7 +19,7 @@ fn gaps_in(made: Plan) -> List<Int> { made.entries.map(entry => Int(entry.gap)) 
 test "devices that don't fit in one slot take turns" {
   made = make_plan(table_of(20, [(2, 20), (4, 20), (4, 20)]))
   expect made.cycle == 4 and gaps_in(made) == [2, 4, 4]
-  for slot in 0..4 { expect made.load(slot) == 20 }
+  for slot in 0..4 { expect made.load(slot).bytes == 20 }
 }
 
 test "one byte too many is refused, with the slot and its devices" {
@@ -54,7 +54,7 @@ test "fast devices go first if slow ones would leave them no room" {
 
 test "a table that only fits one way is planned" {
   tight = table_of(66, [(2, 33), (2, 33), (2, 22), (2, 22), (2, 22)])
-  expect make_plan(tight).load(each(0, 1)) == 66
+  expect make_plan(tight).load(each(0, 1)).bytes == 66
   expect make_plan(tight, effort: 0) fails plan.Overflow { bytes: 77, .. }
 }
 

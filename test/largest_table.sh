@@ -2,11 +2,11 @@
 # Plans the most devices that a bus can have, over the longest cycle, with the built program.
 set -eu
 
-# Writes a table with that budget, in which device i has a period of $2 ms.
+# Writes a table with that budget, in which device i has a period of $2 slots.
 write_table() {
-  printf 'slot 1ms\nbudget %s\nbaud 100000000\n' "$1"
+  printf 'slot 10ms\nbudget %s\nbaud 100000000\n' "$1"
   for i in $(seq 0 255); do
-    echo "device d$i address=$i period=$(($2))ms reply=$((1 + i % 50)) deadline=1h"
+    echo "device d$i address=$i period=$((10 * ($2)))ms reply=$((1 + i % 50)) deadline=1h"
   done
 }
 
