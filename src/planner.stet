@@ -1,7 +1,7 @@
 // Searches for a plan. It only proposes, and `plan.check` decides.
 import ./frame
 import ./plan { Entry, Plan, SlotCount, max_cycle }
-import ./slot_table { Table }
+import ./slot_table { Bus, Device, Table }
 
 // Returns a plan, or fails with a `plan.Overflow`. Packing is a hard problem, so each search gives
 // up once it has looked at `effort` slots.
@@ -23,22 +23,22 @@ pub fn make_plan(given: Table, effort: Int = 10_000_000) -> Plan {
 }
 
 // Returns the first layout that fits, trying the gaps that were asked for before shorter ones. If
-// none does, returns the one that came closest.
+// none does, returns the one that came closest to the budget.
 fn best_layout(given: Table, longest: [SlotCount], effort: Int) -> Layout {
   var misses = List<Layout>()
   for gaps in [copy longest, round_gaps(longest), nested_gaps(longest)] {
     empty = Layout.new(given, gaps) else continue
     for order in [empty.largest_first(), empty.fastest_first()] {
       layout = empty.spread(order)
-      if layout.peak() <= given.bus.budget { return layout }
+      if layout.peak().fits(given.bus) { return layout }
       misses.push(layout)
     }
 
-    var search = Search { layout: empty, budget: given.bus.budget, effort_left: effort }
+    var search = Search { layout: empty, effort_left: effort }
     if search.place_all(empty.largest_first()) { return search.layout }
   }
 
-  misses.min_by(layout => layout.peak()) else panic("rounded gaps always have a layout")
+  misses.min_by(layout => layout.peak().bytes) else panic("rounded gaps always have a layout")
 }
 
 // Returns how many slots pass before these gaps repeat, or none if that's too many.
@@ -80,45 +80,74 @@ fn nested_gaps(longest: [SlotCount]) -> List<SlotCount> {
   longest.map(limit => best[limit])
 }
 
-// Entries whose gaps are settled, and the bytes in each slot from those that have been placed.
-type Layout { entries: List<Entry>, cycle: SlotCount, loads: List<Int> }
+// What some polls need of a slot: their bytes, and the time for those and for the least wait for
+// each answer. That's in microseconds times the baud, so that it adds up with no rounding.
+data Need { bytes: Int = 0, time: Int = 0 }
+
+fn Need.of(device: Device, bus: Bus) -> Need {
+  bytes = Int(frame.poll_bytes(device))
+  Need { bytes, time: bytes * 10 * 1_000_000 + plan.min_time_to_answer.micros() * bus.baud }
+}
+
+fn Need.plus(self, other: Need, count: Int = 1) -> Need {
+  Need { bytes: @bytes + other.bytes * count, time: @time + other.time * count }
+}
+
+fn Need.raise_to(edit self, other: Need) {
+  (@bytes, @time) = (max(@bytes, other.bytes), max(@time, other.time))
+}
+
+fn Need.fits(self, bus: Bus) -> Bool {
+  @bytes <= bus.budget and @time <= bus.slot.micros() * bus.baud
+}
+
+// Entries whose gaps are settled, and what those that have been placed need of each slot.
+type Layout { bus: Bus, entries: List<Entry>, cycle: SlotCount, loads: List<Need> }
 
 fn Layout.new(given: Table, gaps: [SlotCount]) -> Layout? {
   cycle = try cycle_of(gaps)
   Layout {
+    bus: given.bus,
     entries: List.filled_by(gaps.size, i => Entry {
       device: given.devices[i],
       gap: gaps[i],
       first: 0,
     }),
     cycle,
-    loads: List.filled(cycle, 0),
+    loads: List.filled(cycle, Need {}),
   }
 }
 
 fn Layout.bytes(self, index: Int) -> Int { frame.poll_bytes(@entries[index].device) }
 
-// For each first slot that the entry could have, returns the fullest slot that it would join.
-fn Layout.peaks(self, index: Int) -> List<Int> {
-  gap = @entries[index].gap
-  var peaks = List.filled(gap, 0)
-  for slot, load in @loads { peaks[slot % gap] = max(peaks[slot % gap], load) }
+fn Layout.need(self, index: Int) -> Need { Need.of(@entries[index].device, @bus) }
+
+// For each first slot that the entry could have, returns the most that its slots would then need.
+fn Layout.peaks(self, index: Int) -> List<Need> {
+  (gap, need) = (@entries[index].gap, @need(index))
+  var peaks = List.filled(gap, Need {})
+  for slot, load in @loads { peaks[slot % gap].raise_to(load.plus(need)) }
   peaks
 }
 
 fn Layout.place(edit self, index: Int, first: Int) {
   @entries[index].first = first
-  @add_load(index, @bytes(index))
+  @add_load(index, 1)
 }
 
-fn Layout.take_back(edit self, index: Int) { @add_load(index, -@bytes(index)) }
+fn Layout.take_back(edit self, index: Int) { @add_load(index, -1) }
 
-fn Layout.add_load(edit self, index: Int, bytes: Int) {
-  entry = @entries[index]
-  for slot in entry.first..@cycle by entry.gap { @loads[slot] += bytes }
+fn Layout.add_load(edit self, index: Int, count: Int) {
+  (entry, need) = (@entries[index], @need(index))
+  for slot in entry.first..@cycle by entry.gap { @loads[slot] = @loads[slot].plus(need, count) }
 }
 
-fn Layout.peak(self) -> Int { @loads.max() else panic("a cycle has at least one slot") }
+// The most bytes and the most time that any slot needs.
+fn Layout.peak(self) -> Need {
+  var peak = Need {}
+  for load in @loads { peak.raise_to(load) }
+  peak
+}
 
 fn Layout.largest_first(self) -> List<Int> {
   List.filled_by(@entries.size, i => i).sorted_by(i => (-@bytes(i), @entries[i].gap))
@@ -128,11 +157,12 @@ fn Layout.fastest_first(self) -> List<Int> {
   List.filled_by(@entries.size, i => i).sorted_by(i => (@entries[i].gap, -@bytes(i)))
 }
 
-// Puts each entry in turn where there's most room.
+// Puts each entry in turn where there are fewest bytes, preferring the places where it fits.
 fn Layout.spread(self, order: [Int]) -> Layout {
   var layout = self
   for index in order {
-    first = layout.peaks(index).find_min_by(peak => peak) else panic("a gap is at least one slot")
+    first = layout.peaks(index).find_min_by(peak => (not peak.fits(@bus), peak.bytes))
+      else panic("a gap is at least one slot")
     layout.place(index, first)
   }
 
@@ -140,15 +170,14 @@ fn Layout.spread(self, order: [Int]) -> Layout {
 }
 
 // Tries every placement, for a tight table that spreading can't fit.
-type Search { layout: Layout, budget: Int, effort_left: Int }
+type Search { layout: Layout, effort_left: Int }
 
-// Returns whether it placed all of these entries within the budget.
+// Returns whether it placed all of these entries so that they fit.
 fn Search.place_all(edit self, waiting: [Int]) -> Bool {
   index = waiting.first() else return true
   @effort_left -= @layout.cycle
-  room = @budget - @layout.bytes(index)
   for first, peak in @layout.peaks(index) {
-    if peak > room { continue }
+    if not peak.fits(@layout.bus) { continue }
     if @effort_left < 0 { return false }
     @layout.place(index, first)
     if @place_all(waiting[1..]) { return true }

@@ -1,9 +1,9 @@
 import ./slot_table { Bus, Device }
 
 // Each device is its period in slots and its bytes on the wire. No deadline is tight.
-fn table_of(budget: Int, devices: [(Int, Int)]) -> Table {
+fn table_of(budget: Int, devices: [(Int, Int)], baud: Int = 1_000_000) -> Table {
   Table {
-    bus: Bus { slot: 10ms, budget, baud: 1_000_000 },
+    bus: Bus { slot: 10ms, budget, baud },
     devices: List.filled_by(devices.size, i => Device {
       name: "d{i}",
       address: u8(i),
@@ -58,16 +58,41 @@ test "a table that only fits one way is planned" {
   expect make_plan(tight, effort: 0) fails plan.Overflow { bytes: 77, .. }
 }
 
-// Whether the devices fit with their exact periods, beside these loads in a cycle of twelve slots.
-fn can_fit(devices: [(Int, Int)], loads: [Int], budget: Int) -> Bool {
-  (period, bytes) = devices.first() else return loads.all(load => load <= budget)
+test "small devices don't crowd into one slot just because it has the fewest bytes" {
+  made = make_plan(table_of(500, [(2, 400)] + List.filled(12, (2, 11))), effort: 0)
+  expect made.load(0).polls == 4 and made.load(1).polls == 9
+}
+
+test "a table that only leaves time to answer one way is planned" {
+  tight = table_of(99, [(2, 40), (2, 40), (2, 24), (2, 23), (2, 23)], baud: 100_000)
+  made = make_plan(tight)
+  expect made.load(0).bytes == 80 and made.load(1).bytes == 70
+  expect make_plan(tight, effort: 0) fails plan.Overflow { bytes: 86, .. }
+}
+
+test "periods are shortened if their polls would meet with no time to answer" {
+  expect gaps_in(make_plan(table_of(99, [(2, 40), (3, 40)], baud: 100_000))) == [2, 3]
+  expect gaps_in(make_plan(table_of(99, [(2, 40), (3, 41)], baud: 100_000))) == [2, 2]
+}
+
+// Whether polls of these sizes are within the budget, and leave 1 ms each of a 10 ms slot.
+fn is_allowed(sizes: [Int], budget: Int, baud: Int) -> Bool {
+  sizes.sum() <= budget and sizes.sum() * 10 * 1000 <= (10 - sizes.size) * baud
+}
+
+// Whether the devices fit with their exact periods, beside these polls in a cycle of twelve slots.
+fn can_fit(devices: [(Int, Int)], slots: [List<Int>], budget: Int, baud: Int) -> Bool {
+  (period, bytes) = devices.first() else return slots.all(sizes => is_allowed(sizes, budget, baud))
   for first in 0..period {
-    next = List.filled_by(12, slot => loads[slot] + if slot % period == first { bytes } else { 0 })
-    if can_fit(devices[1..], next, budget) { return true }
+    var next = copy slots
+    for slot in first..12 by period { next[slot].push(bytes) }
+    if can_fit(devices[1..], next, budget, baud) { return true }
   }
 
   false
 }
+
+const no_polls: List<List<Int>> = List.filled(12, [])
 
 type ShortPeriod = Int where 1 <= it <= 4
 type SmallTable = List<(ShortPeriod, Bytes)> where 1 <= it.size <= 5
@@ -75,19 +100,35 @@ type SmallTable = List<(ShortPeriod, Bytes)> where 1 <= it.size <= 5
 test "a small table is accepted at the least budget that its periods allow" (small: SmallTable) {
   devices = small.map(((period, bytes)) => (Int(period), Int(bytes)))
   budgets = List.filled_by(201, budget => budget)
-  least = budgets.partition_point(budget => not can_fit(devices, List.filled(12, 0), budget))
+  least = budgets.partition_point(budget => not can_fit(devices, no_polls, budget, 1_000_000))
   expect gaps_in(make_plan(table_of(least, devices))) == devices.map(device => device.0)
+}
+
+test "a small table is accepted at the least speed that its periods and budget allow" (
+  small: SmallTable,
+  spare_bytes: u8,
+) {
+  devices = small.map(((period, bytes)) => (Int(period), Int(bytes)))
+  counts = List.filled_by(401, count => count)
+  budget =
+    counts.partition_point(bytes => not can_fit(devices, no_polls, bytes, 1_000_000)) + spare_bytes
+  baud = 1000
+    * counts.partition_point(kilobaud => not can_fit(devices, no_polls, budget, kilobaud * 1000))
+  expect gaps_in(make_plan(table_of(budget, devices, baud))) == devices.map(device => device.0)
 }
 
 type Tenths = Int where 10 <= it <= 99
 type Bytes = Int where 11 <= it <= 40
+type Kilobaud = Int where 10 <= it <= 200
 data Wish { period: Tenths, spare: Tenths, bytes: Bytes }
 type Wishes = List<Wish> where 1 <= it.size <= 6
 
 test "a table gets a plan that keeps the rules, or is told of an overflow" (
   wishes: Wishes,
   extra_budget: u8,
+  speed: Kilobaud,
 ) {
+  baud = each(speed * 1000, 1_000_000)
   budget = 11 + Int(extra_budget)
   devices = List.filled_by(wishes.size, i => Device {
     name: "{i}",
@@ -97,22 +138,25 @@ test "a table gets a plan that keeps the rules, or is told of an overflow" (
     deadline: 10ms + 1ms * wishes[i].spare,
   })
 
-  given = Table { bus: Bus { slot: 10ms, budget, baud: 1_000_000 }, devices }
+  given = Table { bus: Bus { slot: 10ms, budget, baud }, devices }
   made = make_plan(given, effort: 10_000) catch e {
-    expect e.bytes > budget
-    expect e.bytes == e.names.sum(name => wishes[name.to_int() else panic("a number")].bytes)
+    named = e.names.map(name => Int(wishes[name.to_int() else panic("a number")].bytes))
+    expect e.bytes == named.sum() and not is_allowed(named, budget, baud)
     return
   }
 
   var last_polled = List.filled(devices.size, -1)
   for slot in 0..2 * made.cycle {
-    var bytes = 0
+    var sizes = List<Int>()
     for i, entry in made.entries {
       expect 10ms * (slot - last_polled[i]) <= devices[i].period
       expect 10ms * (slot - last_polled[i] + 1) <= devices[i].deadline
-      if entry.is_due(slot) { (bytes, last_polled[i]) = (bytes + wishes[i].bytes, slot) }
+      if entry.is_due(slot) {
+        sizes.push(wishes[i].bytes)
+        last_polled[i] = slot
+      }
     }
 
-    expect bytes <= budget
+    expect is_allowed(sizes, budget, baud)
   }
 }
