@@ -28,10 +28,93 @@ test "a dry run prints each slot and its load" with scenarios {
        3     34   57%  strain
 
     The plan repeats every 4 slots of 20ms. The fullest has 40 of 60 bytes.
+    Each device has 16ms to answer.
 
     """
   with_table(three_devices, () => {
     expect run_command("rig --dry-run") == CommandResult { stdout: expected }
+  })
+}
+
+fn expect_dry_run(text: Str, stdout: Str) {
+  with_table(text, () => {
+    expect run_command("rig --dry-run") == CommandResult { stdout }
+  })
+}
+
+test "a slot's polls have the same time to answer, whatever their sizes" with scenarios {
+  text = """
+    slot 100ms
+    budget 1000
+    baud 115200
+    device temp address=1 period=100ms reply=2 deadline=300ms
+    device scope address=2 period=100ms reply=500 deadline=300ms
+    """
+  expected = """
+    device  bytes  period  deadline  polled every
+    temp       12   100ms     300ms         100ms
+    scope     510   100ms     300ms         100ms
+
+    slot  bytes  load  devices
+       0    522   53%  temp scope
+
+    The plan repeats every 1 slot of 100ms. The fullest has 522 of 1000 bytes.
+    Each device has 27ms to answer.
+
+    """
+  expect_dry_run(text, expected)
+}
+
+test "exactly 1 ms to answer is enough" with scenarios {
+  expected = """
+    device  bytes  period  deadline  polled every
+    left       40    10ms      20ms          10ms
+    right      40    10ms      20ms          10ms
+
+    slot  bytes  load  devices
+       0     80   89%  left right
+
+    The plan repeats every 1 slot of 10ms. The fullest has 80 of 90 bytes.
+    Each device has 1ms to answer.
+
+    """
+  expect_dry_run(crowded(10ms, 90, 100_000, [("left", 30), ("right", 30)]), expected)
+}
+
+test "empty slots have no time to answer, and the others' is rounded down" with scenarios {
+  text = """
+    slot 20ms
+    budget 100
+    baud 100000
+    device oven address=7 period=60ms reply=4 deadline=200ms
+    """
+  expected = """
+    device  bytes  period  deadline  polled every
+    oven       14    60ms     200ms          60ms
+
+    slot  bytes  load  devices
+       0     14   14%  oven
+       1      0    0%
+       2      0    0%
+
+    The plan repeats every 3 slots of 20ms. The fullest has 14 of 100 bytes.
+    Each device has 18ms to answer.
+
+    """
+  expect_dry_run(text, expected)
+}
+
+test "the least time to answer needn't be the fullest slot's" with scenarios {
+  text = """
+    slot 4s
+    budget 100
+    baud 1000
+    device a address=1 period=8s reply=90 deadline=1h
+    device b address=2 period=8s reply=40 deadline=1h
+    device c address=3 period=8s reply=10 deadline=1h
+    """
+  with_table(text, () => {
+    expect run_command("rig --dry-run").stdout.ends_with("\nEach device has 1.65s to answer.\n")
   })
 }
 
