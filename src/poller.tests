@@ -86,6 +86,18 @@ test "a device that goes silent is flagged, and cleared when it answers again" {
   ]
 }
 
+test "a small instrument beside a large one gets all of its samples" {
+  text = """
+    slot 100ms
+    budget 1000
+    baud 115200
+    device temp  address=1 period=100ms reply=2   deadline=300ms
+    device scope address=2 period=100ms reply=500 deadline=300ms
+    """
+  outcome = poll_for(2999ms, slot_table.parse(text), [], turnaround: 3ms)
+  expect outcome.story("temp") == ".".repeat(30) and outcome.story("scope") == ".".repeat(30)
+}
+
 // Every sample is one that its device sent, in order, and none that arrived is missing.
 fn Outcome.expect_true_samples(self, given: Table, stopped_at: Duration) {
   for device in given.devices {
