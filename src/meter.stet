@@ -1,17 +1,30 @@
 // Shares out the current slot's bytes and time among the polls that are planned for it.
-import ./plan { Elapsed, Plan }
+import ./plan { Elapsed, Load, Plan, has_time, leaves }
 
 pub type Meter {
   pub readonly planned: Plan,
   pub readonly slot: Size,
-  pub readonly waiting: Size,      // the planned bytes that haven't asked for a turn yet
+  pub readonly waiting: Load,      // the planned polls that haven't asked for a turn yet
   pub readonly on_wire: Size = 0,  // the bytes of the turn that's under way
   pub readonly charged: Size = 0,  // the bytes of the turns that have ended
 }
-  claim @waiting + @on_wire + @charged <= @planned.bus.budget
+  claim @waiting.bytes + @on_wire + @charged <= @planned.bus.budget
+
+// Whether, from `now`, there's time for the bytes of each poll that `slot` still has, and for each
+// to wait `to_answer` microseconds. As a slot begins, that's so of its time to answer.
+spec fn Meter.can_give(self, slot: Int, now: Duration, to_answer: Int) -> Bool {
+  bus = @planned.bus
+  time_left = (slot + 1) * bus.slot.micros() - now.micros()
+  left = if slot == @slot { @waiting } else { @planned.load(slot) }
+  slot >= @slot
+    and 0 <= time_left <= bus.slot.micros()
+    and has_time(bus, time_left, left.bytes, left.polls, to_answer)
+}
 
 pub fn Meter.new(take planned: Plan) -> Meter {
-  waiting = planned.load(0).bytes
+  claim result.slot == 0 and result.waiting == planned.load(0)
+
+  waiting = planned.load(0)
   Meter { planned, slot: 0, waiting }
 }
 
@@ -33,18 +46,26 @@ pub fn Meter.begin_turn(edit self, slot: Size, bytes: u32, now: Elapsed) -> Dura
       and end - now > @planned.bus.wire_time(bytes)
   }
 
-  length = @planned.bus.slot.micros()
-  if slot < @slot or now.micros() / length != slot { return none }
-  if slot > @slot {
-    (@slot, @waiting, @charged) = (slot, @planned.load(slot).bytes, 0)
+  // While the slot can give every poll some time to answer, this one gets it on top of its bytes'
+  // time, to the microsecond. Even if it's silent, the slot can still give that to the rest.
+  claim every to_answer: Int {
+    if to_answer > 1 and (old self).can_give(slot, now, to_answer) {
+      result is some(end)
+        and has_time(@planned.bus, (end - now).micros() + 1, bytes, 1, to_answer)
+        and @can_give(slot, end, to_answer)
+    }
   }
 
-  if bytes > @waiting {
+  length = @planned.bus.slot.micros()
+  if slot < @slot or now.micros() / length != slot { return none }
+  if slot > @slot { (@slot, @waiting, @charged) = (slot, @planned.load(slot), 0) }
+
+  if bytes > @waiting.bytes or @waiting.polls == 0 {
     panic("a device asks once in each of its slots, and in no other")
   }
 
-  turn = share(length - now.micros() % length, bytes, @waiting) * 1us
-  @waiting -= bytes
+  turn = share(length - now.micros() % length, bytes, @waiting.bytes) * 1us
+  @waiting = Load { bytes: @waiting.bytes - bytes, polls: @waiting.polls - 1 }
   if turn <= @planned.bus.wire_time(bytes) { return none }
   @on_wire = bytes
   now + turn
@@ -53,6 +74,7 @@ pub fn Meter.begin_turn(edit self, slot: Size, bytes: u32, now: Elapsed) -> Dura
 // Ends the turn. A poll that got no reply is charged in full, since the bus was kept free for it.
 pub fn Meter.charge(edit self) {
   claim @charged == old @charged + old @on_wire and @on_wire == 0 and @slot == old @slot
+  claim @waiting == old @waiting and @planned == old @planned
 
   (@charged, @on_wire) = (@charged + @on_wire, 0)
 }

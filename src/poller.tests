@@ -1,6 +1,7 @@
 import sim
 import system { FakeLog }
 import ./bench { Answer, Bench, FakeLine, Silence, Wire }
+import ./dry_run
 import ./planner
 import ./rig { Event, State }
 import ./slot_table { Table }
@@ -117,14 +118,13 @@ fn Outcome.expect_true_samples(self, given: Table, stopped_at: Duration) {
 
 type Slots = Int where 1 <= it <= 4
 type Millis = Int where 0 <= it <= 1500
-type ReplySize = Int where 1 <= it <= 30
+type ReplySize = Int where 1 <= it <= 500
 type Habit = answers | pauses(from: Millis, length: Millis) | is_dead
 data Instrument { period: Slots, spare: Slots, reply_size: ReplySize, habit: Habit }
 type Instruments = List<Instrument> where 1 <= it.size <= 6
 
-test "on any bus, samples stay fresh and silent devices are flagged in time" (
-  instruments: Instruments,
-) {
+// Returns the instruments' lines of a table with 100 ms slots, and when they're silent.
+fn describe(instruments: [Instrument]) -> (Text, List<Silence>) {
   var text = "", silences = List<Silence>()
   for i, one in instruments {
     text.add("device d{i} address={i} reply={one.reply_size} ")
@@ -137,6 +137,13 @@ test "on any bus, samples stay fresh and silent devices are flagged in time" (
     }
   }
 
+  (text, silences)
+}
+
+test "on any bus, samples stay fresh and silent devices are flagged in time" (
+  instruments: Instruments,
+) {
+  (text, silences) = describe(instruments)
   given = tightest_table(text)
   outcome = poll_for(2s, given, silences, turnaround: 1ms)
   outcome.expect_true_samples(given, 2s)
@@ -145,13 +152,54 @@ test "on any bus, samples stay fresh and silent devices are flagged in time" (
 
 // Gives the devices the least budget that's accepted, and a line on which that takes half a slot.
 fn tightest_table(devices: Str) -> Table {
-  for budget in 11..=240 {
-    given = slot_table.parse("slot 100ms\nbudget {budget}\nbaud {budget * 200}\n{devices}")
-    _ = planner.make_plan(given, effort: 0) catch _ { continue }
-    return given
+  budgets = List.filled_by(6 * 510, i => 11 + i)
+  least = budgets.partition_point(budget => {
+    _ = planner.make_plan(half_idle_table(devices, budget), effort: 0) catch _ { return true }
+    false
+  })
+
+  half_idle_table(devices, budgets[least])
+}
+
+fn half_idle_table(devices: Str, budget: Int) -> Table {
+  slot_table.parse("slot 100ms\nbudget {budget}\nbaud {budget * 200}\n{devices}")
+}
+
+// The least of any slot's length, less the time of its bytes, for each of its polls.
+fn time_to_answer(planned: Plan) -> Duration {
+  var least = forever
+  for slot in 0..planned.cycle {
+    due = planned.entries.filter(entry => slot % entry.gap == entry.first)
+    if due.is_empty() { continue }
+    bits = 10 * due.sum(entry => entry.device.reply_size + 10)
+    least =
+      min(least, (planned.bus.slot * planned.bus.baud - 1s * bits) / planned.bus.baud / due.size)
   }
 
-  panic("240 bytes is enough for all six at once")
+  least
+}
+
+type IdleMillis = Int where 0 <= it <= 90
+
+test "a device that takes all of its time to answer is heard, beside any others" (
+  instruments: Instruments,
+  idle: IdleMillis,
+) {
+  // If they were all in one slot, this line would leave them 1 ms each and `idle` to share.
+  budget = instruments.sum(one => one.reply_size + 10)
+  baud = (budget * 10 * 1000).ceil_div(100 - instruments.size - idle)
+  (text, silences) = describe(instruments)
+  given = slot_table.parse("slot 100ms\nbudget {budget}\nbaud {baud}\n{text}")
+  planned = planner.make_plan(given)
+  turnaround = time_to_answer(planned)
+
+  var printed = List<u8>()
+  dry_run.print(planned, piece => printed.extend(piece))
+  expect printed.ends_with("Each device has {turnaround.ms()}ms to answer.\n")
+
+  outcome = poll_for(1200ms, given, silences, turnaround)
+  outcome.expect_true_samples(given, 1200ms)
+  expect not Log.lines.any(line => line.contains("missed"))
 }
 
 test "in any order of tasks, dead devices take no time from the one that answers" {
