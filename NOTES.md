@@ -19,8 +19,9 @@
 2. If my table is refused for its load, I'm told a slot that really is over the budget or leaves
    less than 1 ms to answer.
 3. Every device in an accepted table has a slot in each of its periods.
-4. While a device answers, its newest sample is never older than its deadline, whichever other
-   devices have gone silent.
+4. On a machine that keeps time, a device that answers within the time that the dry run prints has
+   every answer logged and is never flagged stale, whatever the other devices' sizes, and whichever
+   of them are silent.
 5. A silent device is flagged no later than one slot after its deadline passes, and never before.
 6. Every sample in my log is what that device sent for that poll, and a normal stop loses none.
 7. A dry run never touches the bus.
@@ -34,6 +35,8 @@
 - Slots are numbered from 0. A refusal is about the layout that came closest to the budget. It names
   the fullest slot if that's over the budget, and otherwise the one with the least time to answer.
 - The order of the polls within a slot isn't fixed.
+- The polls that are left in a slot share equally the time that a quick answer leaves over, and the
+  time that a late machine loses. A poll that's left no time to answer is missed.
 - Until a device's first sample, its deadline counts from the start of the run.
 - A stale device is still polled, and its next fresh sample clears the flag. Until then its timeouts
   are only reported with `--verbose`. Stale devices don't change the exit code.

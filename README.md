@@ -31,9 +31,17 @@ needs that, or if the table fits no other way, and the dry run shows how often.
     request:  A5 address sequence crc crc
     reply:    5A address sequence data... crc crc
 
-The checksum is CRC-16/MODBUS, low byte first. The bus carries one exchange at a time, and the polls
-in a slot share its time by their bytes. So a poll can count on about `slot × its bytes / budget`,
-which has to cover the device's and the adapter's delays as well as the bytes themselves.
+The checksum is CRC-16/MODBUS, low byte first. The bus carries one exchange at a time.
+
+A slot's *time to answer* is its length, less the time that its planned bytes take on the line,
+divided by the number of its polls. Each poll is given the time of its own bytes and at least that
+long to answer. A table is refused unless the planner finds a layout in which every slot is within
+the budget and leaves 1 ms or more to answer. The dry run ends with the least of any slot:
+
+    Each device has 20ms to answer.
+
+That time has to cover the delays of the instrument, the adapter and the machine. A slower
+instrument may go stale.
 
 ## What it writes
 

@@ -89,3 +89,24 @@ pub FakeLine is Line {
     if Timer.sleep(Bench.time_to_input()) is :woke { :ready } else { :canceled }
   }
 }
+
+// A test's waits are rounded up to whole milliseconds, where a real one is good to the microsecond.
+// This clock and timer run a thousand times slower than the test's, so nothing is rounded.
+pub const slowdown = 1000
+
+pub data FineTime { start: MonotonicTime, began: Moment }
+
+pub fn FineTime.new() -> FineTime { FineTime { start: Clock.monotonic(), began: Clock.now() } }
+
+fn FineTime.elapsed(self) -> Duration { (Clock.monotonic() - @start) / slowdown }
+
+pub FineTime is Clock {
+  fn now(self) -> Moment { @began + @elapsed() }
+  fn monotonic(self) -> MonotonicTime { @start + @elapsed() }
+  fn monotonic_micros(self) -> Int { @elapsed().micros() }
+}
+
+pub FineTime is Timer {
+  fn sleep(self, time: Duration) -> Timer.sleep { Timer.sleep(time * slowdown) }
+  fn block_core(self, time: Duration) { Timer.block_core(time * slowdown) }
+}

@@ -1,5 +1,6 @@
 // Shares out the current slot's bytes and time among the polls that are planned for it.
-import ./plan { Elapsed, Load, Plan, has_time, leaves }
+import ./plan { Elapsed, Load, Plan, has_time }
+import ./slot_table { Bus }
 
 pub type Meter {
   pub readonly planned: Plan,
@@ -10,12 +11,16 @@ pub type Meter {
 }
   claim @waiting.bytes + @on_wire + @charged <= @planned.bus.budget
 
+spec fn Meter.waiting_in(self, slot: Size) -> Load {
+  if slot == @slot { @waiting } else { @planned.load(slot) }
+}
+
 // Whether, from `now`, there's time for the bytes of each poll that `slot` still has, and for each
 // to wait `to_answer` microseconds. As a slot begins, that's so of its time to answer.
-spec fn Meter.can_give(self, slot: Int, now: Duration, to_answer: Int) -> Bool {
+spec fn Meter.can_give(self, slot: Size, now: Duration, to_answer: Int) -> Bool {
   bus = @planned.bus
   time_left = (slot + 1) * bus.slot.micros() - now.micros()
-  left = if slot == @slot { @waiting } else { @planned.load(slot) }
+  left = @waiting_in(slot)
   slot >= @slot
     and 0 <= time_left <= bus.slot.micros()
     and has_time(bus, time_left, left.bytes, left.polls, to_answer)
@@ -49,7 +54,9 @@ pub fn Meter.begin_turn(edit self, slot: Size, bytes: u32, now: Elapsed) -> Dura
   // While the slot can give every poll some time to answer, this one gets it on top of its bytes'
   // time, to the microsecond. Even if it's silent, the slot can still give that to the rest.
   claim every to_answer: Int {
-    if to_answer > 1 and (old self).can_give(slot, now, to_answer) {
+    if (old self).waiting_in(slot).polls > 0
+        and to_answer > 1
+        and (old self).can_give(slot, now, to_answer) {
       result is some(end)
         and has_time(@planned.bus, (end - now).micros() + 1, bytes, 1, to_answer)
         and @can_give(slot, end, to_answer)
@@ -64,7 +71,7 @@ pub fn Meter.begin_turn(edit self, slot: Size, bytes: u32, now: Elapsed) -> Dura
     panic("a device asks once in each of its slots, and in no other")
   }
 
-  turn = share(length - now.micros() % length, bytes, @waiting.bytes) * 1us
+  turn = share(@planned.bus, (length - now.micros() % length) * 1us, bytes, @waiting)
   @waiting = Load { bytes: @waiting.bytes - bytes, polls: @waiting.polls - 1 }
   if turn <= @planned.bus.wire_time(bytes) { return none }
   @on_wire = bytes
@@ -79,13 +86,32 @@ pub fn Meter.charge(edit self) {
   (@charged, @on_wire) = (@charged + @on_wire, 0)
 }
 
-// A poll's part of the microseconds that are left in the slot. `waiting` includes its own bytes.
-fn share(time_left: Size, bytes: u32, waiting: Size) -> Int {
-  require 0 < bytes <= waiting
+// A poll's part of the time that's left in the slot: the time of its own bytes, and as long to
+// answer as each of the others. `waiting` includes this poll.
+fn share(bus: Bus, time_left: Duration, bytes: u32, waiting: Load) -> Duration {
+  require 0 < bytes <= waiting.bytes <= bus.budget, waiting.polls > 0, 0s <= time_left <= bus.slot
 
-  // Even if its device is silent, the polls after it have no less time for each byte.
-  claim 0 <= result <= time_left
-  claim (time_left - result) * waiting >= time_left * (waiting - bytes)
+  claim result <= time_left or result <= bus.wire_time(bytes)
+  claim every to_answer: Int {
+    if to_answer > 1
+        and has_time(bus, time_left.micros(), waiting.bytes, waiting.polls, to_answer) {
+      bus.wire_time(bytes) < result <= time_left
+        and has_time(bus, result.micros() + 1, bytes, 1, to_answer)
+        and has_time(
+          bus,
+          (time_left - result).micros(),
+          waiting.bytes - bytes,
+          waiting.polls - 1,
+          to_answer,
+        )
+    }
+  }
 
-  time_left * bytes / waiting
+  // If each poll's bytes were rounded up separately, the slot's last poll would pay for it.
+  for_all = bus.wire_time(u32(waiting.bytes))
+  for_others = bus.wire_time(u32(waiting.bytes - bytes))
+  to_wait = waiting.time_to_answer(bus, time_left)
+  prove bus.wire_time(bytes) - 1us <= for_all - for_others <= bus.wire_time(bytes)
+  prove to_wait <= 0s or to_wait.micros() * waiting.polls <= (time_left - for_all).micros()
+  for_all - for_others + to_wait
 }

@@ -20,27 +20,34 @@ fn Meter.poll(edit self, slot: Size, bytes: u32, now: Duration) -> Duration? {
   end
 }
 
-test "silent devices share the slot by their bytes, in any order" {
+test "silent devices each get their bytes' time and a third of the rest, in any order" {
   var meter = full_meter()
-  expect meter.poll(0, 20, 0ms) == 20ms
-  expect meter.poll(0, 30, 20ms) == 50ms
-  expect meter.poll(0, 50, 50ms) == 100ms
+  expect meter.poll(0, 20, 0ms) == 26_666us
+  expect meter.poll(0, 30, 26_666us) == 58_333us
+  expect meter.poll(0, 50, 58_333us) == 100ms
   expect meter.charged == 100
-  expect meter.poll(1, 50, 100ms) == 150ms
-  expect meter.poll(1, 20, 150ms) == 170ms
+  expect meter.poll(1, 50, 100ms) == 141_666us
+  expect meter.poll(1, 20, 141_666us) == 168_333us
   expect meter.charged == 70
 }
 
 test "a quick reply leaves more time for the others" {
   var meter = full_meter()
-  expect meter.poll(0, 50, 0ms) == 50ms
-  expect meter.poll(0, 20, 30ms) == 58ms
+  expect meter.poll(0, 50, 0ms) == 41_666us
+  expect meter.poll(0, 20, 30ms) == 62_500us
+}
+
+test "a late start costs each of the slot's polls the same" {
+  var meter = full_meter()
+  expect meter.poll(0, 20, 20ms) == 40ms
+  expect meter.poll(0, 30, 40ms) == 65ms
+  expect meter.poll(0, 50, 65ms) == 100ms
 }
 
 test "a poll that's too late gives up its share, and isn't charged" {
   var meter = full_meter()
   expect meter.poll(0, 50, 50ms) is none
-  expect meter.poll(0, 20, 50ms) == 70ms
+  expect meter.poll(0, 20, 50ms) == 72_500us
   expect meter.charged == 20
 }
 

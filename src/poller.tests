@@ -1,6 +1,6 @@
 import sim
 import system { FakeLog }
-import ./bench { Answer, Bench, FakeLine, Silence, Wire }
+import ./bench { Answer, Bench, FakeLine, FineTime, Silence, Wire, slowdown }
 import ./dry_run
 import ./planner
 import ./rig { Event, State }
@@ -51,12 +51,13 @@ fn poll_for(
   sim.set_max_delay(0ms)
   planned = planner.make_plan(given)
   start = Clock.monotonic()
-  with Rig = State.new(planned, start),
+  with Clock, Timer = FineTime.new(),
+      Rig = State.new(planned, start),
       Bench = Wire.new(given, start, silences, turnaround),
       Line = FakeLine {} {
     always(
       () => is_within_budget(given) and Bench.collisions() == 0 and is_on_time(given, silences),
-      () => tasks.limit_waits(time, () => run(planned)),
+      () => tasks.limit_waits(time * slowdown, () => run(planned)),
     )
     Outcome { events: Rig.take_events(), answers: Bench.answers() }
   }
@@ -81,7 +82,7 @@ test "a device that goes silent is flagged, and cleared when it answers again" {
   expect outcome.story("c") == "....." and outcome.story("d") == "....."
   expect Log.lines.has(`debug: poll device="b" slot=0 slot_bytes=50`)
   expect Log.lines.filter(line => not line.starts_with("debug")) == [
-    `warn: timeout device="a" slot=3 slot_bytes=20`,
+    `warn: timeout device="a" slot=3 slot_bytes=70`,
     `error: stale device="a" deadline=200ms`,
     `info: recovered device="a"`,
   ]
