@@ -110,3 +110,11 @@ pub FineTime is Timer {
   fn sleep(self, time: Duration) -> Timer.sleep { Timer.sleep(time * slowdown) }
   fn block_core(self, time: Duration) { Timer.block_core(time * slowdown) }
 }
+
+// Overshoots each wait by a thousandth, as Linux may on an idle machine.
+pub data LinuxTimer {}
+
+pub LinuxTimer is Timer {
+  fn sleep(self, time: Duration) -> Timer.sleep { Timer.sleep(time + time / 1000) }
+  fn block_core(self, time: Duration) { Timer.block_core(time) }
+}

@@ -1,6 +1,6 @@
 import sim
 import system { FakeLog }
-import ./bench { Answer, Bench, FakeLine, FineTime, Silence, Wire, slowdown }
+import ./bench { Answer, Bench, FakeLine, FineTime, LinuxTimer, Silence, Wire, slowdown }
 import ./dry_run
 import ./planner
 import ./rig { Event, State }
@@ -57,7 +57,7 @@ fn poll_for(
       Line = FakeLine {} {
     always(
       () => is_within_budget(given) and Bench.collisions() == 0 and is_on_time(given, silences),
-      () => tasks.limit_waits(time * slowdown, () => run(planned)),
+      () => with Timer = LinuxTimer {} { tasks.limit_waits(time * slowdown, () => run(planned)) },
     )
     Outcome { events: Rig.take_events(), answers: Bench.answers() }
   }
@@ -98,6 +98,18 @@ test "a small instrument beside a large one gets all of its samples" {
     """
   outcome = poll_for(2999ms, slot_table.parse(text), [], turnaround: 3ms)
   expect outcome.story("temp") == ".".repeat(30) and outcome.story("scope") == ".".repeat(30)
+}
+
+test "a long wait for a silent device takes no time from the next one" {
+  text = """
+    slot 2s
+    budget 1919
+    baud 9600
+    device scope address=1 period=2s reply=1890 deadline=4s
+    device temp  address=2 period=2s reply=2    deadline=4s
+    """
+  outcome = poll_for(2s, slot_table.parse(text), [Silence { address: 1 }], turnaround: 4ms)
+  expect outcome.story("temp") == "."
 }
 
 // Every sample is one that its device sent, in order, and none that arrived is missing.
