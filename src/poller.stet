@@ -77,13 +77,15 @@ fn sleep_until(elapsed: Duration) -> Bool {
   while not tasks.is_canceled() {
     left = elapsed - Rig.now().elapsed
     if left <= 0s { return true }
-
-    // Linux may overshoot by a thousandth of a wait, which for a slow device is more than its slot.
-    _ = Timer.sleep(left - left / 100)
+    sleep_most_of(left)
   }
 
   false
 }
+
+// Linux may overshoot by a thousandth of a wait, which for a long one is more than the next poll
+// has to answer. So this wakes a little early, and its caller waits again for the rest.
+fn sleep_most_of(time: Duration) { _ = Timer.sleep(time - time / 100) }
 
 fn take_turn(entry: Entry, device: Int, slot: Size, poll: Poll) {
   // Nothing is sent without a turn, and a turn sends one request.
@@ -146,6 +148,6 @@ fn exchange(poll: Poll, end: Duration) -> List<u8>? {
     if poll.find_reply(received) is some(reading) { return reading }
     if left <= 0s or tasks.is_canceled() { return none }
     poll.drop_searched(edit received)
-    _ = tasks.race(() => Line.wait_for_input(), () => Timer.sleep(left))
+    _ = tasks.race(() => Line.wait_for_input(), () => sleep_most_of(left))
   }
 }
