@@ -13,6 +13,7 @@ write_table() {
 write_table 200 'i == 0 ? 100000 : 100' > table
 "$PROGRAM" table --dry-run > out
 grep -q 'repeats every 100,000 slots' out
+grep -q '^Each device has 3ms to answer' out
 awk '$3 ~ /%$/ { slots++; if ($2 > 200) over = 1 } END { exit over || slots != 100000 }' out
 
 write_table 60 '20 + i' > table
@@ -20,3 +21,9 @@ code=0
 "$PROGRAM" table --dry-run > out 2> err || code=$?
 test "$code" = 1
 grep -q '^buspoll: slot [0-9]* overflows' err
+
+write_table 9000 'i == 0 ? 100000 : 20' > table
+code=0
+"$PROGRAM" table --dry-run > out 2> err || code=$?
+test "$code" = 1
+grep -q '^buspoll: slot [0-9]* overflows: it leaves less than 1ms each' err

@@ -8,6 +8,7 @@ import select
 import signal
 import subprocess
 import sys
+import time
 from datetime import datetime
 
 sys.dont_write_bytecode = True
@@ -77,6 +78,29 @@ def a_device_goes_silent_and_recovers():
     assert 1000 <= round(1000 * (seconds(flow[flag]) - seconds(flow[flag - 1]))) <= 1400
 
 
+def a_small_instrument_has_as_long_to_answer_as_a_large_one():
+    table = """
+slot 400ms
+budget 1000
+baud 115200
+device temp  address=1 period=400ms reply=2   deadline=800ms
+device scope address=2 period=400ms reply=500 deadline=800ms
+"""
+    rig, master = start("slow.csv", "--for", "1.55s", table=table)
+    answer = rig.answer
+
+    def answer_slowly(request):
+        time.sleep(0.03)
+        answer(request)
+
+    rig.answer = answer_slowly
+    wait_for_first_poll(rig)
+    rig.serve(1.6)
+    assert finish(master) == ""
+    for device, sent in rig.sent.items():
+        assert samples_in("slow.csv", device) == sent and len(sent) == 4, device
+
+
 def a_signal_loses_no_sample():
     for kind in signal.SIGINT, signal.SIGTERM:
         rig, master = start(f"{kind.name}.csv")
@@ -118,6 +142,7 @@ def every_address_is_polled_though_nobody_reads_the_output():
 
 
 a_device_goes_silent_and_recovers()
+a_small_instrument_has_as_long_to_answer_as_a_large_one()
 a_signal_loses_no_sample()
 an_unplugged_bus_ends_the_run()
 a_run_that_cannot_begin_sends_nothing()
