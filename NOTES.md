@@ -1,17 +1,7 @@
 # Notes
 
 ## Open questions
-- **What does the rig's bus speak?** The spec says only that it's of the rig's own design. This
-  program assumes a half-duplex line, with one request and one reply at a time, in frames of its
-  own (README.md). If the rig's differ, change src/frame.stet, and the ten bytes in src/plan.stet's
-  `bytes_in`.
-- **Does the budget count only replies?** Here it counts every byte on the wire: the request, the
-  reply and their framing. That's the safer reading of "no slot exceeds the bus bandwidth".
-- **May a device be polled more often than its period?** Here it may, since the spec asks for "at
-  least one slot" in each. That happens when its deadline needs it, or when the table fits no other
-  way.
-- **May the table have more than the spec lists?** Here it also needs the slot's length, the line's
-  speed and each device's address, since the bus can't be driven without them.
+None.
 
 ## What must always hold
 1. No slot carries more bytes than my budget, in the plan or on the wire, and no slot of a plan

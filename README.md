@@ -56,21 +56,27 @@ output gets a JSON record for each timeout, missed poll, stale device and recove
 ## What's proved and what's tested
 
 Each plan is checked before it's used, and it's proved that in a plan that passes:
-- No slot is over the budget, however long the run.
+- No slot is over the budget or leaves less than 1 ms to answer, however long the run.
 - One of each device's slots begins in every stretch of time as long as its period.
 - A sample that's asked for in one of a device's slots is within its deadline until the next ends.
 
 These are proved too:
-- The slot that a refusal names is over the budget in the layout that was checked.
+- The slot that a refusal names is over the budget, or leaves less than 1 ms to answer, in the
+  layout that was checked.
 - A request is sent only after a turn is granted. A turn lies within its slot, and the turns of a
   slot never add up to more than the budget.
+- If a slot's first turn begins with the slot, and each other by the time that the last was to end,
+  every turn is as long as its bytes' time and the slot's time to answer, to within a microsecond.
 - A look at a device's deadline flags it if its newest sample is too old, and not otherwise.
 - A dry run doesn't open the bus or write a file.
 
 The rest is only tested, in simulation and on a pseudo-terminal, and not on real hardware:
-- The bytes on the wire stay within the budget, an answering device stays fresh, and a silent one is
-  flagged within a slot of its deadline. The last two need a machine that keeps time. If it stalls,
-  the polls that it missed are reported, and the devices that went stale are flagged.
+- The bytes on the wire stay within the budget.
+- A device that answers within the time that the dry run prints has every answer logged and stays
+  fresh, and a silent one is flagged within a slot of its deadline. These need a machine that keeps
+  time. If it stalls, the polls that it missed are reported, and the devices that went stale are
+  flagged.
 - The planner finds a plan. Its search is limited, so it can refuse a large, nearly full table that
   some other layout would fit.
-- Reading the table and the frames, and writing the log, which loses no sample at a normal stop.
+- Printing the plan, reading the table and the frames, and writing the log, which loses no sample at
+  a normal stop.
