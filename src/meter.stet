@@ -51,6 +51,12 @@ pub fn Meter.begin_turn(edit self, slot: Size, bytes: u32, now: Elapsed) -> Dura
       and end - now > @planned.bus.wire_time(bytes)
   }
 
+  // A turn takes just its own poll from those that are waiting.
+  claim if result is not none {
+    @waiting.bytes == (old self).waiting_in(slot).bytes - bytes
+      and @waiting.polls == (old self).waiting_in(slot).polls - 1
+  }
+
   // While the slot can give every poll some time to answer, this one gets it on top of its bytes'
   // time, to the microsecond. Even if it's silent, the slot can still give that to the rest.
   claim every to_answer: Int {
@@ -66,7 +72,6 @@ pub fn Meter.begin_turn(edit self, slot: Size, bytes: u32, now: Elapsed) -> Dura
   length = @planned.bus.slot.micros()
   if slot < @slot or now.micros() / length != slot { return none }
   if slot > @slot { (@slot, @waiting, @charged) = (slot, @planned.load(slot), 0) }
-
   if bytes > @waiting.bytes or @waiting.polls == 0 {
     panic("a device asks once in each of its slots, and in no other")
   }
