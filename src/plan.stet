@@ -52,6 +52,18 @@ pub spec fn polls_in(entries: [Entry], slot: Int) -> Int {
   entries.count(entry => slot % entry.gap == entry.first)
 }
 
+// The names of the slot's devices, in the order of the entries.
+pub spec fn names_in(entries: [Entry], slot: Int) -> [Text] {
+  entries.filter(entry => slot % entry.gap == entry.first).map(entry => entry.device.name)
+}
+
+// Whether the entries are the table's devices, in its order, each polled as often as it has to be.
+pub spec fn is_layout_of(entries: [Entry], given: Table) -> Bool {
+  entries.size == given.devices.size and every i in 0..entries.size {
+    entries[i].device == given.devices[i] and is_often_enough(entries[i], given.bus)
+  }
+}
+
 // Whether `time` is enough for the bytes, at ten bits each, and for each of the polls to wait
 // `to_answer` for its device. Times are in microseconds, and nothing is rounded.
 pub spec fn has_time(bus: Bus, time: Int, bytes: Int, polls: Int, to_answer: Int) -> Bool {
@@ -130,9 +142,16 @@ pub spec fn Overflow.is_real(self, bus: Bus) -> Bool {
   @bytes > bus.budget or not has_time(bus, bus.slot.micros(), @bytes, @names.size, 1000)
 }
 
+// Whether it gives its slot's own bytes and devices in that layout, and the bus's own budget.
+pub spec fn Overflow.describes(self, bus: Bus, entries: [Entry]) -> Bool {
+  @bytes == bytes_in(entries, @slot)
+    and @names == names_in(entries, @slot)
+    and @names.size == polls_in(entries, @slot)
+    and @budget == bus.budget
+}
+
 fn overflow_at(bus: Bus, entries: [Entry], slot: Size) -> Overflow {
-  claim result.slot == slot and result.budget == bus.budget
-  claim result.bytes == bytes_in(entries, slot) and result.names.size == polls_in(entries, slot)
+  claim result.slot == slot and result.describes(bus, entries)
 
   names = entries.filter(entry => entry.is_due(slot)).map(entry => entry.device.name)
   Overflow { slot, bytes: load_of(entries, slot).bytes, budget: bus.budget, names }
@@ -153,16 +172,24 @@ pub fn check(given: Table, entries: [Entry], cycle: SlotCount) -> Plan {
 
   claim if succeeds { result.bus == given.bus and result.entries == entries }
   claim if fails Overflow(overflow) {
-    overflow.bytes == bytes_in(entries, overflow.slot)
-      and overflow.names.size == polls_in(entries, overflow.slot)
-      and overflow.budget == given.bus.budget
+    is_layout_of(entries, given)
+      and overflow.slot < cycle
+      and overflow.describes(given.bus, entries)
       and overflow.is_real(given.bus)
+  }
+
+  // If any slot is over the budget, the refusal names the fullest.
+  claim if fails Overflow(overflow) {
+    every slot in 0..cycle {
+      bytes_in(entries, slot) <= max(overflow.bytes, given.bus.budget)
+    }
   }
 
   bus = given.bus
   var fullest: Size = 0, bytes = 0, tightest: Size = 0, least_time = forever
   for slot in 0..cycle {
     invariant every done in 0..slot { bytes_in(entries, done) <= bytes }
+    invariant bytes == 0 or (bytes == bytes_in(entries, fullest) and fullest < cycle)
     invariant if least_time < min_time_to_answer {
       not leaves(bus, entries, tightest, 1000) and tightest < cycle
     } else {
@@ -177,6 +204,7 @@ pub fn check(given: Table, entries: [Entry], cycle: SlotCount) -> Plan {
     if time < least_time { (tightest, least_time) = (slot, time) }
   }
 
+  prove every slot in 0..cycle { bytes_in(entries, slot) <= bytes }
   if bytes > bus.budget { fail overflow_at(bus, entries, fullest) }
   if least_time < min_time_to_answer { fail overflow_at(bus, entries, tightest) }
   Plan { bus, entries, cycle }

@@ -16,6 +16,13 @@ pub fn make_plan(given: Table, effort: Int = 10_000_000) -> Plan {
 
   claim if fails plan.Overflow(overflow) { overflow.is_real(given.bus) }
 
+  // A refusal lists the devices of its slot, in a layout of this table and in the table's order.
+  claim if fails plan.Overflow(overflow) {
+    any entries: List<Entry> {
+      plan.is_layout_of(entries, given) and overflow.describes(given.bus, entries)
+    }
+  }
+
   longest =
     given.devices.map(device => SlotCount(min(plan.longest_gap(device, given.bus), max_cycle)))
   layout = best_layout(given, longest, effort)

@@ -140,7 +140,9 @@ test "a table gets a plan that keeps the rules, or is told of an overflow" (
 
   given = Table { bus: Bus { slot: 10ms, budget, baud }, devices }
   made = make_plan(given, effort: 10_000) catch e {
-    named = e.names.map(name => Int(wishes[name.to_int() else panic("a number")].bytes))
+    positions = e.names.map(name => name.to_int() else panic("a number"))
+    expect positions == List.filled_by(wishes.size, i => i).filter(i => positions.has(i))
+    named = positions.map(i => Int(wishes[i].bytes))
     expect e.bytes == named.sum() and not is_allowed(named, budget, baud)
     return
   }
