@@ -26,7 +26,7 @@ pub fn make_plan(given: Table, effort: Int = 10_000_000) -> Plan {
   longest =
     given.devices.map(device => SlotCount(min(plan.longest_gap(device, given.bus), max_cycle)))
   layout = best_layout(given, longest, effort)
-  plan.check(given, layout.entries, layout.cycle)
+  plan.check(given, layout.entries, layout.cycle())
 }
 
 // Returns the first layout that fits, trying the gaps that were asked for before shorter ones. If
@@ -34,7 +34,8 @@ pub fn make_plan(given: Table, effort: Int = 10_000_000) -> Plan {
 fn best_layout(given: Table, longest: [SlotCount], effort: Int) -> Layout {
   var misses = List<Layout>()
   for gaps in [copy longest, round_gaps(longest), nested_gaps(longest)] {
-    empty = Layout.new(given, gaps) else continue
+    if cycle_of(gaps) is none { continue }
+    empty = Layout.new(given, gaps)
     for order in [empty.largest_first(), empty.fastest_first()] {
       layout = empty.spread(order)
       if layout.peak().fits(given.bus) { return layout }
@@ -51,9 +52,11 @@ fn best_layout(given: Table, longest: [SlotCount], effort: Int) -> Layout {
 // Returns how many slots pass before these gaps repeat, or none if that's too many.
 fn cycle_of(gaps: [SlotCount]) -> SlotCount? {
   var cycle: SlotCount = 1
-  for gap in gaps { cycle = try SlotCount.of(cycle / cycle.gcd(gap) * gap) }
+  for gap in gaps { cycle = try joint_cycle(cycle, gap) }
   cycle
 }
+
+fn joint_cycle(a: SlotCount, b: SlotCount) -> SlotCount? { SlotCount.of(a / a.gcd(b) * b) }
 
 // It's 2^6 * 3^2 * 5^3, so most of the numbers that people choose divide it.
 const round_cycle = 72_000
@@ -108,11 +111,10 @@ fn Need.fits(self, bus: Bus) -> Bool {
   @bytes <= bus.budget and @time <= bus.slot.micros() * bus.baud
 }
 
-// Entries whose gaps are settled, and what those that have been placed need of each slot.
-type Layout { bus: Bus, entries: List<Entry>, cycle: SlotCount, loads: List<Need> }
+// The entries, and what those that have been placed need of each slot until they repeat.
+type Layout { bus: Bus, entries: List<Entry>, loads: List<Need> = [Need {}] }
 
-fn Layout.new(given: Table, gaps: [SlotCount]) -> Layout? {
-  cycle = try cycle_of(gaps)
+fn Layout.new(given: Table, gaps: [SlotCount]) -> Layout {
   Layout {
     bus: given.bus,
     entries: List.filled_by(gaps.size, i => Entry {
@@ -120,33 +122,43 @@ fn Layout.new(given: Table, gaps: [SlotCount]) -> Layout? {
       gap: gaps[i],
       first: 0,
     }),
-    cycle,
-    loads: List.filled(cycle, Need {}),
   }
 }
+
+fn Layout.cycle(self) -> SlotCount { SlotCount(@loads.size) }
 
 fn Layout.bytes(self, index: Int) -> Int { frame.poll_bytes(@entries[index].device) }
 
 fn Layout.need(self, index: Int) -> Need { Need.of(@entries[index].device, @bus) }
 
 // For each first slot that the entry could have, returns the most that its slots would then need.
+// First slots that are `common` apart meet the same loads, so only the earliest is listed.
 fn Layout.peaks(self, index: Int) -> List<Need> {
-  (gap, need) = (@entries[index].gap, @need(index))
-  var peaks = List.filled(gap, Need {})
-  for slot, load in @loads { peaks[slot % gap].raise_to(load.plus(need)) }
+  (common, need) = (@entries[index].gap.gcd(@cycle()), @need(index))
+  var peaks = List.filled(common, Need {})
+  for slot, load in @loads { peaks[slot % common].raise_to(load.plus(need)) }
   peaks
 }
 
 fn Layout.place(edit self, index: Int, first: Int) {
+  cycle = @cycle()
+  longer = joint_cycle(cycle, @entries[index].gap) else panic("the gap was checked")
+  for slot in cycle..longer { @loads.push(@loads[slot - cycle]) }
   @entries[index].first = first
   @add_load(index, 1)
 }
 
-fn Layout.take_back(edit self, index: Int) { @add_load(index, -1) }
+// Undoes the latest `place`, before which the layout had that cycle.
+fn Layout.take_back(edit self, index: Int, cycle: SlotCount) {
+  @loads.truncate(cycle)
+  @add_load(index, -1)
+}
 
 fn Layout.add_load(edit self, index: Int, count: Int) {
   (entry, need) = (@entries[index], @need(index))
-  for slot in entry.first..@cycle by entry.gap { @loads[slot] = @loads[slot].plus(need, count) }
+  for slot in entry.first..@loads.size by entry.gap {
+    @loads[slot] = @loads[slot].plus(need, count)
+  }
 }
 
 // The most bytes and the most time that any slot needs.
@@ -182,13 +194,14 @@ type Search { layout: Layout, effort_left: Int }
 // Returns whether it placed all of these entries so that they fit.
 fn Search.place_all(edit self, waiting: [Int]) -> Bool {
   index = waiting.first() else return true
-  @effort_left -= @layout.cycle
+  cycle = @layout.cycle()
+  @effort_left -= cycle
   for first, peak in @layout.peaks(index) {
     if not peak.fits(@layout.bus) { continue }
     if @effort_left < 0 { return false }
     @layout.place(index, first)
     if @place_all(waiting[1..]) { return true }
-    @layout.take_back(index)
+    @layout.take_back(index, cycle)
   }
 
   false
