@@ -118,6 +118,24 @@ test "the least time to answer needn't be the fullest slot's" with scenarios {
   })
 }
 
+test "a device is polled early if the table fits no other way" with scenarios {
+  text = """
+    slot 50ms
+    budget 116
+    baud 115200
+    device a address=1 period=100ms reply=22 deadline=600ms
+    device b address=2 period=100ms reply=11 deadline=600ms
+    device c address=3 period=250ms reply=54 deadline=600ms
+    device d address=4 period=150ms reply=56 deadline=600ms
+    device e address=5 period=150ms reply=52 deadline=600ms
+    """
+  with_table(text, () => {
+    printed = run_command("rig --dry-run").stdout
+    expect printed.contains("\nc          64   250ms     600ms         150ms\n")
+    expect printed.contains("The fullest has 98 of 116 bytes.")
+  })
+}
+
 test "a table that doesn't fit is refused, with the slot that overflows" with scenarios {
   stderr = "buspoll: slot 0 overflows: it needs 74 bytes for strain, flow, and the budget is 60\n"
   with_table(three_devices.replace("40ms", "20ms"), () => {

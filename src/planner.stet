@@ -42,10 +42,13 @@ fn best_layout(given: Table, longest: [SlotCount], effort: Int) -> Layout {
       misses.push(layout)
     }
 
-    var search = Search { layout: empty, effort_left: effort }
+    var search = Search.at_gaps(given, gaps, effort)
     if search.place_all(empty.largest_first()) { return search.layout }
   }
 
+  // Fast devices have the fewest choices, so a dead end among them is found early.
+  var search = Search.up_to_gaps(given, longest, effort)
+  if search.place_all(search.layout.fastest_first()) { return search.layout }
   misses.min_by(layout => layout.peak().bytes) else panic("rounded gaps always have a layout")
 }
 
@@ -188,20 +191,41 @@ fn Layout.spread(self, order: [Int]) -> Layout {
   layout
 }
 
-// Tries every placement, for a tight table that spreading can't fit.
-type Search { layout: Layout, effort_left: Int }
+// Tries every placement, for a tight table that spreading can't fit. Each entry may have any gap
+// from its `longest` down to its `shortest`.
+type Search {
+  layout: Layout,
+  shortest: List<SlotCount>,
+  longest: List<SlotCount>,
+  effort_left: Int,
+}
+
+fn Search.at_gaps(given: Table, gaps: [SlotCount], effort: Int) -> Search {
+  Search { layout: Layout.new(given, gaps), shortest: gaps, longest: gaps, effort_left: effort }
+}
+
+// A gap that could be doubled needn't be tried, since the double uses only some of its slots.
+fn Search.up_to_gaps(given: Table, longest: [SlotCount], effort: Int) -> Search {
+  shortest = longest.map(limit => SlotCount(limit / 2 + 1))
+  Search { layout: Layout.new(given, longest), shortest, longest, effort_left: effort }
+}
 
 // Returns whether it placed all of these entries so that they fit.
 fn Search.place_all(edit self, waiting: [Int]) -> Bool {
   index = waiting.first() else return true
   cycle = @layout.cycle()
-  @effort_left -= cycle
-  for first, peak in @layout.peaks(index) {
-    if not peak.fits(@layout.bus) { continue }
+  for gap in reverse @shortest[index]..=@longest[index] {
+    @effort_left -= cycle
     if @effort_left < 0 { return false }
-    @layout.place(index, first)
-    if @place_all(waiting[1..]) { return true }
-    @layout.take_back(index, cycle)
+    if joint_cycle(cycle, gap) is none { continue }
+    @layout.entries[index] = Entry { ..@layout.entries[index], gap, first: 0 }
+    for first, peak in @layout.peaks(index) {
+      if not peak.fits(@layout.bus) { continue }
+      if @effort_left < 0 { return false }
+      @layout.place(index, first)
+      if @place_all(waiting[1..]) { return true }
+      @layout.take_back(index, cycle)
+    }
   }
 
   false

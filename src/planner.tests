@@ -1,3 +1,4 @@
+import random
 import ./slot_table { Bus, Device }
 
 // Each device is its period in slots and its bytes on the wire. No deadline is tight.
@@ -115,6 +116,59 @@ test "a small table is accepted at the least speed that its periods and budget a
   baud = 1000
     * counts.partition_point(kilobaud => not can_fit(devices, no_polls, budget, kilobaud * 1000))
   expect gaps_in(make_plan(table_of(budget, devices, baud))) == devices.map(device => device.0)
+}
+
+test "a table that fits is still accepted if one device asks for less" {
+  period = each(3..=12)
+  made = make_plan(table_of(116, [(2, 32), (2, 21), (period, 64), (3, 66), (3, 62)]))
+  if period == 5 { expect gaps_in(made) == [2, 2, 3, 3, 3] }
+}
+
+// The least budget that the planner accepts.
+fn least_budget(devices: [(Int, Int)]) -> Int {
+  1 + List.filled_by(devices.sum(device => device.1), i => i + 1).partition_point(budget => {
+    _ = make_plan(table_of(budget, devices)) catch _ { return true }
+    false
+  })
+}
+
+// Generated tables are mostly too small for their periods to clash, so these are drawn evenly.
+fn draw_devices(seed: Int, count: Int, max_period: Int) -> List<(Int, Int)> {
+  var rng = random.new(u64(seed))
+  List.filled_by(count, _ => (2 + rng.below(max_period - 1), 11 + rng.below(70)))
+}
+
+// Whether the devices fit at any gaps up to their periods, beside these bytes in sixty slots.
+fn can_fit_somehow(devices: [(Int, Int)], slots: [Int], budget: Int) -> Bool {
+  (period, bytes) = devices.first() else return true
+  for gap in 1..=period {
+    for first in 0..gap {
+      var next = copy slots
+      for slot in first..60 by gap { next[slot] += bytes }
+      if next.all(load => load <= budget) and can_fit_somehow(devices[1..], next, budget) {
+        return true
+      }
+    }
+  }
+
+  false
+}
+
+test "a small table is only refused if it fits at no gaps" {
+  devices = draw_devices(each(0..100), 7, max_period: 6).sorted()
+  least = least_budget(devices)
+  expect can_fit_somehow(devices, List.filled(60, 0), least)
+  expect not can_fit_somehow(devices, List.filled(60, 0), least - 1)
+}
+
+test "asking for any device less often never needs a larger budget" {
+  devices = draw_devices(each(0..40), 10, max_period: 10)
+  budget = least_budget(devices)
+  for i in 0..devices.size {
+    var slower = copy devices
+    slower[i].0 += 1
+    expect make_plan(table_of(budget, slower)) succeeds
+  }
 }
 
 type Tenths = Int where 10 <= it <= 99
