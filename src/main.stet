@@ -7,6 +7,7 @@ import sockets
 import system
 import tasks
 import ./dry_run
+import ./meter
 import ./plan { Plan }
 import ./planner
 import ./poller { Line }
@@ -39,6 +40,22 @@ table Cause | exit_code: u8 {
   not_begun | 2
   broken    | 3
 }
+
+// A run makes at most one plan, from the table that it read.
+claim before slot_table.parse(text) { io.read_text returned text }
+claim before planner.make_plan(given, _) { slot_table.parse returned given }
+claim before planner.make_plan(_, _) { planner.make_plan never called }
+
+// That's the plan that's printed, or that's metered and polled, on a line at its speed.
+claim before dry_run.print(printed, _) { planner.make_plan returned printed }
+claim before rig.State.new(metered, _) { planner.make_plan returned metered }
+claim before poller.run(polled) { rig.State.new(planned: polled) returned _ }
+claim before poller.run(polled) { serial_line.open(baud: polled.bus.baud) returned _ }
+
+// Nothing else plans, meters or sends.
+claim never uses plan.check except [planner.make_plan]
+claim never uses meter.Meter.new except [rig.State.new]
+claim never uses Line.send except [poller.run]
 
 type Failure { cause: Cause, message: Text }
 
