@@ -12,6 +12,13 @@ const not_a_port = "it isn't a serial port"
 
 // Opens the port for raw bytes: eight data bits, no parity, one stop bit and no flow control.
 pub fn open(path: Path, baud: Count) -> SerialLine {
+  // A port that's returned is reserved, and was set to that speed.
+  claim if succeeds {
+    Exec.control_line(what: :exclusive(true)) returned :done
+      and Exec.control_line(what: :speed(baud)) returned :done
+      and Exec.control_line(what: :exclusive(false)) never called
+  }
+
   connection = match Exec.open_stream(path, :both) {
     :ok(opened) => opened
     :failed(:invalid) => fail OpenFailure { message: not_a_port }

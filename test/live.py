@@ -2,12 +2,15 @@
 # Runs the built program against instruments on a pseudo-terminal. The slots are long, so that a
 # busy machine doesn't make it miss one.
 import csv
+import fcntl
 import json
 import os
 import select
 import signal
+import struct
 import subprocess
 import sys
+import termios
 import time
 from datetime import datetime
 
@@ -101,6 +104,31 @@ device scope address=2 period=400ms reply=500 deadline=800ms
         assert samples_in("slow.csv", device) == sent and len(sent) == 4, device
 
 
+def is_reserved(terminal):
+    # Root can open a reserved port, so this asks Linux for the flag.
+    tiocgexcl = 0x80045440
+    return any(fcntl.ioctl(terminal, tiocgexcl, bytes(4)))
+
+
+def the_port_is_reserved_and_set_up_before_the_first_poll():
+    unused = Instruments(TABLE)
+    assert not is_reserved(unused.far_end)
+    unused.unplug()
+
+    rig, master = start("port.csv")
+    wait_for_first_poll(rig)
+    assert is_reserved(rig.far_end)
+
+    # tcgetattr doesn't show a speed that was set as a number.
+    tcgets2 = 0x802C542A
+    modes = fcntl.ioctl(rig.far_end, tcgets2, bytes(44))
+    inputs, outputs, control, local, *speeds = struct.unpack("4I20x2I", modes)
+    assert (inputs, outputs, local, speeds) == (0, 0, 0, [115200, 115200])
+    assert control & (termios.CSTOPB | termios.CRTSCTS) == 0
+    master.terminate()
+    finish(master)
+
+
 def a_signal_loses_no_sample():
     for kind in signal.SIGINT, signal.SIGTERM:
         rig, master = start(f"{kind.name}.csv")
@@ -143,6 +171,7 @@ def every_address_is_polled_though_nobody_reads_the_output():
 
 a_device_goes_silent_and_recovers()
 a_small_instrument_has_as_long_to_answer_as_a_large_one()
+the_port_is_reserved_and_set_up_before_the_first_poll()
 a_signal_loses_no_sample()
 an_unplugged_bus_ends_the_run()
 a_run_that_cannot_begin_sends_nothing()
