@@ -9,7 +9,15 @@ pub data Silence { address: u8, from: Duration = 0s, until: Duration = forever }
 
 pub data Answer { address: u8, asked_at: Duration, arrives_at: Duration, reading: List<u8> }
 
-pub shared port Bench = Wire { put, take_input, time_to_input, answers, fullest_slot, collisions }
+pub shared port Bench = Wire {
+  put,
+  leave_input,
+  take_input,
+  time_to_input,
+  answers,
+  fullest_slot,
+  collisions,
+}
 
 pub type Wire {
   given: Table,
@@ -57,6 +65,9 @@ fn Wire.put(edit self, request: [u8]) {
   @in_flight.push_back((arrives_at, bytes))
   @answered.push(Answer { address, asked_at, arrives_at, reading })
 }
+
+// Leaves bytes waiting to be read, which no request of this run asked for.
+fn Wire.leave_input(edit self, bytes: [u8]) { @in_flight.push_front((0s, copy bytes)) }
 
 fn Wire.take_input(edit self) -> List<u8> {
   var input = List<u8>()

@@ -132,6 +132,10 @@ fn take_turn(entry: Entry, device: Int, slot: Size, poll: Poll) {
 
 // Sends the request, and returns the reply's data if it comes by `end`.
 fn exchange(poll: Poll, end: Duration) -> List<u8>? {
+  // What's already waiting can't be the reply, though it may look like it: every run numbers its
+  // polls from 0, so an earlier run's late reply can have this poll's number.
+  if Line.read() is :closed { fail LineFailure.closed }
+
   match Line.send(poll.request()) {
     :sent => {}
     :stuck => fail LineFailure.stuck

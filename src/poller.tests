@@ -255,6 +255,19 @@ test "a reply that comes after its turn isn't taken for the next poll's" {
   }
 }
 
+test "a reply that was left over from an earlier run isn't a sample" {
+  sim.set_max_delay(0ms)
+  text = "slot 10ms\nbudget 11\nbaud 115200\ndevice a address=0 period=10ms reply=1 deadline=20ms"
+  given = slot_table.parse(text)
+  planned = planner.make_plan(given)
+  start = Clock.monotonic()
+  with Rig = State.new(planned, start), Bench = Wire.new(given, start, []), Line = FakeLine {} {
+    Bench.leave_input(frame.reply(address: 0, sequence: 0, reading: [0xee]))
+    tasks.limit_waits(15ms, () => run(planned))
+    expect Rig.take_events().map(event => event.what) == [:sample([0]), :sample([1])]
+  }
+}
+
 test "after the master is held up, it keeps to the budget and owns up to the gap" {
   sim.set_max_delay(0ms)
   given = slot_table.parse(full_bus)
@@ -316,6 +329,8 @@ test "a line that fails stops the polling" {
   }
 
   with Rig = State.new(planned, start), Bench = Wire.new(given, start, []), Line = FakeLine {} {
+    // It's read once before the request, and then for the reply.
+    if each(false, true) { Line.read.answer_next(:ok([])) }
     Line.read.answer_next(:closed)
     expect run(planned) fails :closed
   }
