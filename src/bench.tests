@@ -7,6 +7,7 @@ import ./slot_table { Table }
 // A device doesn't answer the requests that it gets from `from` until `until`.
 pub data Silence { address: u8, from: Duration = 0s, until: Duration = forever }
 
+pub data Request { address: u8, sent_at: Duration }
 pub data Answer { address: u8, asked_at: Duration, arrives_at: Duration, reading: List<u8> }
 
 pub shared port Bench = Wire {
@@ -14,6 +15,7 @@ pub shared port Bench = Wire {
   leave_input,
   take_input,
   time_to_input,
+  requests,
   answers,
   fullest_slot,
   collisions,
@@ -28,6 +30,7 @@ pub type Wire {
   busy_until: Duration = 0s,
   collision_count: Int = 0,
   in_flight: Deque<(Duration, List<u8>)> = Deque(),
+  requested: List<Request> = [],
   answered: List<Answer> = [],
 }
 
@@ -55,6 +58,7 @@ fn Wire.carry(edit self, from: Duration, size: Int) -> Duration {
 
 fn Wire.put(edit self, request: [u8]) {
   (address, asked_at) = (request[1], @now())
+  @requested.push(Request { address, sent_at: asked_at })
   heard_at = @carry(asked_at, request.size)
   if @silences.any(gap => gap.address == address and gap.from <= asked_at < gap.until) { return }
   size = @given.devices.first_where(device => device.address == address)?.reply_size
@@ -82,6 +86,7 @@ fn Wire.time_to_input(self) -> Duration {
   if @in_flight.first() is some(next) { next.0 - @now() } else { forever }
 }
 
+fn Wire.requests(self) -> List<Request> { @requested }
 fn Wire.answers(self) -> List<Answer> { @answered }
 fn Wire.fullest_slot(self) -> Int { @bytes_by_slot.values().max() else 0 }
 fn Wire.collisions(self) -> Int { @collision_count }

@@ -26,6 +26,8 @@ pub data Poll { address: u8, sequence: u8, reply_size: Count }
 fn checksum(bytes: [u8]) -> u16 { u16.wrap(modbus.update_raw(0xffff, bytes)) }
 
 pub fn Poll.request(self) -> List<u8> {
+  claim result.size == 5 and result[0] == 0xa5 and result[1] == @address and result[2] == @sequence
+
   var frame: List<u8> = [request_mark, @address, @sequence]
   frame.put_le16(checksum(frame))
   frame

@@ -23,6 +23,16 @@ shared port Talking = semaphore.Semaphore
 
 // Polls until it's canceled, or fails with a LineFailure.
 pub fn run(planned: Plan) {
+  // Every device of this plan gets one task, and nothing else takes turns.
+  claim before poll_device(polled, _) { polled == planned }
+  claim if succeeds {
+    poll_device.calls.size == planned.entries.size
+      and every device in 0..planned.entries.size { poll_device(device: device) called }
+  }
+
+  claim never uses Rig.begin_turn except [poll_device]
+  claim never uses Line.send except [poll_device]
+
   with Talking = semaphore.Semaphore.new(1) {
     _ = tasks.all(
       () => watch_deadlines(planned),
@@ -48,7 +58,40 @@ fn log_stale(entry: Entry) {
   ])
 }
 
+spec fn has_tried_all_before(planned: Plan, device: Int, slot: Int) -> Bool {
+  entry = planned.entries[device]
+  every earlier in 0..slot {
+    earlier % entry.gap != entry.first
+      or (any take_turn(_, _, tried, _) returned _ { tried == earlier })
+      or any Rig.now returned now {
+        now.elapsed.micros() >= (earlier + 1) * planned.bus.slot.micros()
+      }
+  }
+}
+
 fn poll_device(planned: Plan, device: Int) {
+  require 0 <= device < planned.entries.size
+
+  // The device only asks for turns in its own slots, and once in each.
+  claim before Rig.begin_turn(asker, slot, _) {
+    asker == device and slot % planned.entries[device].gap == planned.entries[device].first
+  }
+
+  claim before take_turn(_, _, slot, _) {
+    every take_turn(_, _, earlier, _) returned _ { earlier < slot }
+  }
+
+  // It passes over none of them, unless the clock has shown that the slot is over.
+  claim before take_turn(_, _, slot, _) { has_tried_all_before(planned, device, slot) }
+
+  // Its polls go to its own address, and expect its own size of reply.
+  claim before take_turn(entry, index, _, poll) {
+    index == device
+      and entry == planned.entries[device]
+      and poll.address == entry.device.address
+      and poll.reply_size == entry.device.reply_size
+  }
+
   entry = planned.entries[device]
   var poll = Poll {
     address: entry.device.address,
@@ -58,6 +101,8 @@ fn poll_device(planned: Plan, device: Int) {
 
   var slot = entry.next_slot(0)
   while sleep_until(planned.bus.slot * slot) {
+    invariant has_tried_all_before(planned, device, slot)
+
     semaphore.with_permit(
       Talking,
       () => take_turn(entry, device, slot, poll),
@@ -89,12 +134,19 @@ fn sleep_most_of(time: Duration) { _ = Timer.sleep(time - time / 100) }
 
 fn take_turn(entry: Entry, device: Int, slot: Size, poll: Poll) {
   // Nothing is sent without a turn, and a turn sends one request.
-  claim before Line.send(_) { Rig.begin_turn returned some(_) }
-  claim Line.send.calls.size <= 1
+  claim before Line.send(request) {
+    Rig.begin_turn(device, slot) returned some(_) and request == poll.request()
+  }
+
+  claim Line.send.calls.size <= 1 and Rig.begin_turn.calls.size <= 1
+
+  // A turn is asked for at the time that the clock shows, and one that's granted is used.
+  claim before Rig.begin_turn(_, _, now) { last Rig.now returned now }
+  claim after Rig.begin_turn returned some(end) { exchange(poll, end) called }
 
   fields: [(LogLine, LogLine)] = [("device", "{entry.device.name}")]
   asked = Rig.now()
-  end = Rig.begin_turn(slot, frame.poll_bytes(entry.device), asked.elapsed) else {
+  end = Rig.begin_turn(device, slot, asked) else {
     logging.log(:warn, "poll missed", fields, [("slot", slot)])
     return
   }

@@ -41,6 +41,19 @@ fn is_on_time(given: Table, silences: [Silence]) -> Bool {
   true
 }
 
+// Each device was asked once in each of its slots that has ended, and in nobody else's.
+fn expect_planned_requests(planned: Plan, time: Duration) {
+  slots = List.filled_by(time / planned.bus.slot + 1, slot => slot)
+  for entry in planned.entries {
+    own = slots.filter(slot => slot % entry.gap == entry.first)
+    asked_in = Bench.requests()
+      .filter(request => request.address == entry.device.address)
+      .map(request => request.sent_at / planned.bus.slot)
+    expect asked_in == own.first_items(asked_in.size)
+    expect asked_in.size >= own.count(slot => planned.bus.slot * (slot + 1) <= time)
+  }
+}
+
 // Polls on a machine that keeps time, and checks the rules after every step.
 fn poll_for(
   time: Duration,
@@ -59,6 +72,7 @@ fn poll_for(
       () => is_within_budget(given) and Bench.collisions() == 0 and is_on_time(given, silences),
       () => with Timer = LinuxTimer {} { tasks.limit_waits(time * slowdown, () => run(planned)) },
     )
+    expect_planned_requests(planned, time)
     Outcome { events: Rig.take_events(), answers: Bench.answers() }
   }
 }

@@ -1,4 +1,5 @@
 // The state that the polling tasks share.
+import ./frame
 import ./freshness { Freshness }
 import ./meter { Meter }
 import ./plan { Elapsed, Plan }
@@ -29,9 +30,15 @@ pub type State {
   devices: List<Freshness>,
   unwritten: List<Event> = [],
 }
+  // The plan is never swapped for another.
+  claim every method {
+    @meter.planned == (old @meter).planned and @start == old @start
+  }
 
 // Slot 0 begins at `start`.
 pub fn State.new(planned: Plan, start: MonotonicTime) -> State {
+  claim result.meter.planned == planned and result.start == start
+
   devices = planned.entries.map(entry => Freshness.new(entry.device.deadline))
   State { start, meter: Meter.new(planned), devices }
 }
@@ -40,8 +47,18 @@ fn State.now(self) -> Instant {
   Instant { elapsed: Clock.monotonic() - @start, time: Clock.now() }
 }
 
-fn State.begin_turn(edit self, slot: Size, bytes: u32, now: Elapsed) -> Duration? {
-  @meter.begin_turn(slot, bytes, now)
+// Gives the bus to the device, and returns when its turn ends. Returns none if it's too late.
+fn State.begin_turn(edit self, device: Int, slot: Size, now: Instant) -> Duration? {
+  // The turn is the meter's, for that slot, and is charged that device's own bytes.
+  claim before Meter.begin_turn(_, for_slot, bytes, at) {
+    for_slot == slot
+      and at == now.elapsed
+      and bytes == (old @meter).planned.entries[device].device.reply_size + 10
+  }
+
+  claim Meter.begin_turn returned result
+
+  @meter.begin_turn(slot, frame.poll_bytes(@meter.planned.entries[device].device), now.elapsed)
 }
 
 fn State.charge(edit self) { @meter.charge() }
