@@ -52,6 +52,9 @@ claim before rig.State.new(metered, _) { planner.make_plan returned metered }
 claim before poller.run(polled) { rig.State.new(planned: polled) returned _ }
 claim before poller.run(polled) { serial_line.open(baud: polled.bus.baud) returned _ }
 
+// No two of its devices share a name or an address.
+claim before rig.State.new(metered, _) { metered.has_distinct_devices() }
+
 // Nothing else plans, meters or sends.
 claim never uses plan.check except [planner.make_plan]
 claim never uses meter.Meter.new except [rig.State.new]

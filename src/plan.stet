@@ -116,6 +116,10 @@ pub type Plan {
   claim every slot in 0..@cycle { bytes_in(@entries, slot) <= @bus.budget }
   claim every slot in 0..@cycle { leaves(@bus, @entries, slot, 1000) }
 
+pub spec fn Plan.has_distinct_devices(self) -> Bool {
+  slot_table.are_distinct(@entries.map(entry => entry.device))
+}
+
 // What's planned for a slot.
 pub fn Plan.load(self, slot: Size) -> Load {
   claim result.bytes == bytes_in(@entries, slot) and result.polls == polls_in(@entries, slot)

@@ -37,11 +37,24 @@ fn Line.mistake(self, message: Str) -> Mistake { Mistake { line: @number, messag
 const line_kinds: List<Text> = ["slot", "budget", "baud", "device"]
 const device_fields: List<Text> = ["address", "period", "reply", "deadline"]
 
+// Whether a name in the log, or an address in a frame, can only mean one of the devices.
+pub spec fn are_distinct(devices: [Device]) -> Bool {
+  every j in 0..devices.size {
+    every i in 0..j {
+      devices[i].name != devices[j].name and devices[i].address != devices[j].address
+    }
+  }
+}
+
 pub fn parse(text: Str) -> Table {
+  claim if succeeds { are_distinct(result.devices) }
+
   lines = split_lines(text)
   bus = parse_bus(lines)
   var devices = List<Device>()
   for line in lines {
+    invariant are_distinct(devices)
+
     if line.words[0] != "device" { continue }
     device = parse_device(line)
     if not device.can_be_served(bus.slot) {
