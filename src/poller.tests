@@ -247,7 +247,7 @@ test "a device is flagged after its deadline, and within a slot of it" {
   outcome = poll_for(1s, given, [Silence { address: 2, from: 300ms }])
   last = outcome.answers.last_where(answer => answer.address == 2) else panic("b answers at first")
   flag = outcome.events.first_where(event => event.what is :stale) else panic("b is flagged")
-  expect 250ms < flag.time - began - last.asked_at <= 350ms
+  expect 250ms < flag.at.time - began - last.asked_at <= 350ms
 }
 
 test "polling goes on after the sequence number wraps" {

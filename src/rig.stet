@@ -3,11 +3,12 @@ import ./frame
 import ./freshness { Freshness }
 import ./meter { Meter }
 import ./plan { Elapsed, Plan }
+import ./slot_table { Device }
 
 pub type Happening = sample(List<u8>) | stale | recovered
 
 // One line of the sample log.
-pub data Event { time: Moment, device: Text, what: Happening }
+pub data Event { at: Instant, device: Text, what: Happening }
 
 // The same instant by both clocks. The wall clock can jump, so it's only used for timestamps.
 pub data Instant { elapsed: Elapsed, time: Moment }
@@ -29,11 +30,57 @@ pub type State {
   meter: Meter,
   devices: List<Freshness>,
   unwritten: List<Event> = [],
+  taken: ProofOnly<List<Event>> = proof_only([]),  // the events that have gone to the log
 }
+  // Each device is watched with its own deadline.
+  claim @devices.size == @meter.planned.entries.size
+  claim every i in 0..@devices.size {
+    @devices[i].deadline == @meter.planned.entries[i].device.deadline
+  }
+
+  // What's known of a device is what the log says under its name, and no flag there is early.
+  claim if @meter.planned.has_distinct_devices() {
+    every i in 0..@devices.size {
+      agrees(@taken + @unwritten, @meter.planned.entries[i].device, @devices[i])
+    }
+  }
+
   // The plan is never swapped for another.
   claim every method {
     @meter.planned == (old @meter).planned and @start == old @start
   }
+
+spec fn State.device(self, index: Int) -> Device { @meter.planned.entries[index].device }
+
+spec fn agrees(log: [Event], device: Device, known: Freshness) -> Bool {
+  known.newest == newest_sample(log, device)
+    and known.is_stale == is_flagged(log, device)
+    and has_no_early_flag(log, device)
+}
+
+// When the device's last sample in the log was asked for, or the start if it has none.
+spec fn newest_sample(log: [Event], device: Device) -> Elapsed {
+  last = log.last() else return 0s
+  if last.device == device.name and last.what is :sample(_) { return last.at.elapsed }
+  newest_sample(log[..log.size - 1], device)
+}
+
+// Whether the log has a flag for the device, with no recovery after it.
+spec fn is_flagged(log: [Event], device: Device) -> Bool {
+  last = log.last() else return false
+  if last.device == device.name and last.what is not :sample(_) { return last.what is :stale }
+  is_flagged(log[..log.size - 1], device)
+}
+
+// Whether each of the device's flags comes more than its deadline after the sample before it.
+spec fn has_no_early_flag(log: [Event], device: Device) -> Bool {
+  last = log.last() else return true
+  earlier = log[..log.size - 1]
+  is_early = last.device == device.name
+    and last.what is :stale
+    and last.at.elapsed - newest_sample(earlier, device) <= device.deadline
+  not is_early and has_no_early_flag(earlier, device)
+}
 
 // Slot 0 begins at `start`.
 pub fn State.new(planned: Plan, start: MonotonicTime) -> State {
@@ -70,8 +117,29 @@ fn State.freshness(self, device: Int) -> Freshness { @devices[device] }
 
 // Returns whether the device has just gone stale.
 fn State.check_deadline(edit self, device: Int, now: Instant) -> Bool {
+  // It flags the device if the log's newest sample of it is too old, unless it's flagged already.
+  claim if @meter.planned.has_distinct_devices() {
+    log = old @taken + old @unwritten
+    result
+      == (now.elapsed - newest_sample(log, @device(device)) > @device(device).deadline
+        and not is_flagged(log, @device(device)))
+  }
+
+  claim @taken == old @taken
+  claim @unwritten
+    == old @unwritten
+      + if result {
+        [Event { at: now, device: @device(device).name, what: :stale }]
+      } else {
+        []
+      }
+
   went_stale = @devices[device].check(now.elapsed)
-  if went_stale { @add_event(device, now, :stale) }
+  if went_stale {
+    name = @meter.planned.entries[device].device.name
+    @unwritten.push(Event { at: now, device: name, what: :stale })
+  }
+
   went_stale
 }
 
@@ -83,14 +151,34 @@ fn State.record_sample(
   asked: Instant,
   now: Instant,
 ) -> Bool {
-  @add_event(device, asked, :sample(reading))
+  // The reading is logged under the device's name, at the time that it was asked for.
+  claim @taken == old @taken
+  claim @unwritten
+    == old @unwritten
+      + [Event { at: asked, device: @device(device).name, what: :sample(old reading) }]
+      + if result {
+        [Event { at: now, device: @device(device).name, what: :recovered }]
+      } else {
+        []
+      }
+
+  // A flagged device recovers if the sample is still fresh.
+  claim result
+    == ((old @devices)[device].is_stale and now.elapsed - asked.elapsed <= @device(device).deadline)
+
+  name = @meter.planned.entries[device].device.name
+  @unwritten.push(Event { at: asked, device: name, what: :sample(reading) })
   has_recovered = @devices[device].record(asked.elapsed, now.elapsed)
-  if has_recovered { @add_event(device, now, :recovered) }
+  if has_recovered {
+    @unwritten.push(Event { at: now, device: name, what: :recovered })
+  }
+
   has_recovered
 }
 
-fn State.add_event(edit self, device: Int, at: Instant, take what: Happening) {
-  @unwritten.push(Event { time: at.time, device: @meter.planned.entries[device].device.name, what })
-}
+fn State.take_events(edit self) -> List<Event> {
+  claim result == old @unwritten and @unwritten.is_empty() and @taken == old @taken + result
 
-fn State.take_events(edit self) -> List<Event> { replace(edit @unwritten, []) }
+  @taken = proof_only(@taken + @unwritten)
+  replace(edit @unwritten, [])
+}

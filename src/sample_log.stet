@@ -63,7 +63,7 @@ fn format(events: [Event]) -> Text {
       :recovered => ("recovered", "")
     }
 
-    row: List<Text> = [time.format_ms(event.time), event.device, reading, kind]
+    row: List<Text> = [time.format_ms(event.at.time), event.device, reading, kind]
     csv.add_exact_row(edit lines, row, ',', :lf)
   }
 

@@ -38,17 +38,20 @@ fn logged_data() -> List<Text> {
 
 fn numbers(count: Int) -> List<Text> { List.filled_by(count, number => number.hex(2)) }
 
+fn at(elapsed: Duration) -> Instant {
+  Instant { elapsed, time: Moment.from_ms(1_800_000_000_000) + elapsed }
+}
+
 test "each event is a row" {
-  at = Moment.from_ms(1_800_000_000_120)
   events = [
-    Event { time: at, device: "oven", what: :sample([0, 0xab]) },
-    Event { time: at, device: "a,b", what: :stale },
-    Event { time: at, device: "oven", what: :recovered },
+    Event { at: at(120ms), device: "oven", what: :sample([0, 0xab]) },
+    Event { at: at(7ms), device: "a,b", what: :stale },
+    Event { at: at(61s), device: "oven", what: :recovered },
   ]
   expect format(events) == """
     2027-01-15T08:00:00.120Z,oven,00ab,sample
-    2027-01-15T08:00:00.120Z,"a,b",,stale
-    2027-01-15T08:00:00.120Z,oven,,recovered
+    2027-01-15T08:00:00.007Z,"a,b",,stale
+    2027-01-15T08:01:01.000Z,oven,,recovered
 
     """
 }
