@@ -55,10 +55,12 @@ claim before poller.run(polled) { serial_line.open(baud: polled.bus.baud) return
 // No two of its devices share a name or an address.
 claim before rig.State.new(metered, _) { metered.has_distinct_devices() }
 
-// Nothing else plans, meters or sends.
+// Nothing else plans, meters, sends, samples or flags.
 claim never uses plan.check except [planner.make_plan]
 claim never uses meter.Meter.new except [rig.State.new]
 claim never uses Line.send except [poller.run]
+claim never uses Rig.record_sample except [poller.run]
+claim never uses Rig.check_deadline except [poller.run]
 
 type Failure { cause: Cause, message: Text }
 

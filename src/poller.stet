@@ -4,7 +4,7 @@ import semaphore
 import tasks
 import ./frame { Poll }
 import ./plan { Entry, Plan }
-import ./rig { Rig }
+import ./rig { Instant, Rig }
 
 // The serial line. Only `wait_for_input` waits.
 pub port Line {
@@ -23,15 +23,23 @@ shared port Talking = semaphore.Semaphore
 
 // Polls until it's canceled, or fails with a LineFailure.
 pub fn run(planned: Plan) {
-  // Every device of this plan gets one task, and nothing else takes turns.
+  // Every device of this plan gets one task, and its deadlines are watched.
   claim before poll_device(polled, _) { polled == planned }
   claim if succeeds {
     poll_device.calls.size == planned.entries.size
       and every device in 0..planned.entries.size { poll_device(device: device) called }
   }
 
-  claim never uses Rig.begin_turn except [poll_device]
-  claim never uses Line.send except [poll_device]
+  claim before watch_deadlines(watched) { watched == planned }
+  claim if succeeds { watch_deadlines called }
+
+  // There's no way round the claims on these functions.
+  claim never uses take_turn except [poll_device]
+  claim never uses check_deadlines except [watch_deadlines]
+  claim never uses Rig.begin_turn except [take_turn]
+  claim never uses Line.send except [take_turn]
+  claim never uses Rig.record_sample except [take_turn]
+  claim never uses Rig.check_deadline except [take_turn, check_deadlines]
 
   with Talking = semaphore.Semaphore.new(1) {
     _ = tasks.all(
@@ -43,11 +51,23 @@ pub fn run(planned: Plan) {
 
 // Checking twice in each slot leaves half of the slot that's allowed for a late wake.
 fn watch_deadlines(planned: Plan) {
-  while Timer.sleep(planned.bus.slot / 2) is :woke {
-    now = Rig.now()
-    for device, entry in planned.entries {
-      if Rig.check_deadline(device, now) { log_stale(entry) }
-    }
+  claim before Timer.sleep(time) { time * 2 <= planned.bus.slot }
+  claim before Timer.sleep(_) { check_deadlines.calls.size == Timer.sleep.calls.size }
+  claim before check_deadlines(checked, now) { checked == planned and last Rig.now returned now }
+
+  while Timer.sleep(planned.bus.slot / 2) is :woke { check_deadlines(planned, Rig.now()) }
+}
+
+fn check_deadlines(planned: Plan, now: Instant) {
+  // It looks at every device, and reports just those that have gone stale.
+  claim before Rig.check_deadline(_, at) { at == now }
+  claim every device in 0..planned.entries.size { Rig.check_deadline(device) called }
+  claim before log_stale(entry) {
+    last Rig.check_deadline(device) returned true and entry == planned.entries[device]
+  }
+
+  for device, entry in planned.entries {
+    if Rig.check_deadline(device, now) { log_stale(entry) }
   }
 }
 
@@ -143,6 +163,24 @@ fn take_turn(entry: Entry, device: Int, slot: Size, poll: Poll) {
   // A turn is asked for at the time that the clock shows, and one that's granted is used.
   claim before Rig.begin_turn(_, _, now) { last Rig.now returned now }
   claim after Rig.begin_turn returned some(end) { exchange(poll, end) called }
+
+  // A sample is the reply to this poll. It's this device's, and its time is when the turn began.
+  claim before Rig.record_sample(owner, reading, asked, _) {
+    owner == device
+      and exchange(poll) returned some(reading)
+      and Rig.begin_turn(device, slot, asked) returned some(_)
+  }
+
+  // Every reply is recorded, once.
+  claim after exchange returned some(reading) { Rig.record_sample(device, reading) called }
+  claim Rig.record_sample.calls.size <= 1
+
+  // The device's deadline is looked at by the clock, before a sample can hide that it has passed.
+  claim before Rig.check_deadline(_, now) { last Rig.now returned now }
+  claim before Rig.record_sample(_, _, _, now) { Rig.check_deadline(device, now) called }
+  claim before log_stale(flagged) {
+    flagged == entry and Rig.check_deadline(device) returned true
+  }
 
   fields: [(LogLine, LogLine)] = [("device", "{entry.device.name}")]
   asked = Rig.now()
