@@ -1,6 +1,7 @@
 // Simulated instruments on a simulated wire, which keeps its own account of what it carried.
 import tasks
 import ./frame { reply }
+import ./plan { Elapsed }
 import ./poller { Line }
 import ./slot_table { Table }
 
@@ -8,7 +9,7 @@ import ./slot_table { Table }
 pub data Silence { address: u8, from: Duration = 0s, until: Duration = forever }
 
 pub data Request { address: u8, sent_at: Duration }
-pub data Answer { address: u8, asked_at: Duration, arrives_at: Duration, reading: List<u8> }
+pub data Answer { address: u8, asked_at: Elapsed, arrives_at: Duration, reading: List<u8> }
 
 pub shared port Bench = Wire {
   put,

@@ -63,7 +63,7 @@ fn poll_for(
 ) -> Outcome {
   sim.set_max_delay(0ms)
   planned = planner.make_plan(given)
-  start = Clock.monotonic()
+  (start, began) = (Clock.monotonic(), Clock.now())
   with Clock, Timer = FineTime.new(),
       Rig = State.new(planned, start),
       Bench = Wire.new(given, start, silences, turnaround),
@@ -73,7 +73,22 @@ fn poll_for(
       () => with Timer = LinuxTimer {} { tasks.limit_waits(time * slowdown, () => run(planned)) },
     )
     expect_planned_requests(planned, time)
-    Outcome { events: Rig.take_events(), answers: Bench.answers() }
+    outcome = Outcome { events: Rig.take_events(), answers: Bench.answers() }
+    expect outcome.events.all(event => event.at.time == began + event.at.elapsed)
+    outcome.expect_timely_flags(given)
+    outcome
+  }
+}
+
+// By the wire's own account, each flag comes after its device's deadline and within a slot of it.
+fn Outcome.expect_timely_flags(self, given: Table) {
+  for device in given.devices {
+    for event in @events {
+      if event.device != device.name or event.what is not :stale { continue }
+      at = event.at.elapsed
+      newest = @answers.last_where(a => a.address == device.address and a.arrives_at < at)
+      expect device.deadline < at - (newest?.asked_at else 0s) <= device.deadline + given.bus.slot
+    }
   }
 }
 
@@ -126,21 +141,34 @@ test "a long wait for a silent device takes no time from the next one" {
   expect outcome.story("temp") == "."
 }
 
-// Every sample is one that its device sent, in order, and none that arrived is missing.
+// Every sample is one that its device sent, in order and with the time of its request, and none
+// that arrived is missing.
 fn Outcome.expect_true_samples(self, given: Table, stopped_at: Duration) {
   for device in given.devices {
     sent = @answers.filter(answer => answer.address == device.address)
     logged = @events.filter_map(event => {
       if event.device == device.name and event.what is :sample(reading) {
-        copy reading
+        (event.at.elapsed, copy reading)
       } else {
         none
       }
     })
 
-    expect logged == sent.first_items(logged.size).map(answer => answer.reading)
+    expect logged == sent.first_items(logged.size).map(answer => (answer.asked_at, answer.reading))
     expect logged.size >= sent.count(answer => answer.arrives_at < stopped_at)
   }
+}
+
+// The records that standard output should get for the log's flags and recoveries.
+fn Outcome.announcements(self, given: Table) -> List<Text> {
+  @events.filter_map(event => {
+    device = given.devices.first_where(one => one.name == event.device) else panic("it's listed")
+    match event.what {
+      :sample(_) => none
+      :stale => "error: stale device=\"{device.name}\" deadline={device.deadline}"
+      :recovered => "info: recovered device=\"{device.name}\""
+    }
+  })
 }
 
 type Slots = Int where 1 <= it <= 4
@@ -174,6 +202,8 @@ test "on any bus, samples stay fresh and silent devices are flagged in time" (
   given = tightest_table(text)
   outcome = poll_for(2s, given, silences, turnaround: 1ms)
   outcome.expect_true_samples(given, 2s)
+  expect Log.lines.filter(line => not line.starts_with("debug") and not line.starts_with("warn"))
+    == outcome.announcements(given)
   expect not Log.lines.any(line => line.contains("missed"))
 }
 

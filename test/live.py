@@ -56,7 +56,7 @@ def samples_in(log, device):
 
 
 def seconds(row):
-    return datetime.strptime(row["time"], "%Y-%m-%dT%H:%M:%S.%fZ").timestamp()
+    return datetime.strptime(row["time"], "%Y-%m-%dT%H:%M:%S.%f%z").timestamp()
 
 
 def a_device_goes_silent_and_recovers():
@@ -102,6 +102,25 @@ device scope address=2 period=400ms reply=500 deadline=800ms
     assert finish(master) == ""
     for device, sent in rig.sent.items():
         assert samples_in("slow.csv", device) == sent and len(sent) == 4, device
+
+
+def a_sample_has_the_time_of_its_request():
+    table = "slot 1s\nbudget 20\nbaud 9600\ndevice slow address=1 period=1s reply=2 deadline=2s"
+    rig, master = start("timed.csv", "--for", "1.9s", table=table)
+    answer, heard = rig.answer, []
+
+    def answer_slowly(request):
+        heard.append(time.time())
+        time.sleep(0.4)
+        answer(request)
+
+    rig.answer = answer_slowly
+    wait_for_first_poll(rig)
+    rig.serve(2)
+    assert finish(master) == ""
+    times = [seconds(row) for row in rows_in("timed.csv", "slow")]
+    assert len(times) == len(heard) == 2
+    assert all(0 <= heard_at - logged < 0.3 for logged, heard_at in zip(times, heard)), (times, heard)
 
 
 def is_reserved(terminal):
@@ -171,6 +190,7 @@ def every_address_is_polled_though_nobody_reads_the_output():
 
 a_device_goes_silent_and_recovers()
 a_small_instrument_has_as_long_to_answer_as_a_large_one()
+a_sample_has_the_time_of_its_request()
 the_port_is_reserved_and_set_up_before_the_first_poll()
 a_signal_loses_no_sample()
 an_unplugged_bus_ends_the_run()
