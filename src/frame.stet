@@ -33,10 +33,28 @@ pub fn Poll.request(self) -> List<u8> {
   frame
 }
 
+// Whether the bytes from `start` are a whole, undamaged reply to this poll.
+spec fn Poll.is_reply_at(self, received: [u8], start: Int) -> Bool {
+  end = start + 3 + @reply_size
+  0 <= start
+    and end + 2 <= received.size
+    and received[start] == 0x5a
+    and received[start + 1] == @address
+    and received[start + 2] == @sequence
+    and received.le16(end) == checksum(received[start..end])
+}
+
 // Returns the data of this poll's reply, if `received` has all of it. Anything else is passed over:
 // noise, an adapter's echo of the request, and damaged or late replies.
 pub fn Poll.find_reply(self, received: [u8]) -> List<u8>? {
   claim if result is some(reading) { reading.size == @reply_size }
+  claim if result is some(reading) {
+    any start in 0..received.size {
+      @is_reply_at(received, start) and reading == received[start + 3..start + 3 + @reply_size]
+    }
+  } else {
+    every start in 0..received.size { not @is_reply_at(received, start) }
+  }
 
   size = @reply_size + framing_size
   for start in 0..=received.size - size {
@@ -52,6 +70,9 @@ pub fn Poll.find_reply(self, received: [u8]) -> List<u8>? {
 // Drops the bytes that `find_reply` has ruled out as the start of the reply, so that a babbling
 // device can't make each search longer than the last.
 pub fn Poll.drop_searched(self, edit received: List<u8>) {
+  // It keeps the newest bytes, and all of them that a reply could still begin with.
+  claim received == (old received).last_items(@reply_size + 4)
+
   searched = received.size - (@reply_size + framing_size) + 1
   if searched > 0 { received.remove_range(0, searched) }
 }

@@ -222,6 +222,11 @@ fn take_turn(entry: Entry, device: Int, slot: Size, poll: Poll) {
 
 // Sends the request, and returns the reply's data if it comes by `end`.
 fn exchange(poll: Poll, end: Duration) -> List<u8>? {
+  // The reply is awaited only once the request has gone.
+  claim before await_reply(awaited, _) { awaited == poll and Line.send returned :sent }
+  claim before Line.send(_) { Line.read called }
+  claim if succeeds { await_reply returned result }
+
   // What's already waiting can't be the reply, though it may look like it: every run numbers its
   // polls from 0, so an earlier run's late reply can have this poll's number.
   if Line.read() is :closed { fail LineFailure.closed }
@@ -232,8 +237,27 @@ fn exchange(poll: Poll, end: Duration) -> List<u8>? {
     :closed => fail LineFailure.closed
   }
 
+  await_reply(poll, end)
+}
+
+// All that these reads have given, in order.
+spec fn heard(reads: [CallOf<Line.read>]) -> [u8] {
+  last = reads.last() else return []
+  heard(reads[..reads.size - 1]) + if last.result is some(:ok(bytes)) { bytes } else { [] }
+}
+
+fn await_reply(poll: Poll, end: Duration) -> List<u8>? {
+  // What it returns was found among the bytes that it read itself, and nothing found is dropped.
+  claim before Poll.find_reply(sought, bytes) {
+    sought == poll and heard(Line.read.calls).ends_with(bytes)
+  }
+
+  claim if succeeds { last Poll.find_reply returned result }
+
   var received = List<u8>()
   loop {
+    invariant heard(Line.read.calls).ends_with(received)
+
     // The time is read first, so that a reply that came while this program was held up still
     // counts.
     left = end - Rig.now().elapsed
