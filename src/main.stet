@@ -62,6 +62,9 @@ claim never uses Line.send except [poller.run]
 claim never uses Rig.record_sample except [poller.run]
 claim never uses Rig.check_deadline except [poller.run]
 
+// Events only leave the rig for the log.
+claim never uses Rig.take_events except [sample_log.write_events]
+
 type Failure { cause: Cause, message: Text }
 
 fn read_plan(file: cli.File) -> Plan {

@@ -36,12 +36,25 @@ pub fn write_during<E: Copy>(path: Path, work: fn() fails E) {
 }
 
 fn write_events(path: Path) {
+  // The events that it takes from the rig are written, or it fails.
+  claim before append(_, lines) {
+    any format(events) returned rows { rows == lines and Rig.take_events returned events }
+  }
+
+  claim if succeeds {
+    Rig.take_events.calls.size == 1
+      and after Rig.take_events returned events { events.is_empty() or append returned _ }
+  }
+
   events = Rig.take_events()
   if not events.is_empty() { append(path, format(events)) }
 }
 
 // Another thread waits for the disk, so that the polling keeps its time.
 fn append(path: Path, lines: Str) {
+  claim before io.append_lines(_, bytes, _) { bytes == lines.bytes }
+  claim if succeeds { io.append_lines returned _ }
+
   tasks.uncanceled(write_limit, () => {
     cores.without_blocking(() => io.append_lines(path, lines, header))
   }) catch e {
