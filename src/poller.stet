@@ -66,6 +66,10 @@ fn check_deadlines(planned: Plan, now: Instant) {
     last Rig.check_deadline(device) returned true and entry == planned.entries[device]
   }
 
+  claim after Rig.check_deadline(device, _) returned true {
+    0 <= device < planned.entries.size and log_stale(planned.entries[device]) called
+  }
+
   for device, entry in planned.entries {
     if Rig.check_deadline(device, now) { log_stale(entry) }
   }
@@ -111,6 +115,9 @@ fn poll_device(planned: Plan, device: Int) {
       and poll.address == entry.device.address
       and poll.reply_size == entry.device.reply_size
   }
+
+  // They're numbered in turn, so a late reply to one isn't taken for any of the next 255.
+  claim before take_turn(_, _, _, poll) { poll.sequence == take_turn.calls.size % 256 }
 
   entry = planned.entries[device]
   var poll = Poll {
