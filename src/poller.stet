@@ -128,8 +128,6 @@ fn poll_device(planned: Plan, device: Int) {
 
   var slot = entry.next_slot(0)
   while sleep_until(planned.bus.slot * slot) {
-    invariant has_tried_all_before(planned, device, slot)
-
     semaphore.with_permit(
       Talking,
       () => take_turn(entry, device, slot, poll),

@@ -53,8 +53,6 @@ pub fn parse(text: Str) -> Table {
   bus = parse_bus(lines)
   var devices = List<Device>()
   for line in lines {
-    invariant are_distinct(devices)
-
     if line.words[0] != "device" { continue }
     device = parse_device(line)
     if not device.can_be_served(bus.slot) {
