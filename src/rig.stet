@@ -50,7 +50,14 @@ pub type State {
     @meter.planned == (old @meter).planned and @start == old @start
   }
 
+  // No event is dropped or rewritten.
+  claim every method { extends(@taken + @unwritten, old @taken + old @unwritten) }
+
 spec fn State.device(self, index: Int) -> Device { @meter.planned.entries[index].device }
+
+spec fn extends(log: [Event], earlier: [Event]) -> Bool {
+  earlier.size <= log.size and log[..earlier.size] == earlier
+}
 
 spec fn agrees(log: [Event], device: Device, known: Freshness) -> Bool {
   known.newest == newest_sample(log, device)
@@ -91,6 +98,9 @@ pub fn State.new(planned: Plan, start: MonotonicTime) -> State {
 }
 
 fn State.now(self) -> Instant {
+  claim any Clock.monotonic returned time { result.elapsed == time - @start }
+  claim Clock.now returned result.time
+
   Instant { elapsed: Clock.monotonic() - @start, time: Clock.now() }
 }
 
