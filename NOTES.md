@@ -32,6 +32,7 @@ None.
   are only reported with `--verbose`. Stale devices don't change the exit code.
 - A poll that times out or is missed isn't tried again before the device's next slot. A damaged
   reply, one of the wrong size and one that comes after its turn all count as timeouts.
+- Bytes that are waiting when a request is sent are thrown away, even if they look like its reply.
 - The log is added to, never replaced, and can't be the table or the bus. It's written and synced
   four times a second, so a kill or a power cut loses the latest samples. A row that was cut short
   has no whole event word.

@@ -24,7 +24,14 @@ table is refused, 2 if it can't begin, and 3 if the bus or the log fails.
 
 A poll costs its reply size and 10 bytes of request and framing. A period has to be at least one
 slot, and a deadline at least two. A device is polled more often than its period if its deadline
-needs that, or if the table fits no other way, and the dry run shows how often.
+needs that, or if the planner finds no layout at the periods that were asked for. The dry run shows
+how often.
+
+A plan polls each device at a fixed gap. Before it refuses a table, the planner tries shorter gaps
+too, but it limits its search to a fraction of a second. That was enough for every drawn table of up
+to a dozen devices. With dozens, it can refuse a table that some layout would fit: it missed about
+half of the drawn tables of 24 or 48 devices at the least budget known to fit, and 4% to 13% of them
+with a tenth more.
 
 ## The bus
 
@@ -55,28 +62,52 @@ output gets a JSON record for each timeout, missed poll, stale device and recove
 
 ## What's proved and what's tested
 
-Each plan is checked before it's used, and it's proved that in a plan that passes:
+**The plan.** The search isn't proved, so each plan is checked before it's used. It's proved that a
+run has one plan, made from the table that was read, and that this is the plan that's printed, or
+metered and polled. In it:
 - No slot is over the budget or leaves less than 1 ms to answer, however long the run.
 - One of each device's slots begins in every stretch of time as long as its period.
 - A sample that's asked for in one of a device's slots is within its deadline until the next ends.
+- No two devices share a name or an address.
 
-These are proved too:
-- The slot that a refusal names is over the budget, or leaves less than 1 ms to answer, in the
-  layout that was checked.
-- A request is sent only after a turn is granted. A turn lies within its slot, and the turns of a
-  slot never add up to more than the budget.
+**A refusal.** It's proved that its slot is over the budget, or leaves less than 1 ms to answer, in
+the layout that was checked, and that it has that slot's bytes and devices, in the table's order.
+That doesn't show that no other layout fits.
+
+**The polling.** These are proved, and their times are those that the program read from its clock:
+- Each device asks for a turn only in its own planned slots, and once in each. It passes over one
+  only if that slot is already over.
+- A request is sent only after a turn is granted, to that device's address. A turn lies within its
+  slot and is charged that device's bytes, and the turns of a slot never add up to more than the
+  budget.
 - If a slot's first turn begins with the slot, and each other by the time that the last was to end,
   every turn is as long as its bytes' time and the slot's time to answer, to within a microsecond.
-- A look at a device's deadline flags it if its newest sample is too old, and not otherwise.
+- Opening the port only succeeds if the system agreed to reserve it and to set the table's speed.
 - A dry run doesn't open the bus or write a file.
 
+**Samples and flags.** These are proved of the events that are handed to the log:
+- A sample is the data of a whole frame with its poll's address, number and size and a matching
+  checksum, among the bytes that were read after the request. Each such reply that's found is
+  recorded once, under that device's name and at the time that its turn was asked for.
+- A flag is never early: it comes more than the device's deadline after that device's last sample.
+- Every device's deadline is looked at between waits that ask for at most half a slot. A look flags
+  a device that isn't flagged yet if its last sample is too old, and not otherwise.
+- No event is dropped on the way. A write of the log adds the rows made from all that are waiting,
+  or fails.
+
+Two rules are checked at run time, and would end the program if they broke: that turns don't
+overlap, and that a slot isn't asked for more polls or bytes than were planned.
+
 The rest is only tested, in simulation and on a pseudo-terminal, and not on real hardware:
-- The bytes on the wire stay within the budget.
+- The polling and the looks at deadlines go on until the stop. Each device's requests go out in its
+  own slots, and the bytes on the wire stay within the budget.
 - A device that answers within the time that the dry run prints has every answer logged and stays
   fresh, and a silent one is flagged within a slot of its deadline. These need a machine that keeps
   time. If it stalls, the polls that it missed are reported, and the devices that went stale are
   flagged.
-- The planner finds a plan. Its search is limited, so it can refuse a large, nearly full table that
-  some other layout would fit.
-- Printing the plan, reading the table and the frames, and writing the log, which loses no sample at
-  a normal stop.
+- The planner finds a plan. On drawn tables of seven devices it's compared with every layout at
+  fixed gaps, and on tables of ten, a longer period never needs a larger budget.
+- The port really is reserved, and a reply that was waiting before its request isn't a sample.
+- Reading the table's values, working out a checksum, and the text of the plan, of a refusal, of the
+  log's rows and of the JSON records.
+- The log is written as the polling goes on, and a normal stop loses no sample.
