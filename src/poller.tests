@@ -312,6 +312,20 @@ test "a reply that was left over from an earlier run isn't a sample" {
   }
 }
 
+test "an answer that's on its way when the polling stops is logged" {
+  sim.set_max_delay(0ms)
+  text = "slot 1s\nbudget 11\nbaud 9600\ndevice a address=0 period=1s reply=1 deadline=2s"
+  given = slot_table.parse(text)
+  planned = planner.make_plan(given)
+  start = Clock.monotonic()
+  with Rig = State.new(planned, start),
+      Bench = Wire.new(given, start, [], 400ms),
+      Line = FakeLine {} {
+    tasks.limit_waits(1200ms, () => run(planned))
+    expect Rig.take_events().map(event => event.what) == [:sample([0]), :sample([1])]
+  }
+}
+
 test "after the master is held up, it keeps to the budget and owns up to the gap" {
   sim.set_max_delay(0ms)
   given = slot_table.parse(full_bus)
