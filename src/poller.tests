@@ -326,6 +326,26 @@ test "an answer that's on its way when the polling stops is logged" {
   }
 }
 
+test "wherever a stop comes, every answer is logged and nothing more is asked" (
+  instruments: Instruments,
+  stop: Millis,
+) {
+  sim.set_max_delay(0ms)
+  (text, silences) = describe(instruments)
+  given = tightest_table(text)
+  planned = planner.make_plan(given)
+  start = Clock.monotonic()
+  with Rig = State.new(planned, start),
+      Bench = Wire.new(given, start, silences, 1ms),
+      Line = FakeLine {} {
+    tasks.limit_waits(1ms * stop, () => run(planned))
+    outcome = Outcome { events: Rig.take_events(), answers: Bench.answers() }
+    outcome.expect_true_samples(given, stopped_at: forever)
+    expect Bench.requests().all(request => request.sent_at <= 1ms * stop)
+    expect Rig.now().elapsed <= 1ms * stop + given.bus.slot
+  }
+}
+
 test "after the master is held up, it keeps to the budget and owns up to the gap" {
   sim.set_max_delay(0ms)
   given = slot_table.parse(full_bus)
