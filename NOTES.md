@@ -36,6 +36,7 @@ None.
 - The log is added to, never replaced, and can't be the table or the bus. It's written and synced
   four times a second, so a kill or a power cut loses the latest samples. A row that was cut short
   has no whole event word.
+- A stop sends no more requests, but waits up to 5 s for the turn that's under way to end.
 - The run ends if the bus is disconnected or stops taking requests, or if a write to the log fails
   or takes over a minute.
 - The port is reserved while it's polled, so that only root can open it too.

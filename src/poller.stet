@@ -18,6 +18,9 @@ pub table LineFailure | message: Str {
   closed              | "the bus was disconnected"
 }
 
+// A request can't be taken back, so a stop lets its turn go on, but for no longer than this.
+const stop_wait = 5s
+
 // The line carries one exchange at a time.
 shared port Talking = semaphore.Semaphore
 
@@ -211,7 +214,7 @@ fn take_turn(entry: Entry, device: Int, slot: Size, poll: Poll) {
   numbers: [(LogLine, Int)] = [("slot", slot), ("slot_bytes", Rig.slot_load())]
   if reply is not none {
     logging.log(:debug, "poll", fields, numbers)
-  } else if not tasks.is_canceled() {
+  } else if now.elapsed >= end {
     // Once a device is flagged, more warnings would only bury the others'.
     logging.log(
       if Rig.freshness(device).is_stale { :debug } else { :warn },
@@ -259,18 +262,28 @@ fn await_reply(poll: Poll, end: Duration) -> List<u8>? {
 
   claim if succeeds { last Poll.find_reply returned result }
 
-  var received = List<u8>()
+  var received = List<u8>(), limit = end
   loop {
     invariant heard(Line.read.calls).ends_with(received)
 
     // The time is read first, so that a reply that came while this program was held up still
     // counts.
-    left = end - Rig.now().elapsed
+    now = Rig.now().elapsed
     :ok(bytes) = Line.read() else fail LineFailure.closed
     received.append(bytes)
     if poll.find_reply(received) is some(reading) { return reading }
-    if left <= 0s or tasks.is_canceled() { return none }
+    if now >= limit { return none }
     poll.drop_searched(edit received)
-    _ = tasks.race(() => Line.wait_for_input(), () => sleep_most_of(left))
+    if tasks.is_canceled() {
+      limit = min(limit, now + stop_wait)
+      tasks.uncanceled(forever, () => wait_for_input(limit - now))
+    } else {
+      wait_for_input(limit - now)
+    }
   }
+}
+
+// It may return early, with no input.
+fn wait_for_input(time: Duration) {
+  _ = tasks.race(() => Line.wait_for_input(), () => sleep_most_of(time))
 }

@@ -326,6 +326,22 @@ test "an answer that's on its way when the polling stops is logged" {
   }
 }
 
+test "a stop waits for a silent device until its turn ends, but no more than 5 s" {
+  sim.set_max_delay(0ms)
+  (slot, stopped_by, timeouts) = each((3s, 3s, 1), (1h, 6s, 0))
+  device = "device a address=0 period=1h reply=1 deadline=2h"
+  given = slot_table.parse("slot {slot}\nbudget 11\nbaud 9600\n{device}")
+  planned = planner.make_plan(given)
+  start = Clock.monotonic()
+  with Rig = State.new(planned, start),
+      Bench = Wire.new(given, start, [Silence { address: 0 }]),
+      Line = FakeLine {} {
+    tasks.limit_waits(1s, () => run(planned))
+    expect Rig.now().elapsed == stopped_by
+    expect Log.lines.count(line => line.starts_with("warn: timeout")) == timeouts
+  }
+}
+
 test "wherever a stop comes, every answer is logged and nothing more is asked" (
   instruments: Instruments,
   stop: Millis,

@@ -29,7 +29,12 @@ pub fn write_during<E: Copy>(path: Path, work: fn() fails E) {
       work() catch e { failure = e }
       tasks.cancel_siblings()
     },
-    () => while tasks.sleep(write_interval) is :woke { write_events(path) },
+    () => {
+      while tasks.sleep(write_interval) is :woke { write_events(path) }
+
+      // `work` may take seconds to end, and a second Ctrl-C in that time would kill the program.
+      write_events(path)
+    },
   )
   write_events(path)
   if failure is some(e) { fail e }

@@ -84,6 +84,18 @@ test "a stop at any time loses no sample" with Rig = new_state() {
   expect logged_data() == numbers(count)
 }
 
+test "a stop writes the samples at once, though the work takes longer to end"
+    with Rig = new_state() {
+  tasks.limit_waits(150ms, () => write_during("log", () => {
+    count = record_samples(1)
+    _ = tasks.sleep(forever)
+    as_cleanup(() => {
+      _ = tasks.sleep(50ms)
+      expect logged_data() == numbers(count)
+    })
+  }))
+}
+
 test "a failure of the bus loses no sample" with Rig = new_state() {
   expect write_during("log", () => {
     _ = record_samples(4)

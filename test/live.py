@@ -158,6 +158,17 @@ def a_signal_loses_no_sample():
         assert samples_in(f"{kind.name}.csv", "strain") == rig.sent["strain"] != []
 
 
+def a_signal_lets_the_poll_that_is_under_way_finish():
+    table = "slot 4s\nbudget 20\nbaud 9600\ndevice slow address=1 period=4s reply=2 deadline=8s"
+    rig, master = start("under_way.csv", table=table)
+    wait_for_first_poll(rig)
+    master.terminate()
+    time.sleep(0.2)
+    rig.serve(0.1)
+    assert finish(master) == ""
+    assert samples_in("under_way.csv", "slow") == rig.sent["slow"] != []
+
+
 def an_unplugged_bus_ends_the_run():
     rig, master = start("unplugged.csv")
     wait_for_first_poll(rig)
@@ -193,6 +204,7 @@ a_small_instrument_has_as_long_to_answer_as_a_large_one()
 a_sample_has_the_time_of_its_request()
 the_port_is_reserved_and_set_up_before_the_first_poll()
 a_signal_loses_no_sample()
+a_signal_lets_the_poll_that_is_under_way_finish()
 an_unplugged_bus_ends_the_run()
 a_run_that_cannot_begin_sends_nothing()
 every_address_is_polled_though_nobody_reads_the_output()
