@@ -12,11 +12,12 @@ import subprocess
 import sys
 import termios
 import time
+import tty
 from datetime import datetime
 
 sys.dont_write_bytecode = True
 sys.path.insert(0, os.path.join(os.path.dirname(os.path.abspath(__file__)), "..", "demo"))
-from instruments import Instruments
+from instruments import Instruments, with_checksum
 
 TABLE = """
 slot 400ms
@@ -28,10 +29,13 @@ device oven   address=3  period=800ms reply=4  deadline=2s
 """
 
 
-def start(log, *options, table=TABLE):
+def start(log, *options, table=TABLE, waiting=b""):
     with open("table", "w") as file:
         file.write(table)
     rig = Instruments(table)
+    if waiting:
+        tty.setraw(rig.far_end)
+        assert os.write(rig.line, waiting) == len(waiting)
     command = [os.environ["PROGRAM"], "table", "--bus", rig.port, "--log", log, *options]
     return rig, subprocess.Popen(command, stdout=subprocess.PIPE, stderr=subprocess.PIPE)
 
@@ -123,6 +127,17 @@ def a_sample_has_the_time_of_its_request():
     assert all(0 <= heard_at - logged < 0.3 for logged, heard_at in zip(times, heard)), (times, heard)
 
 
+def a_reply_that_was_waiting_is_not_a_sample_whatever_is_before_it():
+    # Linux gives at most 4 KB of a terminal's input to each read.
+    table = "slot 1s\nbudget 20\nbaud 9600\ndevice a address=1 period=1s reply=3 deadline=2s"
+    waiting = bytes(9000) + with_checksum(b"\x5a\x01\x00old")
+    rig, master = start("waiting.csv", "--for", "0.5s", table=table, waiting=waiting)
+    wait_for_first_poll(rig)
+    rig.serve(0.1)
+    assert finish(master) == ""
+    assert samples_in("waiting.csv", "a") == rig.sent["a"] != []
+
+
 def is_reserved(terminal):
     # Root can open a reserved port, so this asks Linux for the flag.
     tiocgexcl = 0x80045440
@@ -202,6 +217,7 @@ def every_address_is_polled_though_nobody_reads_the_output():
 a_device_goes_silent_and_recovers()
 a_small_instrument_has_as_long_to_answer_as_a_large_one()
 a_sample_has_the_time_of_its_request()
+a_reply_that_was_waiting_is_not_a_sample_whatever_is_before_it()
 the_port_is_reserved_and_set_up_before_the_first_poll()
 a_signal_loses_no_sample()
 a_signal_lets_the_poll_that_is_under_way_finish()
