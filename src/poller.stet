@@ -6,7 +6,7 @@ import ./frame { Poll }
 import ./plan { Entry, Plan }
 import ./rig { Instant, Rig }
 
-// The serial line. Only `wait_for_input` waits.
+// The serial line. `read` gives all the input that has come, and only `wait_for_input` waits.
 pub port Line {
   send(bytes: [u8]) -> sent | stuck | closed
   read() -> ok(List<u8>) | closed

@@ -10,6 +10,9 @@ pub data OpenFailure { message: Text }
 
 const not_a_port = "it isn't a serial port"
 
+// It's more than Linux holds for a port, so it only stops a read of a line that never pauses.
+const max_read = 1_000_000
+
 // Opens the port for raw bytes: eight data bits, no parity, one stop bit and no flow control.
 pub fn open(path: Path, baud: Count) -> SerialLine {
   // A port that's returned is reserved, and was set to that speed.
@@ -60,6 +63,10 @@ pub SerialLine is Line {
   }
 
   fn read(self) -> Line.read {
+    // It leaves nothing waiting.
+    claim last Net.read_some returned (:ok(0) | :closed | :broken)
+      or (result is :ok(bytes) and bytes.size >= max_read)
+
     var bytes = List<u8>()
     match Net.read_some(@connection, edit bytes, 65_536) {
       :ok(_) => :ok(bytes)
