@@ -68,9 +68,12 @@ pub SerialLine is Line {
       or (result is :ok(bytes) and bytes.size >= max_read)
 
     var bytes = List<u8>()
-    match Net.read_some(@connection, edit bytes, 65_536) {
-      :ok(_) => :ok(bytes)
-      :closed | :broken => :closed
+    loop {
+      match Net.read_some(@connection, edit bytes, max_read) {
+        :ok(count) => if count == 0 or bytes.size >= max_read { return :ok(bytes) }
+        // The last bytes may be a reply, and the next read will find the line closed again.
+        :closed | :broken => return if bytes.is_empty() { :closed } else { :ok(bytes) }
+      }
     }
   }
 
