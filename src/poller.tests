@@ -1,6 +1,6 @@
 import sim
 import system { FakeLog }
-import ./bench { Answer, Bench, FakeLine, FineTime, LinuxTimer, Silence, Wire, slowdown }
+import ./bench { Answer, Bench, FakeLine, FineTime, LinuxTimer, Request, Silence, Wire, slowdown }
 import ./dry_run
 import ./planner
 import ./rig { Event, State }
@@ -387,6 +387,41 @@ test "after the master is held up, it keeps to the budget and owns up to the gap
     for device in given.devices { expect outcome.story(device.name).replace(".", "") == "SR" }
     expect Log.lines.any(line => line.starts_with("warn: poll missed"))
   }
+}
+
+// Polls until `stop`, on a machine that's held up at each of those times, for that long.
+fn poll_with_stalls(stop: Duration, given: Table, stalls: [(Duration, Duration)]) -> List<Request> {
+  sim.set_max_delay(0ms)
+  planned = planner.make_plan(given)
+  start = Clock.monotonic()
+  with Rig = State.new(planned, start), Bench = Wire.new(given, start, []), Line = FakeLine {} {
+    _ = tasks.all(
+      () => tasks.limit_waits(stop, () => run(planned)),
+      () => for (at, length) in stalls.sorted() {
+        _ = tasks.sleep(at - Rig.now().elapsed)
+        Timer.block_core(length)
+      },
+    )
+    Bench.requests()
+  }
+}
+
+// The slots that the records say the device missed.
+fn missed_slots(device: Str, gap: Int) -> List<Int> {
+  Log.lines.flat_map(line => {
+    rest = line.strip_prefix("warn: poll missed device=\"{device}\" slot=") else return List<Int>()
+    (first, count) = rest.cut_text(" count=")
+    (some(slot), some(polls)) = (first.to_int(), (count else "1").to_int()) else panic("numbers")
+    List.filled_by(polls, i => slot + i * gap)
+  })
+}
+
+test "every poll of a long stall is reported as missed" {
+  text = "slot 100ms\nbudget 11\nbaud 9600\ndevice a address=0 period=200ms reply=1 deadline=1h"
+
+  // The stall comes either during a poll or between two.
+  _ = poll_with_stalls(2s, slot_table.parse(text), [(each(205ms, 250ms), 900ms)])
+  expect missed_slots("a", gap: 2) == [4, 6, 8, 10]
 }
 
 test "whatever is lost or late, no slot is over its budget and no reply is talked over" {
