@@ -424,6 +424,23 @@ test "every poll of a long stall is reported as missed" {
   expect missed_slots("a", gap: 2) == [4, 6, 8, 10]
 }
 
+type Stalls = List<(Millis, Millis)> where it.size <= 3
+
+test "whatever the stalls, each planned poll is either sent or reported as missed" (
+  instruments: Instruments,
+  stalls: Stalls,
+) {
+  given = tightest_table(describe(instruments).0)
+  requests = poll_with_stalls(6999ms, given, stalls.map(((at, length)) => (1ms * at, 1ms * length)))
+  for entry in planner.make_plan(given).entries {
+    sent = requests
+      .filter(request => request.address == entry.device.address)
+      .map(request => request.sent_at / given.bus.slot)
+    own = List.filled_by(70, slot => slot).filter(slot => slot % entry.gap == entry.first)
+    expect (sent + missed_slots(entry.device.name, entry.gap)).sorted() == own
+  }
+}
+
 test "whatever is lost or late, no slot is over its budget and no reply is talked over" {
   given = slot_table.parse(full_bus)
   planned = planner.make_plan(given)
