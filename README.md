@@ -58,7 +58,8 @@ instrument may go stale.
 
 An event is `sample`, `stale` or `recovered`, and a sample's time is when it was asked for. Standard
 output gets a JSON record for each timeout, missed poll, stale device and recovery, and with
-`--verbose` for each poll.
+`--verbose` for each poll. A `poll missed` record stands for `count` of a device's polls in a row,
+from the one in `slot`.
 
 ## What's proved and what's tested
 

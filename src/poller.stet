@@ -141,8 +141,20 @@ fn poll_device(planned: Plan, device: Int) {
     poll.sequence +%= 1
 
     // After a stall, the slots that have gone by aren't made up, since the others are spoken for.
+    due = slot + entry.gap
     slot = entry.next_slot(max(slot + 1, Rig.now().elapsed / planned.bus.slot))
+    if slot > due { log_missed(entry, due, count: (slot - due) / entry.gap) }
   }
+}
+
+// One record stands for a run of polls, so that a long stall can't crowd out the other records.
+fn log_missed(entry: Entry, first_slot: Int, count: Int) {
+  logging.log(
+    :warn,
+    "poll missed",
+    [("device", "{entry.device.name}")],
+    [("slot", first_slot), ("count", count)],
+  )
 }
 
 // Returns false if the task was canceled.
@@ -190,10 +202,9 @@ fn take_turn(entry: Entry, device: Int, slot: Size, poll: Poll) {
     flagged == entry and Rig.check_deadline(device) returned true
   }
 
-  fields: [(LogLine, LogLine)] = [("device", "{entry.device.name}")]
   asked = Rig.now()
   end = Rig.begin_turn(device, slot, asked) else {
-    logging.log(:warn, "poll missed", fields, [("slot", slot)])
+    log_missed(entry, slot, count: 1)
     return
   }
 
@@ -211,6 +222,7 @@ fn take_turn(entry: Entry, device: Int, slot: Size, poll: Poll) {
     (is_news, reply is some(reading) and Rig.record_sample(device, reading, asked, now))
   }
 
+  fields: [(LogLine, LogLine)] = [("device", "{entry.device.name}")]
   numbers: [(LogLine, Int)] = [("slot", slot), ("slot_bytes", Rig.slot_load())]
   if reply is not none {
     logging.log(:debug, "poll", fields, numbers)

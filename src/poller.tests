@@ -411,7 +411,7 @@ fn missed_slots(device: Str, gap: Int) -> List<Int> {
   Log.lines.flat_map(line => {
     rest = line.strip_prefix("warn: poll missed device=\"{device}\" slot=") else return List<Int>()
     (first, count) = rest.cut_text(" count=")
-    (some(slot), some(polls)) = (first.to_int(), (count else "1").to_int()) else panic("numbers")
+    (some(slot), some(polls)) = (first.to_int(), count?.to_int()) else panic("numbers")
     List.filled_by(polls, i => slot + i * gap)
   })
 }
