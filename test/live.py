@@ -184,6 +184,16 @@ def a_signal_lets_the_poll_that_is_under_way_finish():
     assert samples_in("under_way.csv", "slow") == rig.sent["slow"] != []
 
 
+def a_last_write_that_fails_is_not_a_normal_stop():
+    os.mkdir("gone")
+    rig, master = start("gone/log.csv")
+    wait_for_first_poll(rig)
+    os.rename("gone", "moved")
+    master.terminate()
+    rig.serve(0.3)
+    finish(master, 3, 'buspoll: samples were lost: "gone/log.csv": no such file or folder\n')
+
+
 def an_unplugged_bus_ends_the_run():
     rig, master = start("unplugged.csv")
     wait_for_first_poll(rig)
@@ -221,6 +231,7 @@ a_reply_that_was_waiting_is_not_a_sample_whatever_is_before_it()
 the_port_is_reserved_and_set_up_before_the_first_poll()
 a_signal_loses_no_sample()
 a_signal_lets_the_poll_that_is_under_way_finish()
+a_last_write_that_fails_is_not_a_normal_stop()
 an_unplugged_bus_ends_the_run()
 a_run_that_cannot_begin_sends_nothing()
 every_address_is_polled_though_nobody_reads_the_output()
