@@ -93,6 +93,9 @@ fn print_plan(planned: Plan) {
 }
 
 fn poll(planned: Plan, bus: Path, log: Path, run_time: Duration, level: logging.Level) {
+  // A failure that passed through this call after a signal would lose its exit code to the signal.
+  claim sockets.until_signal never failed
+
   line = serial_line.open(bus, planned.bus.baud) catch e {
     fail Failure { cause: :not_begun, message: "can't use the bus {bus.display()}: {e.message}" }
   }
