@@ -109,19 +109,19 @@ fn poll(planned: Plan, bus: Path, log: Path, run_time: Duration, level: logging.
       Unprinted = status.Backlog.new(),
       Log = status.JsonLines { min_level: level } {
     // A signal is the usual way to stop, so it ends the program with 0 once the log is written.
+    var problem: Text? = none
     _ = sockets.until_signal([:int, :term, :hup], sample_log.write_limit, () => {
       status.print_during(() => {
         sample_log.write_during(log, () => tasks.limit_waits(run_time, () => poller.run(planned)))
-      })
-    }) catch e {
-      fail Failure {
-        cause: :broken,
-        message: match e {
-          poller.LineFailure(failure) => failure.message
+      }) catch e {
+        problem = match e {
+          poller.LineFailure(failure) => copy failure.message
           sample_log.WriteFailure(failure) => "samples were lost: {failure.message}"
-        },
+        }
       }
-    }
+    })
+
+    if problem is some(message) { fail Failure { cause: :broken, message } }
   }
 }
 
