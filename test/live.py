@@ -163,6 +163,14 @@ def the_port_is_reserved_and_set_up_before_the_first_poll():
     finish(master)
 
 
+def the_port_is_given_back_after_a_run():
+    is_folder = "buspoll: can't write the log: \".\": it's a folder\n"
+    for log, ending in [("free.csv", ()), (".", (2, is_folder))]:
+        rig, master = start(log, "--for", "0.1s")
+        finish(master, *ending)
+        assert not is_reserved(rig.far_end), log
+
+
 def a_signal_loses_no_sample():
     for kind in signal.SIGINT, signal.SIGTERM:
         rig, master = start(f"{kind.name}.csv")
@@ -229,6 +237,7 @@ a_small_instrument_has_as_long_to_answer_as_a_large_one()
 a_sample_has_the_time_of_its_request()
 a_reply_that_was_waiting_is_not_a_sample_whatever_is_before_it()
 the_port_is_reserved_and_set_up_before_the_first_poll()
+the_port_is_given_back_after_a_run()
 a_signal_loses_no_sample()
 a_signal_lets_the_poll_that_is_under_way_finish()
 a_last_write_that_fails_is_not_a_normal_stop()
