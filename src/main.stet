@@ -96,6 +96,9 @@ fn poll(planned: Plan, bus: Path, log: Path, run_time: Duration, level: logging.
   // A failure that passed through this call after a signal would lose its exit code to the signal.
   claim sockets.until_signal never failed
 
+  // However the run ends, the port is given back.
+  claim after serial_line.open returned _ { Exec.control_line(what: :exclusive(false)) called }
+
   line = serial_line.open(bus, planned.bus.baud) catch e {
     fail Failure { cause: :not_begun, message: "can't use the bus {bus.display()}: {e.message}" }
   }

@@ -22,6 +22,10 @@ pub fn open(path: Path, baud: Count) -> SerialLine {
       and Exec.control_line(what: :exclusive(false)) never called
   }
 
+  claim if fails {
+    Exec.control_line(what: :exclusive(true)) never returned :done
+  }
+
   connection = match Exec.open_stream(path, :both) {
     :ok(opened) => opened
     :failed(:invalid) => fail OpenFailure { message: not_a_port }
