@@ -96,7 +96,8 @@ fn poll(planned: Plan, bus: Path, log: Path, run_time: Duration, level: logging.
   // A failure that passed through this call after a signal would lose its exit code to the signal.
   claim sockets.until_signal never failed
 
-  // However the run ends, the port is given back.
+  // The port is given back however the run ends, and not before it's polled.
+  claim before poller.run(_) { Exec.control_line(what: :exclusive(false)) never called }
   claim after serial_line.open returned _ { Exec.control_line(what: :exclusive(false)) called }
 
   line = serial_line.open(bus, planned.bus.baud) catch e {
@@ -104,10 +105,11 @@ fn poll(planned: Plan, bus: Path, log: Path, run_time: Duration, level: logging.
   }
 
   sample_log.prepare(log) catch e {
+    line.release()
     fail Failure { cause: :not_begun, message: "can't write the log: {e.message}" }
   }
 
-  with Line = take line,
+  with Line = line,
       Rig = rig.State.new(planned, Clock.monotonic()),
       Unprinted = status.Backlog.new(),
       Log = status.JsonLines { min_level: level } {
@@ -124,6 +126,7 @@ fn poll(planned: Plan, bus: Path, log: Path, run_time: Duration, level: logging.
       }
     })
 
+    line.release()
     if problem is some(message) { fail Failure { cause: :broken, message } }
   }
 }

@@ -15,7 +15,7 @@ const max_read = 1_000_000
 
 // Opens the port for raw bytes: eight data bits, no parity, one stop bit and no flow control.
 pub fn open(path: Path, baud: Count) -> SerialLine {
-  // A port that's returned is reserved, and was set to that speed.
+  // A port that's returned is reserved, and was set to that speed. No other is left reserved.
   claim if succeeds {
     Exec.control_line(what: :exclusive(true)) returned :done
       and Exec.control_line(what: :speed(baud)) returned :done
@@ -43,17 +43,26 @@ pub fn open(path: Path, baud: Count) -> SerialLine {
     fail OpenFailure { message: "it can't be set to raw bytes: {reason}" }
   }
 
-  // A second master would talk over this one.
-  if Exec.control_line(connection, :exclusive(true)) is :failed(reason) {
-    fail OpenFailure { message: "it can't be reserved: {reason}" }
-  }
-
   // A driver may pick another speed. Within 2%, the two ends still understand each other.
   is_set = Exec.control_line(connection, :speed(baud)) is :done
     and Exec.line_status(connection) is :ok(status)
     and (status.speed - baud).abs() * 50 <= baud
   if not is_set { fail OpenFailure { message: "it can't run at {baud} baud" } }
+
+  // A second master would talk over this one.
+  if Exec.control_line(connection, :exclusive(true)) is :failed(reason) {
+    fail OpenFailure { message: "it can't be reserved: {reason}" }
+  }
+
   SerialLine { connection }
+}
+
+// Just closing the port would leave it reserved for as long as any other program has it open.
+pub fn SerialLine.release(self) {
+  claim Exec.control_line(what: :exclusive(false)) called
+
+  // This fails if the port has gone, and its reservation has then gone too.
+  _ = Exec.control_line(@connection, :exclusive(false))
 }
 
 pub SerialLine is Line {
