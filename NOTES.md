@@ -1,11 +1,27 @@
 # Notes
 
 ## Open questions
-None.
+1. **Can a reply carry its length?** Without it, rule 6 has an exception: a frame with a zero byte
+   after it is also a valid frame that's one byte longer. So if the table's size is one too small,
+   about 1 reply in 256 is logged without its last byte. If it's one too large, and a stray zero
+   follows the reply, that's logged with a wrong last byte. A length would end both, but every
+   instrument would have to send it.
+2. **Can the sequence number be wider?** Rule 6 has one more exception: a reply that's exactly 256
+   polls late, from an instrument that queues its requests, is logged as new. So is an earlier run's
+   late reply, if it has this poll's number and comes after the request.
+3. **Should the planner search for longer?** With dozens of devices it can refuse a table that fits,
+   and has needed up to a third more budget than the best known layout. A longer search would delay
+   each start, and still wouldn't find every layout.
+4. **Should a second run as root be kept off the port?** Today both runs poll, with no warning, and
+   the first to end gives up the reservation. A lock file would stop that, but needs a folder that
+   every user of the rig can write to.
+5. **Should a failure of standard output end the run?** Today the polling goes on with no records,
+   and the exit code is 0. The log still has every sample and flag.
 
 ## What must always hold
 1. No slot carries more bytes than my budget, in the plan or on the wire, and no slot of a plan
-   leaves less than 1 ms to answer.
+   leaves less than 1 ms to answer. On the wire, that needs the machine and the devices to keep
+   time.
 2. If my table is refused for its load, I'm told a slot that really is over the budget or leaves
    less than 1 ms to answer.
 3. Every device in an accepted table has a slot in each of its periods.
@@ -31,14 +47,18 @@ None.
 - A stale device is still polled, and its next fresh sample clears the flag. Until then its timeouts
   are only reported with `--verbose`. Stale devices don't change the exit code.
 - A poll that times out or is missed isn't tried again before the device's next slot. A damaged
-  reply, one of the wrong size and one that comes after its turn all count as timeouts.
+  reply, one of the wrong size and one that comes after its turn all count as timeouts, but see
+  questions 1 and 2.
 - Bytes that are waiting when a request is sent are thrown away, even if they look like its reply.
 - The log is added to, never replaced, and can't be the table or the bus. It's written and synced
   four times a second, so a kill or a power cut loses the latest samples. A row that was cut short
-  has no whole event word.
+  has no whole event word. If it was cut inside a quoted name, a CSV reader joins the next row
+  to it.
+- SIGHUP is a normal stop too, except under `nohup`.
 - A stop sends no more requests, but waits up to 5 s for the turn that's under way to end.
 - The run ends if the bus is disconnected or stops taking requests, or if a write to the log fails
   or takes over a minute.
-- The port is reserved while it's polled, so that only root can open it too.
+- The port is reserved while it's polled, so that only root can open it too. A virtual port stays
+  reserved if the run is killed.
 - If standard output isn't read, the polling goes on. Once 10,000 records are waiting, more are
   dropped and counted. Those still waiting 2 s after a stop are lost.

@@ -48,7 +48,10 @@ the budget and leaves 1 ms or more to answer. The dry run ends with the least of
     Each device has 20ms to answer.
 
 That time has to cover the delays of the instrument, the adapter and the machine. A slower
-instrument may go stale.
+instrument may go stale, and its late replies can talk over the next device's.
+
+A frame has no length, and its sequence number repeats every 256 polls. So a reply whose size is one
+byte off the table's, or that's 256 polls late, can pass for a good one. NOTES.md has the details.
 
 ## What it writes
 
@@ -84,6 +87,7 @@ That doesn't show that no other layout fits.
 - If a slot's first turn begins with the slot, and each other by the time that the last was to end,
   every turn is as long as its bytes' time and the slot's time to answer, to within a microsecond.
 - Opening the port only succeeds if the system agreed to reserve it and to set the table's speed.
+  The system is asked to free it again when the run stops or fails.
 - A dry run doesn't open the bus or write a file.
 
 **Samples and flags.** These are proved of the events that are handed to the log:
@@ -100,15 +104,19 @@ Two rules are checked at run time, and would end the program if they broke: that
 overlap, and that a slot isn't asked for more polls or bytes than were planned.
 
 The rest is only tested, in simulation and on a pseudo-terminal, and not on real hardware:
-- The polling and the looks at deadlines go on until the stop. Each device's requests go out in its
-  own slots, and the bytes on the wire stay within the budget.
-- A device that answers within the time that the dry run prints has every answer logged and stays
-  fresh, and a silent one is flagged within a slot of its deadline. These need a machine that keeps
-  time. If it stalls, the polls that it missed are reported, and the devices that went stale are
-  flagged.
+- The polling and the looks at deadlines go on until the stop.
+- On a machine that keeps time, each device's requests go out in its own slots, and a silent device
+  is flagged within a slot of its deadline. If no device answers later than the dry run allows, the
+  bytes on the wire stay within the budget, every answer is logged, and those that answer stay
+  fresh.
+- When the polling goes on after a stall, every poll that it missed is reported, and the devices
+  that went stale are flagged. A stall just as a request is sent can push that poll into a later
+  slot, on top of that slot's budget.
 - The planner finds a plan. On drawn tables of seven devices it's compared with every layout at
   fixed gaps, and on tables of ten, a longer period never needs a larger budget.
-- The port really is reserved, and a reply that was waiting before its request isn't a sample.
+- The port really is reserved, and then freed.
+- A reply that was waiting before its request isn't a sample.
 - Reading the table's values, working out a checksum, and the text of the plan, of a refusal, of the
   log's rows and of the JSON records.
-- The log is written as the polling goes on, and a normal stop loses no sample.
+- The log is written as the polling goes on, and a normal stop loses no sample, even of a poll
+  that's under way, if its answer comes within 5 s.
