@@ -38,7 +38,8 @@ with a tenth more.
     request:  A5 address sequence crc crc
     reply:    5A address sequence data... crc crc
 
-The checksum is CRC-16/MODBUS, low byte first. The bus carries one exchange at a time.
+The checksum is CRC-16/MODBUS, low byte first, and lets about 1 in 65,536 garbled frames through.
+The bus carries one exchange at a time.
 
 A slot's *time to answer* is its length, less the time that its planned bytes take on the line,
 divided by the number of its polls. Each poll is given the time of its own bytes and at least that

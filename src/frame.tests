@@ -38,18 +38,36 @@ test "a reply with any bit flipped isn't taken" {
   expect poll.find_reply(frame) is none
 }
 
+const false_start = reply(7, 200, "abcd")[..4]
+
+test "noise that happens to make a whole reply is taken for one" {
+  stream = concat([false_start, reply(7, 200, [0x3d, 0x2b, 0, 0])])
+  accident: List<u8> = [0x61, 0x5a, 7, 200]
+  expect stream.starts_with(reply(7, 200, accident))
+  expect poll.find_reply(stream) == accident
+}
+
+// The data of the first nine bytes that the device could have sent as its reply.
+fn first_reading(stream: [u8]) -> List<u8> {
+  for start in 0..=stream.size - 9 {
+    reading = stream[start + 3..start + 7]
+    if stream[start..].starts_with(reply(7, 200, reading)) { return reading }
+  }
+
+  panic("the stream has a reply")
+}
+
 test "the reply is found after any noise, in pieces of any size" (
   noise: List<u8>,
   reading: [u8; 4],
   piece_size: u8,
 ) {
-  false_start = reply(7, 200, "abcd")[..4]
   stream = concat([noise, false_start, reply(7, 200, reading), noise])
   var received = List<u8>()
   for piece in stream.chunks(Int(piece_size) + 1) {
     received.extend(piece)
     if poll.find_reply(received) is some(found) {
-      expect found == reading
+      expect found == first_reading(stream)
       return
     }
 
