@@ -211,3 +211,28 @@ test "a run that can't begin leaves no log" with scenarios {
     expect scenarios.read_file("out") is none
   })
 }
+
+test "a dry run needs no bus, and creates none" with scenarios {
+  text = """
+    slot 50ms
+    budget 100
+    baud 115200
+    device oven address=3 period=100ms reply=4 deadline=500ms
+    """
+  stdout = """
+    device  bytes  period  deadline  polled every
+    oven       14   100ms     500ms         100ms
+
+    slot  bytes  load  devices
+       0     14   14%  oven
+       1      0    0%
+
+    The plan repeats every 2 slots of 50ms. The fullest has 14 of 100 bytes.
+    Each device has 48ms to answer.
+
+    """
+  with_table(text, () => {
+    expect run_command("rig --dry-run --bus ttyNone --log out") == CommandResult { stdout }
+    expect scenarios.read_file("ttyNone") is none and scenarios.read_file("out") is none
+  })
+}

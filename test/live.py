@@ -10,10 +10,12 @@ import signal
 import struct
 import subprocess
 import sys
+import tempfile
 import termios
 import time
 import tty
 from datetime import datetime
+from pathlib import Path
 
 sys.dont_write_bytecode = True
 sys.path.insert(0, os.path.join(os.path.dirname(os.path.abspath(__file__)), "..", "demo"))
@@ -29,15 +31,20 @@ device oven   address=3  period=800ms reply=4  deadline=2s
 """
 
 
-def start(log, *options, table=TABLE, waiting=b""):
-    with open("table", "w") as file:
+def start_on(bus, log, *options, table=TABLE):
+    # Each run has a file of its own, since another may still be reading the last.
+    with tempfile.NamedTemporaryFile("w", dir=".", delete=False) as file:
         file.write(table)
+    command = [os.environ["PROGRAM"], file.name, "--bus", bus, "--log", log, *options]
+    return subprocess.Popen(command, stdout=subprocess.PIPE, stderr=subprocess.PIPE)
+
+
+def start(log, *options, table=TABLE, waiting=b""):
     rig = Instruments(table)
     if waiting:
         tty.setraw(rig.far_end)
         assert os.write(rig.line, waiting) == len(waiting)
-    command = [os.environ["PROGRAM"], "table", "--bus", rig.port, "--log", log, *options]
-    return rig, subprocess.Popen(command, stdout=subprocess.PIPE, stderr=subprocess.PIPE)
+    return rig, start_on(rig.port, log, *options, table=table)
 
 
 def wait_for_first_poll(rig):
@@ -219,6 +226,16 @@ def a_run_that_cannot_begin_sends_nothing():
         assert not select.select([rig.line], [], [], 0)[0] and not os.path.exists(log)
 
 
+def a_bus_that_is_not_a_port_is_refused_and_no_file_is_made():
+    Path("notes.txt").write_text("not a port\n")
+    reasons = {"ttyNone": "no such file or folder", "notes.txt": "it isn't a serial port"}
+    for bus, reason in reasons.items():
+        master = start_on(bus, "samples.log", "--for", "1s")
+        assert finish(master, 2, f"buspoll: can't use the bus {bus}: {reason}\n") == ""
+    assert not os.path.exists("ttyNone") and not os.path.exists("samples.log")
+    assert Path("notes.txt").read_text() == "not a port\n"
+
+
 def every_address_is_polled_though_nobody_reads_the_output():
     # The long names fill the output's pipe in the first slot.
     names = [f"{'d' * 800}{i}" for i in range(256)]
@@ -243,4 +260,5 @@ a_signal_lets_the_poll_that_is_under_way_finish()
 a_last_write_that_fails_is_not_a_normal_stop()
 an_unplugged_bus_ends_the_run()
 a_run_that_cannot_begin_sends_nothing()
+a_bus_that_is_not_a_port_is_refused_and_no_file_is_made()
 every_address_is_polled_though_nobody_reads_the_output()
