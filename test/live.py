@@ -178,6 +178,22 @@ def the_port_is_given_back_after_a_run():
         assert not is_reserved(rig.far_end), log
 
 
+def in_use(bus):
+    return 2, f"buspoll: can't use the bus {bus}: it's in use\n"
+
+
+def a_second_run_is_refused_and_the_first_goes_on():
+    rig, first = start("first.csv", "--for", "1.55s")
+    wait_for_first_poll(rig)
+    rig.serve(0.2)
+    second = start_on(rig.port, "second.csv", "--for", "1s")
+    rig.serve(1.4)
+    assert finish(second, *in_use(rig.port)) == ""
+    assert not os.path.exists("second.csv")
+    assert finish(first) == ""
+    assert samples_in("first.csv", "strain") == rig.sent["strain"] and len(rig.sent["strain"]) == 4
+
+
 def a_signal_loses_no_sample():
     for kind in signal.SIGINT, signal.SIGTERM:
         rig, master = start(f"{kind.name}.csv")
@@ -255,6 +271,7 @@ a_sample_has_the_time_of_its_request()
 a_reply_that_was_waiting_is_not_a_sample_whatever_is_before_it()
 the_port_is_reserved_and_set_up_before_the_first_poll()
 the_port_is_given_back_after_a_run()
+a_second_run_is_refused_and_the_first_goes_on()
 a_signal_loses_no_sample()
 a_signal_lets_the_poll_that_is_under_way_finish()
 a_last_write_that_fails_is_not_a_normal_stop()
