@@ -96,6 +96,9 @@ fn poll(planned: Plan, bus: Path, log: Path, run_time: Duration, level: logging.
   // A failure that passed through this call after a signal would lose its exit code to the signal.
   claim sockets.until_signal never failed
 
+  // A run that doesn't get the port leaves it and the log alone.
+  claim if serial_line.open failed { sample_log.prepare never called and poller.run never called }
+
   // The port is given back however the run ends, and not before it's polled.
   claim before poller.run(_) { Exec.control_line(what: :exclusive(false)) never called }
   claim after serial_line.open returned _ { Exec.control_line(what: :exclusive(false)) called }

@@ -13,8 +13,24 @@ const not_a_port = "it isn't a serial port"
 // It's more than Linux holds for a port, so it only stops a read of a line that never pauses.
 const max_read = 1_000_000
 
+spec fn has_locked(path: Path) -> Bool {
+  any Disk.open(at, _, _) returned opened {
+    at == :path(path) and opened is :ok(file) and Disk.lock(file, mode: :exclusive) returned :done
+  }
+}
+
 // Opens the port for raw bytes: eight data bits, no parity, one stop bit and no flow control.
 pub fn open(path: Path, baud: Count) -> SerialLine {
+  // Nothing about the port is changed until this run has its lock.
+  claim before Exec.set_modes(_, _) { has_locked(path) }
+  claim before Exec.control_line(_, _) { has_locked(path) }
+
+  // Nor are its modes or its speed, unless it can be reserved.
+  claim before Exec.set_modes(_, _) { Exec.control_line(what: :exclusive(true)) returned :done }
+  claim before Exec.control_line(_, what) {
+    what == :exclusive(true) or Exec.control_line(what: :exclusive(true)) returned :done
+  }
+
   // A port that's returned is reserved, and was set to that speed. No other is left reserved.
   claim if succeeds {
     Exec.control_line(what: :exclusive(true)) returned :done

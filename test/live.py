@@ -1,6 +1,7 @@
 #!/usr/bin/env python3
 # Runs the built program against instruments on a pseudo-terminal. The slots are long, so that a
 # busy machine doesn't make it miss one.
+import atexit
 import csv
 import fcntl
 import json
@@ -30,13 +31,15 @@ device flow   address=13 period=400ms reply=30 deadline=1s
 device oven   address=3  period=800ms reply=4  deadline=2s
 """
 
+LOG_IS_FOLDER = "buspoll: can't write the log: \".\": it's a folder\n"
 
-def start_on(bus, log, *options, table=TABLE):
+
+def start_on(bus, log, *options, table=TABLE, **popen):
     # Each run has a file of its own, since another may still be reading the last.
     with tempfile.NamedTemporaryFile("w", dir=".", delete=False) as file:
         file.write(table)
     command = [os.environ["PROGRAM"], file.name, "--bus", bus, "--log", log, *options]
-    return subprocess.Popen(command, stdout=subprocess.PIPE, stderr=subprocess.PIPE)
+    return subprocess.Popen(command, stdout=subprocess.PIPE, stderr=subprocess.PIPE, **popen)
 
 
 def start(log, *options, table=TABLE, waiting=b""):
@@ -151,6 +154,12 @@ def is_reserved(terminal):
     return any(fcntl.ioctl(terminal, tiocgexcl, bytes(4)))
 
 
+def modes_of(terminal):
+    # tcgetattr doesn't show a speed that was set as a number.
+    tcgets2 = 0x802C542A
+    return fcntl.ioctl(terminal, tcgets2, bytes(44))
+
+
 def the_port_is_reserved_and_set_up_before_the_first_poll():
     unused = Instruments(TABLE)
     assert not is_reserved(unused.far_end)
@@ -160,10 +169,7 @@ def the_port_is_reserved_and_set_up_before_the_first_poll():
     wait_for_first_poll(rig)
     assert is_reserved(rig.far_end)
 
-    # tcgetattr doesn't show a speed that was set as a number.
-    tcgets2 = 0x802C542A
-    modes = fcntl.ioctl(rig.far_end, tcgets2, bytes(44))
-    inputs, outputs, control, local, *speeds = struct.unpack("4I20x2I", modes)
+    inputs, outputs, control, local, *speeds = struct.unpack("4I20x2I", modes_of(rig.far_end))
     assert (inputs, outputs, local, speeds) == (0, 0, 0, [115200, 115200])
     assert control & (termios.CSTOPB | termios.CRTSCTS) == 0
     master.terminate()
@@ -171,8 +177,7 @@ def the_port_is_reserved_and_set_up_before_the_first_poll():
 
 
 def the_port_is_given_back_after_a_run():
-    is_folder = "buspoll: can't write the log: \".\": it's a folder\n"
-    for log, ending in [("free.csv", ()), (".", (2, is_folder))]:
+    for log, ending in [("free.csv", ()), (".", (2, LOG_IS_FOLDER))]:
         rig, master = start(log, "--for", "0.1s")
         finish(master, *ending)
         assert not is_reserved(rig.far_end), log
@@ -192,6 +197,100 @@ def a_second_run_is_refused_and_the_first_goes_on():
     assert not os.path.exists("second.csv")
     assert finish(first) == ""
     assert samples_in("first.csv", "strain") == rig.sent["strain"] and len(rig.sent["strain"]) == 4
+
+
+def unread_bytes(terminal):
+    # The select makes Linux deliver what's on its way.
+    select.select([terminal], [], [], 0)
+    return struct.unpack("i", fcntl.ioctl(terminal, termios.FIONREAD, bytes(4)))[0]
+
+
+def a_refused_run_changes_nothing_whatever_it_calls_the_port():
+    rig, first = start("held.csv")
+    wait_for_first_poll(rig)
+
+    # With the first run paused, any change to the port is the second's.
+    atexit.register(first.kill)
+    first.send_signal(signal.SIGSTOP)
+    os.waitpid(first.pid, os.WUNTRACED)
+    os.write(rig.line, b"the first run's")
+    Path("old.csv").write_text("a row cut short")
+
+    def state():
+        port = modes_of(rig.far_end), is_reserved(rig.far_end), unread_bytes(rig.far_end)
+        logs = {log.name: log.read_bytes() for log in Path().glob("*.csv")}
+        return port, unread_bytes(rig.line), logs
+
+    def make_it_the_terminal():
+        os.setsid()
+        fcntl.ioctl(rig.far_end, termios.TIOCSCTTY, 0)
+
+    os.symlink(rig.port, "link")
+    os.symlink("link", "link to link")
+    os.symlink(os.path.dirname(rig.port), "ports")
+    names = [rig.port, "link", "./link to link", f"ports/{os.path.basename(rig.port)}"]
+    names.append(f"/proc/{os.getpid()}/fd/{rig.far_end}")
+    cases = [(name, None, in_use(name)) for name in names]
+    is_own = "buspoll: can't use the bus /dev/tty: it can't be reserved: access is denied\n"
+    cases.append(("/dev/tty", make_it_the_terminal, (2, is_own)))
+
+    before, slower = state(), TABLE.replace("115200", "57600")
+    for bus, set_up, ending in cases:
+        for log in "new.csv", "old.csv", "held.csv":
+            second = start_on(bus, log, "--for", "1s", table=slower, preexec_fn=set_up)
+            assert finish(second, *ending) == ""
+            assert state() == before, (bus, log)
+
+
+def one_of_the_runs_that_start_together_polls():
+    table = "slot 1h\nbudget 20\nbaud 9600\ndevice a address=1 period=1h reply=2 deadline=2h"
+    for attempt in range(10):
+        rig = Instruments(table)
+        logs = [f"together{attempt}_{i}.csv" for i in range(2 + attempt % 3)]
+        runs = [start_on(rig.port, log, "--for", "30s", table=table) for log in logs]
+        give_up = time.monotonic() + 20
+        while sum(run.poll() is None for run in runs) > 1:
+            assert time.monotonic() < give_up, "several runs are polling"
+            time.sleep(0.01)
+        wait_for_first_poll(rig)
+        rig.serve(0.05)
+        for log, run in zip(logs, runs):
+            if run.poll() is None:
+                run.terminate()
+                finish(run)
+                assert samples_in(log, "a") == rig.sent["a"]
+            else:
+                finish(run, *in_use(rig.port))
+                assert not os.path.exists(log)
+        assert len(rig.sent["a"]) == 1
+
+
+def the_next_run_can_start_however_the_last_ended():
+    rig = Instruments(TABLE)
+    for kind, exit_code in (signal.SIGKILL, -signal.SIGKILL), (signal.SIGTERM, 0):
+        master = start_on(rig.port, "next.csv", "--for", "30s")
+        wait_for_first_poll(rig)
+        master.send_signal(kind)
+        finish(master, exit_code)
+        rig.serve(0.05)
+    finish(start_on(rig.port, ".", "--for", "0.1s"), 2, LOG_IS_FOLDER)
+    for _ in range(2):
+        finish(start_on(rig.port, "next.csv", "--for", "0.1s"))
+
+
+def a_run_only_hinders_other_runs_on_its_port():
+    rig, master = start("one.csv", "--for", "30s")
+    wait_for_first_poll(rig)
+    other_rig, other = start("other.csv", "--for", "30s")
+    wait_for_first_poll(other_rig)
+    other.terminate()
+    finish(other)
+    assert "The plan repeats" in finish(start_on(rig.port, "dry.csv", "--dry-run"))
+
+    # Another program's flock isn't in the way of this run's lock, so neither stops the other.
+    fcntl.flock(rig.far_end, fcntl.LOCK_EX | fcntl.LOCK_NB)
+    master.terminate()
+    finish(master)
 
 
 def a_signal_loses_no_sample():
@@ -271,7 +370,7 @@ a_sample_has_the_time_of_its_request()
 a_reply_that_was_waiting_is_not_a_sample_whatever_is_before_it()
 the_port_is_reserved_and_set_up_before_the_first_poll()
 the_port_is_given_back_after_a_run()
-a_second_run_is_refused_and_the_first_goes_on()
+a_run_only_hinders_other_runs_on_its_port()
 a_signal_loses_no_sample()
 a_signal_lets_the_poll_that_is_under_way_finish()
 a_last_write_that_fails_is_not_a_normal_stop()
@@ -279,3 +378,10 @@ an_unplugged_bus_ends_the_run()
 a_run_that_cannot_begin_sends_nothing()
 a_bus_that_is_not_a_port_is_refused_and_no_file_is_made()
 every_address_is_polled_though_nobody_reads_the_output()
+
+# The system keeps other users from opening a reserved port, with a reason of its own.
+if os.geteuid() == 0:
+    a_second_run_is_refused_and_the_first_goes_on()
+    a_refused_run_changes_nothing_whatever_it_calls_the_port()
+    one_of_the_runs_that_start_together_polls()
+    the_next_run_can_start_however_the_last_ended()
