@@ -12,9 +12,10 @@
 3. **Should the planner search for longer?** With dozens of devices it can refuse a table that fits,
    and has needed up to a third more budget than the best known layout. A longer search would delay
    each start, and still wouldn't find every layout.
-4. **Should a second run as root be kept off the port?** Today both runs poll, with no warning, and
-   the first to end gives up the reservation. A lock file would stop that, but needs a folder that
-   every user of the rig can write to.
+4. **Does any rig have two device files for one port?** A run locks the port's device file, where
+   every link leads. A copy that's made by `mknod`, as for a container, has a lock of its own, so
+   rule 8 doesn't hold between root's runs on the two. Locking the device's number would need a
+   place that every user and container shares, where anyone could then block the rig.
 5. **Should a failure of standard output end the run?** Today the polling goes on with no records,
    and the exit code is 0. The log still has every sample and flag.
 
@@ -31,6 +32,7 @@
 5. A silent device is flagged no later than one slot after its deadline passes, and never before.
 6. Every sample in my log is what that device sent for that poll, and a normal stop loses none.
 7. A dry run never touches the bus.
+8. At most one run polls a port at a time, and a refused run doesn't disturb it.
 
 ## Other rules
 - A budget that would take a whole slot or more at the line's speed is refused.
@@ -58,7 +60,9 @@
 - A stop sends no more requests, but waits up to 5 s for the turn that's under way to end.
 - The run ends if the bus is disconnected or stops taking requests, or if a write to the log fails
   or takes over a minute.
-- The port is reserved while it's polled, so that only root can open it too. A virtual port stays
-  reserved if the run is killed.
+- The port is reserved while it's polled, so that only root can open it too. Another user's run is
+  told "it's busy". A virtual port stays reserved if the run is killed, until root's next run ends.
+- A run's lock is an `fcntl` lock on the port's first byte. It has nothing to do with `flock`.
+- The bus can't be the run's own terminal, or `/dev/tty`: "it can't be reserved", held or not.
 - If standard output isn't read, the polling goes on. Once 10,000 records are waiting, more are
   dropped and counted. Those still waiting 2 s after a stop are lost.

@@ -13,6 +13,11 @@ Build it with `stet release -o out/buspoll`. To try it with no rig, on instrumen
 Without `--for`, it polls until Ctrl-C or SIGTERM. It exits with 0 after a normal stop, 1 if the
 table is refused, 2 if it can't begin, and 3 if the bus or the log fails.
 
+While a run holds a port, a second run on it is refused at once, even as root or through a link. It
+exits with 2, says `can't use the bus PORT: it's in use`, and leaves the port and its log alone.
+There's nothing to set up, or to clean up after a kill. Only a second device file for the port, as
+`mknod` makes, gets root past this.
+
 ## The slot table
 
     slot 50ms     # how long each slot lasts
@@ -87,8 +92,10 @@ That doesn't show that no other layout fits.
   budget.
 - If a slot's first turn begins with the slot, and each other by the time that the last was to end,
   every turn is as long as its bytes' time and the slot's time to answer, to within a microsecond.
-- Opening the port only succeeds if the system agreed to reserve it and to set the table's speed.
-  The system is asked to free it again when the run stops or fails.
+- Opening the port only succeeds if the system agreed to lock it, to reserve it and to set the
+  table's speed. The system is asked to free it again when the run stops or fails.
+- A run that doesn't get the lock leaves the port's modes, speed and reservation alone, and doesn't
+  poll or create its log.
 - A dry run doesn't open the bus or write a file.
 
 **Samples and flags.** These are proved of the events that are handed to the log:
@@ -115,7 +122,8 @@ The rest is only tested, in simulation and on a pseudo-terminal, and not on real
   slot, on top of that slot's budget.
 - The planner finds a plan. On drawn tables of seven devices it's compared with every layout at
   fixed gaps, and on tables of ten, a longer period never needs a larger budget.
-- The port really is reserved, and then freed.
+- The port really is reserved, and then freed. Its lock lasts as long as the run and keeps a second
+  run out, and one of the runs that start together polls. These were only tried as root.
 - A reply that was waiting before its request isn't a sample.
 - Reading the table's values, working out a checksum, and the text of the plan, of a refusal, of the
   log's rows and of the JSON records.

@@ -1,10 +1,12 @@
 // The real serial line.
 import exec
 import net
+import system
 import ./poller { Line }
 import ./slot_table { Count }
 
-pub type SerialLine { connection: net.Conn }
+// Other runs are kept off the port for as long as `lock` is open.
+pub type SerialLine { connection: net.Conn, lock: system.OpenFile }
 
 pub data OpenFailure { message: Text }
 
@@ -21,11 +23,12 @@ spec fn has_locked(path: Path) -> Bool {
 
 // Opens the port for raw bytes: eight data bits, no parity, one stop bit and no flow control.
 pub fn open(path: Path, baud: Count) -> SerialLine {
-  // Nothing about the port is changed until this run has its lock.
+  // Nothing about the port is changed until this run has its lock, which the line keeps.
   claim before Exec.set_modes(_, _) { has_locked(path) }
   claim before Exec.control_line(_, _) { has_locked(path) }
+  claim if succeeds { last Disk.lock(result.lock, mode: :exclusive) returned :done }
 
-  // Nor are its modes or its speed, unless it can be reserved.
+  // Its modes and its speed aren't changed unless it could be reserved.
   claim before Exec.set_modes(_, _) { Exec.control_line(what: :exclusive(true)) returned :done }
   claim before Exec.control_line(_, what) {
     what == :exclusive(true) or Exec.control_line(what: :exclusive(true)) returned :done
@@ -39,7 +42,9 @@ pub fn open(path: Path, baud: Count) -> SerialLine {
   }
 
   claim if fails {
-    Exec.control_line(what: :exclusive(true)) never returned :done
+    after Exec.control_line(_, what) returned :done {
+      if what == :exclusive(true) { Exec.control_line(what: :exclusive(false)) called }
+    }
   }
 
   connection = match Exec.open_stream(path, :both) {
@@ -49,7 +54,39 @@ pub fn open(path: Path, baud: Count) -> SerialLine {
   }
 
   :ok(found) = Exec.modes(connection) else fail OpenFailure { message: not_a_port }
+  line = SerialLine { connection, lock: lock_port(path) }
 
+  // Another program would talk over this one. This comes before any change to the port, since it's
+  // what refuses /dev/tty, a name for the port that doesn't share its lock.
+  if Exec.control_line(line.connection, :exclusive(true)) is :failed(reason) {
+    fail OpenFailure { message: "it can't be reserved: {reason}" }
+  }
+
+  set_up(line.connection, found, baud) catch e {
+    line.release()
+    fail e
+  }
+
+  line
+}
+
+// A reservation doesn't keep root out, but a lock does, and it ends with the program, even at a
+// kill. It's on the port's own file, where every link leads. It isn't an flock, since other
+// programs take those, as in `flock PORT buspoll ...`.
+fn lock_port(path: Path) -> system.OpenFile {
+  file = match Disk.open(:path(path), :write, :default) {
+    :ok(opened) => opened
+    :failed(reason) => fail OpenFailure { message: "{reason}" }
+  }
+
+  match Disk.lock(file, 0, 1, :exclusive) {
+    :done => file
+    :failed(:busy) => fail OpenFailure { message: "it's in use" }
+    :failed(reason) => fail OpenFailure { message: "it can't be locked: {reason}" }
+  }
+}
+
+fn set_up(connection: net.Conn, found: exec.TerminalModes, baud: Count) {
   // The default modes have eight data bits, which no flag can ask for. The speed is set below.
   var modes = exec.TerminalModes { input: 0, output: 0, local: 0, characters: found.characters }
   modes.set([:clocal], true)
@@ -64,13 +101,6 @@ pub fn open(path: Path, baud: Count) -> SerialLine {
     and Exec.line_status(connection) is :ok(status)
     and (status.speed - baud).abs() * 50 <= baud
   if not is_set { fail OpenFailure { message: "it can't run at {baud} baud" } }
-
-  // A second master would talk over this one.
-  if Exec.control_line(connection, :exclusive(true)) is :failed(reason) {
-    fail OpenFailure { message: "it can't be reserved: {reason}" }
-  }
-
-  SerialLine { connection }
 }
 
 // Just closing the port would leave it reserved for as long as any other program has it open.
