@@ -34,20 +34,20 @@ device oven   address=3  period=800ms reply=4  deadline=2s
 LOG_IS_FOLDER = "buspoll: can't write the log: \".\": it's a folder\n"
 
 
-def start_on(bus, log, *options, table=TABLE, **popen):
+def start_on(bus, log, *options, table=TABLE, stdout=subprocess.PIPE, **popen):
     # Each run has a file of its own, since another may still be reading the last.
     with tempfile.NamedTemporaryFile("w", dir=".", delete=False) as file:
         file.write(table)
     command = [os.environ["PROGRAM"], file.name, "--bus", bus, "--log", log, *options]
-    return subprocess.Popen(command, stdout=subprocess.PIPE, stderr=subprocess.PIPE, **popen)
+    return subprocess.Popen(command, stdout=stdout, stderr=subprocess.PIPE, **popen)
 
 
-def start(log, *options, table=TABLE, waiting=b""):
+def start(log, *options, table=TABLE, waiting=b"", **popen):
     rig = Instruments(table)
     if waiting:
         tty.setraw(rig.far_end)
         assert os.write(rig.line, waiting) == len(waiting)
-    return rig, start_on(rig.port, log, *options, table=table)
+    return rig, start_on(rig.port, log, *options, table=table, **popen)
 
 
 def wait_for_first_poll(rig):
@@ -57,7 +57,7 @@ def wait_for_first_poll(rig):
 def finish(master, exit_code=0, message=""):
     output, errors = master.communicate(timeout=20)
     assert (master.returncode, errors.decode()) == (exit_code, message), (master.returncode, errors)
-    return output.decode()
+    return (output or b"").decode()
 
 
 def rows_in(log, device):
@@ -333,6 +333,19 @@ def an_unplugged_bus_ends_the_run():
     assert samples_in("unplugged.csv", "strain") == rig.sent["strain"] != []
 
 
+def incomplete(reason):
+    return 3, f'buspoll: the output is incomplete: "standard output": {reason}\n'
+
+
+def records_that_are_lost_fail_the_run_and_cost_no_sample():
+    with open("/dev/full", "w") as full:
+        rig, master = start("full.csv", "--verbose", "--for", "1.15s", stdout=full)
+    wait_for_first_poll(rig)
+    rig.serve(1.2)
+    finish(master, *incomplete("the disk is full"))
+    assert samples_in("full.csv", "strain") == rig.sent["strain"] and len(rig.sent["strain"]) == 3
+
+
 def a_run_that_cannot_begin_sends_nothing():
     no_folder = "buspoll: can't write the log: \"no/log.csv\": no such file or folder\n"
     for log, options, ending in [("no/log.csv", [], (2, no_folder)), ("dry.csv", ["--dry-run"], ())]:
@@ -375,6 +388,7 @@ a_signal_loses_no_sample()
 a_signal_lets_the_poll_that_is_under_way_finish()
 a_last_write_that_fails_is_not_a_normal_stop()
 an_unplugged_bus_ends_the_run()
+records_that_are_lost_fail_the_run_and_cost_no_sample()
 a_run_that_cannot_begin_sends_nothing()
 a_bus_that_is_not_a_port_is_refused_and_no_file_is_made()
 every_address_is_polled_though_nobody_reads_the_output()
