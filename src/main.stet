@@ -160,6 +160,12 @@ fn run(options: Options) {
 }
 
 fn main() -> u8 {
+  // It only exits with 0 if each record that it tried to print was printed, or its reader had gone
+  // or was too slow.
+  claim if result == 0 {
+    every io.write_stdout(_) failed problem { problem.reason is :closed | :canceled }
+  }
+
   options = cli.read<Options>("buspoll") catch e { return cli.report(e) }
   run(options) catch failure {
     return io.report(failure.cause.exit_code, "buspoll: {system.unquoted_line(failure.message)}")

@@ -6,6 +6,7 @@ import csv
 import fcntl
 import json
 import os
+import resource
 import select
 import signal
 import struct
@@ -346,6 +347,60 @@ def records_that_are_lost_fail_the_run_and_cost_no_sample():
     assert samples_in("full.csv", "strain") == rig.sent["strain"] and len(rig.sent["strain"]) == 3
 
 
+def only_an_output_that_fails_changes_the_exit_code():
+    def closed(ends):
+        os.close(ends[0])
+        return {"stdout": ends[1]}
+
+    def unread_pipe():
+        _, writer = os.pipe()
+        os.write(writer, bytes(fcntl.fcntl(writer, fcntl.F_GETPIPE_SZ)))
+        return {"stdout": writer}
+
+    def file_that_fills():
+        # There's room for one record and part of the next.
+        file = os.open("records", os.O_WRONLY | os.O_CREAT)
+        os.write(file, bytes(99_850))
+        limit = resource.RLIMIT_FSIZE, (100_000, 100_000)
+        return {"stdout": file, "preexec_fn": lambda: resource.setrlimit(*limit)}
+
+    full = {"stdout": os.open("/dev/full", os.O_WRONLY)}
+    error = incomplete("the system reported an error")
+    cases = [
+        (["-v"], full, incomplete("the disk is full")),
+        (["-v"], file_that_fills(), incomplete("it's too large")),
+        (["-v"], closed(os.openpty()), error),
+        (["-v"], {"preexec_fn": lambda: os.close(1)}, error),
+        (["-v"], closed(os.pipe()), ()),
+        (["-v"], unread_pipe(), ()),
+        ([], full, ()),
+    ]
+    for i, (options, output, ending) in enumerate(cases):
+        rig, master = start(f"output{i}.csv", "--for", "30s", *options, **output)
+        while len(rig.sent["strain"]) < 2:
+            wait_for_first_poll(rig)
+            rig.serve(0.1)
+        master.terminate()
+        rig.serve(0.1)
+        finish(master, *ending)
+        assert samples_in(f"output{i}.csv", "strain") == rig.sent["strain"], i
+
+
+def a_failure_of_the_bus_or_the_log_is_reported_before_one_of_the_output():
+    os.mkdir("lost")
+    no_log = 'buspoll: samples were lost: "lost/log.csv": no such file or folder\n'
+    for log, message in ("bus.csv", "buspoll: the bus was disconnected\n"), ("lost/log.csv", no_log):
+        with open("/dev/full", "w") as full:
+            rig, master = start(log, "-v", "--for", "30s", stdout=full)
+        wait_for_first_poll(rig)
+        rig.serve(0.3)
+        if log == "bus.csv":
+            rig.unplug()
+        else:
+            os.rename("lost", "found")
+        finish(master, 3, message)
+
+
 def a_run_that_cannot_begin_sends_nothing():
     no_folder = "buspoll: can't write the log: \"no/log.csv\": no such file or folder\n"
     for log, options, ending in [("no/log.csv", [], (2, no_folder)), ("dry.csv", ["--dry-run"], ())]:
@@ -389,6 +444,8 @@ a_signal_lets_the_poll_that_is_under_way_finish()
 a_last_write_that_fails_is_not_a_normal_stop()
 an_unplugged_bus_ends_the_run()
 records_that_are_lost_fail_the_run_and_cost_no_sample()
+only_an_output_that_fails_changes_the_exit_code()
+a_failure_of_the_bus_or_the_log_is_reported_before_one_of_the_output()
 a_run_that_cannot_begin_sends_nothing()
 a_bus_that_is_not_a_port_is_refused_and_no_file_is_made()
 every_address_is_polled_though_nobody_reads_the_output()
