@@ -16,8 +16,6 @@
    every link leads. A copy that's made by `mknod`, as for a container, has a lock of its own, so
    rule 8 doesn't hold between root's runs on the two. Locking the device's number would need a
    place that every user and container shares, where anyone could then block the rig.
-5. **Should a failure of standard output end the run?** Today the polling goes on with no records,
-   and the exit code is 0. The log still has every sample and flag.
 
 ## What must always hold
 1. No slot carries more bytes than my budget, in the plan or on the wire, and no slot of a plan
@@ -33,6 +31,8 @@
 6. Every sample in my log is what that device sent for that poll, and a normal stop loses none.
 7. A dry run never touches the bus.
 8. At most one run polls a port at a time, and a refused run doesn't disturb it.
+9. A failure of standard output costs no sample, and unless its reader closed the pipe, the run
+   doesn't exit with 0.
 
 ## Other rules
 - A budget that would take a whole slot or more at the line's speed is refused.
@@ -65,4 +65,7 @@
 - A run's lock is an `fcntl` lock on the port's first byte. It has nothing to do with `flock`.
 - The bus can't be the run's own terminal, or `/dev/tty`: "it can't be reserved", held or not.
 - If standard output isn't read, the polling goes on. Once 10,000 records are waiting, more are
-  dropped and counted. Those still waiting 2 s after a stop are lost.
+  dropped and counted. Those still waiting 2 s after a stop are lost. A paused terminal counts as
+  a slow reader.
+- Once a write to standard output has failed, no more is printed until the stop. The waiting records
+  are then tried again, one that was cut short from its start, but the run exits with 3 either way.

@@ -11,7 +11,7 @@ Build it with `stet release -o out/buspoll`. To try it with no rig, on instrumen
     out/buspoll demo/rig.table --bus "$(cat port.log)" --log samples.log --for 2s
 
 Without `--for`, it polls until Ctrl-C or SIGTERM. It exits with 0 after a normal stop, 1 if the
-table is refused, 2 if it can't begin, and 3 if the bus or the log fails.
+table is refused, 2 if it can't begin, and 3 if the bus, the log or standard output fails.
 
 While a run holds a port, a second run on it is refused at once, even as root or through a link. It
 exits with 2, says `can't use the bus PORT: it's in use`, and leaves the port and its log alone.
@@ -70,6 +70,10 @@ output gets a JSON record for each timeout, missed poll, stale device and recove
 `--verbose` for each poll. A `poll missed` record stands for `count` of a device's polls in a row,
 from the one in `slot`.
 
+If standard output fails, as on a full disk, the polling and the log go on to the stop. The run then
+says `the output is incomplete` and exits with 3, unless it has a failure of the bus or the log to
+report. A pipe whose reader is slow, or has closed it, isn't a failure.
+
 ## What's proved and what's tested
 
 **The plan.** The search isn't proved, so each plan is checked before it's used. It's proved that a
@@ -108,6 +112,9 @@ That doesn't show that no other layout fits.
 - No event is dropped on the way. A write of the log adds the rows made from all that are waiting,
   or fails.
 
+**The records.** It's proved that the program doesn't exit with 0 after a record's write has failed,
+unless the reader had closed the output or the write was given up at the stop.
+
 Two rules are checked at run time, and would end the program if they broke: that turns don't
 overlap, and that a slot isn't asked for more polls or bytes than were planned.
 
@@ -127,5 +134,6 @@ The rest is only tested, in simulation and on a pseudo-terminal, and not on real
 - A reply that was waiting before its request isn't a sample.
 - Reading the table's values, working out a checksum, and the text of the plan, of a refusal, of the
   log's rows and of the JSON records.
+- A failure of standard output costs no sample, and is reported with exit code 3.
 - The log is written as the polling goes on, and a normal stop loses no sample, even of a poll
   that's under way, if its answer comes within 5 s.

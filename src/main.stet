@@ -86,9 +86,11 @@ fn read_plan(file: cli.File) -> Plan {
   }
 }
 
+fn incomplete_output(reason: io.Error) -> Text { "the output is incomplete: {reason}" }
+
 fn print_plan(planned: Plan) {
   io.with_stdout(add => dry_run.print(planned, add)) catch e {
-    fail Failure { cause: :broken, message: "the output is incomplete: {e}" }
+    fail Failure { cause: :broken, message: incomplete_output(e) }
   }
 }
 
@@ -125,6 +127,7 @@ fn poll(planned: Plan, bus: Path, log: Path, run_time: Duration, level: logging.
         problem = match e {
           poller.LineFailure(failure) => copy failure.message
           sample_log.WriteFailure(failure) => "samples were lost: {failure.message}"
+          io.Error(reason) => incomplete_output(reason)
         }
       }
     })

@@ -43,28 +43,39 @@ pub JsonLines is Log {
   }
 }
 
-// Runs `work`, and prints the records as they come. If the output fails, the work goes on.
+// Runs `work`, and prints the records as they come. If the output fails, the work goes on, and
+// this fails with that io.Error at the end, unless the work failed too.
 pub fn print_during<E: Copy>(work: fn() fails E) {
-  var failure: E? = none
-  tasks.cancel_when(
+  var failure: E? = none, output_failure: io.Error? = none
+  tasks.cancel_when_with(
+    edit output_failure,
     () => {
       work() catch e { failure = e }
     },
-    () => {
-      while added.wait_until(forever, () => Unprinted.first() is not none) and print_backlog() {}
+    noted => {
+      print_as_they_come() catch e { noted = e }
 
       // Returning before the work has ended would cancel it.
       _ = tasks.sleep(forever)
     },
   )
-  _ = tasks.uncanceled(last_wait, () => print_backlog())
+  _ = tasks.uncanceled(last_wait, () => print_backlog()) catch e {
+    output_failure = output_failure else e
+  }
+
   if failure is some(e) { fail e }
+  if output_failure is some(e) { fail e }
 }
 
-// Returns false if a write failed or was canceled. A pipe takes a single line whole or not at all.
+fn print_as_they_come() {
+  while added.wait_until(forever, () => Unprinted.first() is not none) and print_backlog() {}
+}
+
+// Returns false if the reader has gone, or a write was canceled before it made room. A pipe takes a
+// single line whole or not at all.
 fn print_backlog() -> Bool {
   while Unprinted.first() is some(line) {
-    io.write_stdout(line) catch _ { return false }
+    io.write_stdout(line) catch io.Error { reason: :closed | :canceled, .. } { return false }
     dropped = Unprinted.remove_first()
     if dropped > 0 {
       logging.log(:warn, "records dropped", numbers: [("count", dropped)])

@@ -38,3 +38,31 @@ test "the work goes on if the output is closed" {
     expect tasks.sleep(1s) is :woke
   })
 }
+
+test "a write that fails is reported once the work has ended, even if it can be made by then" {
+  reason: system.FsError = each(:full, :too_large, :other, :busy)
+  Stdout.write_unbuffered.answer_next(:failed(reason))
+  time = each(0s, 1s)
+  var has_ended = false
+  expect print_during(() => {
+    logging.info("late")
+    if time > 0s { expect tasks.sleep(time) is :woke }
+    has_ended = true
+  }) fails io.Error { reason, .. }
+
+  expect has_ended
+}
+
+test "a failure of the work is reported before one of the output" {
+  Stdout.write_unbuffered.answer_next(:failed(:full))
+  expect print_during(() => {
+    logging.info("lost")
+    _ = tasks.sleep(1s)
+    fail NoAnswer {}
+  }) fails NoAnswer {}
+}
+
+test "a reader that's too slow for the last records isn't a failure" {
+  Stdout.write_unbuffered.answer_next(each(:timed_out, :canceled, :torn(1)))
+  print_during(() => logging.info("lost"))
+}
