@@ -1,18 +1,7 @@
 # Notes
 
 ## Open questions
-1. **Can a reply carry its length?** Without it, rule 6 has an exception: a frame with a zero byte
-   after it is also a valid frame that's one byte longer. So if the table's size is one too small,
-   about 1 reply in 256 is logged without its last byte. If it's one too large, and a stray zero
-   follows the reply, that's logged with a wrong last byte. A length would end both, but every
-   instrument would have to send it.
-2. **Can the sequence number be wider?** Rule 6 has one more exception: a reply that's exactly 256
-   polls late, from an instrument that queues its requests, is logged as new. So is an earlier run's
-   late reply, if it has this poll's number and comes after the request.
-3. **Should the planner search for longer?** With dozens of devices it can refuse a table that fits,
-   and has needed up to a third more budget than the best known layout. A longer search would delay
-   each start, and still wouldn't find every layout.
-4. **Does any rig have two device files for one port?** A run locks the port's device file, where
+1. **Does any rig have two device files for one port?** A run locks the port's device file, where
    every link leads. A copy that's made by `mknod`, as for a container, has a lock of its own, so
    rule 8 doesn't hold between root's runs on the two. Locking the device's number would need a
    place that every user and container shares, where anyone could then block the rig.
@@ -28,7 +17,10 @@
    every answer logged and is never flagged stale, whatever the other devices' sizes, and whichever
    of them are silent.
 5. A silent device is flagged no later than one slot after its deadline passes, and never before.
-6. Every sample in my log is what that device sent for that poll, and a normal stop loses none.
+6. Every sample in my log is what that device sent for that poll, and a normal stop loses none. The
+   exceptions are the frames that can't be told from its reply: one of the wrong size that has a
+   matching checksum at the table's size, one with this poll's number that's a multiple of 256 polls
+   late or from an earlier run, and a garbled one whose checksum happens to match.
 7. A dry run never touches the bus.
 8. At most one run polls a port at a time, and a refused run doesn't disturb it.
 9. A failure of standard output costs no sample, and unless its reader closed the pipe, the run
@@ -49,8 +41,8 @@
 - A stale device is still polled, and its next fresh sample clears the flag. Until then its timeouts
   are only reported with `--verbose`. Stale devices don't change the exit code.
 - A poll that times out or is missed isn't tried again before the device's next slot. A damaged
-  reply, one of the wrong size and one that comes after its turn all count as timeouts, but see
-  questions 1 and 2.
+  reply, one of the wrong size and one that comes after its turn all count as timeouts, apart from
+  rule 6's exceptions.
 - Bytes that are waiting when a request is sent are thrown away, even if they look like its reply.
 - The log is added to, never replaced, and can't be the table or the bus. It's written and synced
   four times a second, so a kill or a power cut loses the latest samples. A row that was cut short

@@ -36,7 +36,7 @@ A plan polls each device at a fixed gap. Before it refuses a table, the planner 
 too, but it limits its search to a fraction of a second. That was enough for every drawn table of up
 to a dozen devices. With dozens, it can refuse a table that some layout would fit: it missed about
 half of the drawn tables of 24 or 48 devices at the least budget known to fit, and 4% to 13% of them
-with a tenth more.
+with a tenth more. The worst that's known needed a third more.
 
 ## The bus
 
@@ -56,8 +56,14 @@ the budget and leaves 1 ms or more to answer. The dry run ends with the least of
 That time has to cover the delays of the instrument, the adapter and the machine. A slower
 instrument may go stale, and its late replies can talk over the next device's.
 
-A frame has no length, and its sequence number repeats every 256 polls. So a reply whose size is one
-byte off the table's, or that's 256 polls late, can pass for a good one. NOTES.md has the details.
+The instruments' frames can't change, which leaves two limits:
+- **A frame has no length,** and one with a zero byte after it is also a valid frame that's a byte
+  longer. So if the table's size is one too small, about 1 reply in 256 is logged without its last
+  byte. If it's one too large, and a stray zero follows the reply, that's logged with a wrong last
+  byte.
+- **The sequence number repeats every 256 polls.** So a reply that's exactly 256 polls late, from an
+  instrument that queues its requests, is logged as new. So is an earlier run's late reply, if it
+  has this poll's number and comes after the request.
 
 ## What it writes
 
