@@ -99,7 +99,8 @@ fn poll(planned: Plan, bus: Path, log: Path, run_time: Duration, level: logging.
   claim sockets.until_signal never failed
 
   // A run that doesn't get the port leaves it and the log alone.
-  claim if serial_line.open failed { sample_log.prepare never called and poller.run never called }
+  claim if serial_line.open failed { io.append_lines never called and poller.run never called }
+  claim before io.append_lines(_, _, _) { serial_line.open returned _ }
 
   // The port is given back however the run ends, and not before it's polled.
   claim before poller.run(_) { Exec.control_line(what: :exclusive(false)) never called }
