@@ -381,15 +381,17 @@ def only_an_output_that_fails_changes_the_exit_code():
             wait_for_first_poll(rig)
             rig.serve(0.1)
         master.terminate()
-        rig.serve(0.1)
+        while master.poll() is None:
+            rig.serve(0.1)
         finish(master, *ending)
         assert samples_in(f"output{i}.csv", "strain") == rig.sent["strain"], i
 
 
 def a_failure_of_the_bus_or_the_log_is_reported_before_one_of_the_output():
     os.mkdir("lost")
+    no_bus = "buspoll: the bus was disconnected\n"
     no_log = 'buspoll: samples were lost: "lost/log.csv": no such file or folder\n'
-    for log, message in ("bus.csv", "buspoll: the bus was disconnected\n"), ("lost/log.csv", no_log):
+    for log, message in ("bus.csv", no_bus), ("lost/log.csv", no_log):
         with open("/dev/full", "w") as full:
             rig, master = start(log, "-v", "--for", "30s", stdout=full)
         wait_for_first_poll(rig)
