@@ -1,30 +1,28 @@
 # Notes
 
 ## Open questions
-1. **Does any rig have two device files for one port?** A run locks the port's device file, where
-   every link leads. A copy that's made by `mknod`, as for a container, has a lock of its own, so
-   rule 8 doesn't hold between root's runs on the two. Locking the device's number would need a
-   place that every user and container shares, where anyone could then block the rig.
+None.
 
 ## What must always hold
-1. No slot carries more bytes than my budget, in the plan or on the wire, and no slot of a plan
-   leaves less than 1 ms to answer. On the wire, that needs the machine and the devices to keep
-   time.
-2. If my table is refused for its load, I'm told a slot that really is over the budget or leaves
-   less than 1 ms to answer.
+1. No slot carries more bytes than my budget, in the plan or on the wire, in a run or a probe. On the
+   wire, that needs the machine and the devices to keep time. Every device in an accepted table is
+   given at least its answer time.
+2. If my table is refused for its load, I'm told a slot that really is over the budget, or too short
+   for its bytes and its devices' answer times.
 3. Every device in an accepted table has a slot in each of its periods.
-4. On a machine that keeps time, a device that answers within the time that the dry run prints has
-   every answer logged and is never flagged stale, whatever the other devices' sizes, and whichever
-   of them are silent.
+4. On a machine that keeps time, if no device answers later than it's given, every answer is logged
+   and only silent devices are flagged stale, whatever their sizes, and whichever of them are silent.
 5. A silent device is flagged no later than one slot after its deadline passes, and never before.
 6. Every sample in my log is what that device sent for that poll, and a normal stop loses none. The
    exceptions are the frames that can't be told from its reply: one of the wrong size that has a
    matching checksum at the table's size, one with this poll's number that's a multiple of 256 polls
    late or from an earlier run, and a garbled one whose checksum happens to match.
 7. A dry run never touches the bus.
-8. At most one run polls a port at a time, and a refused run doesn't disturb it.
+8. At most one run or probe uses a port's device file at a time, and a refused one doesn't disturb it.
 9. A failure of standard output costs no sample, and unless its reader closed the pipe, the run
    doesn't exit with 0.
+10. A probe never calls a device ok that missed a request or was too slow, apart from rule 6's
+    exceptions, and only exits with 0 if every device is ok.
 
 ## Other rules
 - A budget that would take a whole slot or more at the line's speed is refused.
@@ -32,11 +30,16 @@
   at most a year, and a size, a budget or a speed at most a billion.
 - A period is rounded down to whole slots. A plan repeats within 100,000 slots, so a slower device
   is polled at least that often, and periods that wouldn't repeat by then are shortened.
-- Slots are numbered from 0. A refusal is about the layout that came closest to the budget. It names
-  the fullest slot if that's over the budget, and otherwise the one with the least time to answer.
+- Any `answer` in a table counts as setting an answer time, even `answer 1ms`. One may be written in
+  any unit, as `2000us` or `1.5s`, and times of a second or more are printed in seconds.
+- Slots are numbered from 0. A refusal is about the layout that came closest to the budget, and names
+  the fullest slot if that's over the budget. Otherwise, if the table sets an answer time, it's about
+  the layout within the budget that came closest to fitting, and names the slot that needs the most
+  time. If the table sets none, it names the slot with the least time to answer.
 - The order of the polls within a slot isn't fixed.
 - The polls that are left in a slot share equally the time that a quick answer leaves over, and the
-  time that a late machine loses. A poll that's left no time to answer is missed.
+  time that a late machine loses, but no poll takes the time of the others' bytes. A poll that's left
+  no time to answer is missed.
 - Until a device's first sample, its deadline counts from the start of the run.
 - A stale device is still polled, and its next fresh sample clears the flag. Until then its timeouts
   are only reported with `--verbose`. Stale devices don't change the exit code.
@@ -61,3 +64,9 @@
   a slow reader.
 - Once a write to standard output has failed, no more is printed until the stop. The waiting records
   are then tried again, one that was cut short from its start, but the run exits with 3 either way.
+- A probe has no slots of its own, so it keeps to the budget in every stretch of time as long as a
+  slot. It charges each request in full, answered or not, until a slot after its exchange has ended.
+- A signal stops a probe as it does a run. The device that's being asked gets no line.
+- A probe stops at once, with 3, if a line can't be written. If the reader has closed the pipe, it goes
+  on, and its exit code still says whether every device is ok. It waits for a slow reader.
+- A probe ignores `--verbose`. As in a run, the table is read before the options are checked.
