@@ -5,12 +5,26 @@ import time
 pub type Count = Int where 1 <= it <= 1_000_000_000
 pub type SlotLength = Duration where 1ms <= it <= 1h
 pub type Interval = Duration where 0s < it <= 8760h
+pub type AnswerTime = Duration where 1ms <= it <= 1h and it.micros() % 1000 == 0
+
+// A device's answer time, if the table gives it none.
+pub const default_answer: AnswerTime = 1ms
 
 pub data Bus { slot: SlotLength, budget: Count, baud: Count }
-pub data Device { name: Text, address: u8, period: Interval, reply_size: Count, deadline: Interval }
 
-pub data Table { bus: Bus, devices: List<Device> }
+pub data Device {
+  name: Text,
+  address: u8,
+  period: Interval,
+  reply_size: Count,
+  deadline: Interval,
+  answer: AnswerTime = default_answer,
+}
+
+// A table that sets no answer time has its own dry run and refusals, and is packed by bytes alone.
+pub data Table { bus: Bus, devices: List<Device>, sets_answer_times: Bool = false }
   where devices.all(device => device.can_be_served(bus.slot))
+    and (sets_answer_times or devices.all(device => device.answer == default_answer))
 
 // A poll can come anywhere in its slot, so even samples from neighboring slots can be two slots
 // apart.
@@ -34,8 +48,8 @@ type Line { number: Int, words: List<Text> }
 
 fn Line.mistake(self, message: Str) -> Mistake { Mistake { line: @number, message } }
 
-const line_kinds: List<Text> = ["slot", "budget", "baud", "device"]
-const device_fields: List<Text> = ["address", "period", "reply", "deadline"]
+const line_kinds: List<Text> = ["slot", "budget", "baud", "answer", "device"]
+const required_fields: List<Text> = ["address", "period", "reply", "deadline"]
 
 // Whether a name in the log, or an address in a frame, can only mean one of the devices.
 pub spec fn are_distinct(devices: [Device]) -> Bool {
@@ -51,10 +65,12 @@ pub fn parse(text: Str) -> Table {
 
   lines = split_lines(text)
   bus = parse_bus(lines)
-  var devices = List<Device>()
+  usual_answer = parse_usual_answer(lines)
+  var devices = List<Device>(), sets_answer_times = usual_answer is not none
   for line in lines {
     if line.words[0] != "device" { continue }
-    device = parse_device(line)
+    (device, has_own_answer) = parse_device(line, usual_answer else default_answer)
+    if has_own_answer { sets_answer_times = true }
     if not device.can_be_served(bus.slot) {
       fail line.mistake("the period must be at least one slot ({bus.slot}), and the deadline two")
     }
@@ -73,7 +89,7 @@ pub fn parse(text: Str) -> Table {
     fail Mistake { line: none, message: "there's no device line" }
   }
 
-  Table { bus, devices }
+  Table { bus, devices, sets_answer_times }
 }
 
 fn split_lines(text: Str) -> List<Line> {
@@ -82,7 +98,7 @@ fn split_lines(text: Str) -> List<Line> {
     line = Line { number: index + 1, words: raw.cut('#').0.words().map(word => copy word) }
     kind = line.words.first() else continue
     if not line_kinds.has(kind) {
-      fail line.mistake("expected slot, budget, baud or device, but found {kind}")
+      fail line.mistake("expected slot, budget, baud, answer or device, but found {kind}")
     }
 
     lines.push(line)
@@ -113,16 +129,26 @@ fn parse_bus(lines: [Line]) -> Bus {
   bus
 }
 
-// Returns the one line that gives this setting, which has exactly two words.
+fn parse_usual_answer(lines: [Line]) -> AnswerTime? {
+  line = try find_setting_line(lines, "answer")
+  line.answer_time(line.words[1])
+}
+
 fn setting_line(lines: [Line], name: Str) -> Line {
+  find_setting_line(lines, name) else fail Mistake { line: none, message: "there's no {name} line" }
+}
+
+// Returns the one line that gives this setting, which has exactly two words.
+fn find_setting_line(lines: [Line], name: Str) -> Line? {
   found = lines.filter(line => line.words[0] == name)
-  line = found.first() else fail Mistake { line: none, message: "there's no {name} line" }
+  line = try found.first()
   if found.get(1) is some(repeat) { fail repeat.mistake("{name} is given twice") }
   if line.words.size != 2 { fail line.mistake("{name} takes one value") }
   line
 }
 
-fn parse_device(line: Line) -> Device {
+// Returns the device, and whether its line sets its answer time.
+fn parse_device(line: Line, usual_answer: AnswerTime) -> (Device, Bool) {
   name = line.words.get(1) else ""
   if name.is_empty() or name.has('=') { fail line.mistake("a device needs a name") }
   if name.char_list().any(c => c.is_unsafe_to_print()) {
@@ -133,25 +159,28 @@ fn parse_device(line: Line) -> Device {
   for word in line.words[2..] {
     (key, some(value)) =
       word.cut('=') else fail line.mistake("expected KEY=VALUE, but found {word}")
-    if not device_fields.has(key) {
-      fail line.mistake("expected address, period, reply or deadline, but found {key}")
+    if not required_fields.has(key) and key != "answer" {
+      fail line.mistake("expected address, period, reply, deadline or answer, but found {key}")
     }
 
     if fields.has(key) { fail line.mistake("{key} is given twice") }
     fields[key] = value
   }
 
-  for key in device_fields {
+  for key in required_fields {
     if not fields.has(key) { fail line.mistake("{name} has no {key}") }
   }
 
-  Device {
+  device = Device {
     name,
     address: line.address(fields["address"]),
     period: line.interval("period", fields["period"]),
     reply_size: line.count("reply", fields["reply"]),
     deadline: line.interval("deadline", fields["deadline"]),
+    answer: if fields.get("answer") is some(word) { line.answer_time(word) } else { usual_answer },
   }
+
+  (device, fields.has("answer"))
 }
 
 fn Line.address(self, word: Str) -> u8 {
@@ -170,4 +199,16 @@ fn Line.interval(self, what: Str, word: Str) -> Interval {
   }
 
   fail @mistake("{what} must be a time such as 250ms, above zero and at most a year")
+}
+
+fn Line.answer_time(self, word: Str) -> AnswerTime {
+  // `parse_duration` drops what's under a microsecond, so it would take 1.0001ms for 1ms.
+  has_nanoseconds = (time.NanoDuration.parse(word).ns % 1000 != 0) catch _ { false }
+  if not has_nanoseconds
+      and time.parse_duration(word) is some(length)
+      and AnswerTime.of(length) is some(answer) {
+    return answer
+  }
+
+  fail @mistake("answer must be whole milliseconds, from 1ms to 1h")
 }
