@@ -76,10 +76,11 @@ fn read_plan(file: cli.File) -> Plan {
 
   planner.make_plan(given) catch overflow {
     names = overflow.names.join(", ")
-    reason = if overflow.bytes > overflow.budget {
-      "it needs {overflow.bytes} bytes for {names}, and the budget is {overflow.budget}"
-    } else {
-      "it leaves less than {plan.min_time_to_answer} each for {names} to answer"
+    reason = match overflow.time {
+      none => "it needs {overflow.bytes} bytes for {names}, and the budget is {overflow.budget}"
+      some(time) if given.sets_answer_times =>
+        "it needs {time.round_up(1ms)} for {names}, and a slot is {given.bus.slot}"
+      some(_) => "it leaves less than {slot_table.default_answer} each for {names} to answer"
     }
 
     fail Failure { cause: :refused, message: "slot {overflow.slot} overflows: {reason}" }

@@ -191,6 +191,64 @@ test "a slot with too many polls is refused, however few its bytes" with scenari
   )
 }
 
+// Its one slot has no time to spare.
+const exact_fit = """
+  slot 20ms
+  budget 100
+  baud 100000
+  answer 5ms
+  device a address=1 period=20ms reply=10 deadline=40ms
+  device b address=2 period=20ms reply=20 deadline=40ms answer=2ms
+  device c address=3 period=20ms reply=10 deadline=40ms answer=6ms
+  """
+
+test "a slot that's too short for its answer times is told what it needs, rounded up"
+    with scenarios {
+  longer = exact_fit.replace("reply=20", "reply=21")
+  expect_refusal(longer, "it needs 21ms for a, b, c, and a slot is 20ms")
+  expect_refusal(
+    longer.replace("budget 100", "budget 70"),
+    "it needs 71 bytes for a, b, c, and the budget is 70",
+  )
+}
+
+test "the longest answer times on the fastest line are refused like any others" with scenarios {
+  expect_refusal(
+    crowded(1h, 100, 1_000_000_000, [("a", 1), ("b", 1), ("c", 1)]) + "answer 1h",
+    "it needs 10800.001s for a, b, c, and a slot is 3600s",
+  )
+}
+
+const slow_oven = """
+  slot 50ms
+  budget 200
+  baud 100000
+  device strain address=1 period=50ms reply=10 deadline=100ms
+  device oven address=2 period=100ms reply=10 deadline=500ms answer=30ms
+  """
+
+test "a bad answer time is reported with its line" with scenarios {
+  stderr = "buspoll: rig:5: answer must be whole milliseconds, from 1ms to 1h\n"
+  with_table(slow_oven.replace("30ms", "2500us"), () => {
+    expect run_command("rig --dry-run") == CommandResult { exit_code: 1, stderr }
+  })
+}
+
+test "slow devices that can't share a slot get one each" with scenarios {
+  text = """
+    slot 50ms
+    budget 400
+    baud 100000
+    device scope address=1 period=100ms reply=140 deadline=300ms
+    device t1 address=2 period=100ms reply=2 deadline=300ms answer=30ms
+    device t2 address=3 period=100ms reply=2 deadline=300ms answer=30ms
+    """
+  with_table(text, () => {
+    expect run_command("rig --dry-run").stdout
+      .contains("   0    162   41%  scope t2\n   1     12    3%  t1\n")
+  })
+}
+
 test "a mistake in the table is reported with its line" with scenarios {
   with_table(three_devices.replace("oven", "flow"), () => {
     expect run_command("rig --dry-run")

@@ -23,7 +23,7 @@ spec fn Meter.can_give(self, slot: Size, now: Duration, to_answer: Int) -> Bool 
   left = @waiting_in(slot)
   slot >= @slot
     and 0 <= time_left <= bus.slot.micros()
-    and has_time(bus, time_left, left.bytes, left.polls, to_answer)
+    and has_time(bus, time_left, left.bytes, left.polls * to_answer)
 }
 
 pub fn Meter.new(take planned: Plan) -> Meter {
@@ -64,7 +64,7 @@ pub fn Meter.begin_turn(edit self, slot: Size, bytes: u32, now: Elapsed) -> Dura
         and to_answer > 1
         and (old self).can_give(slot, now, to_answer) {
       result is some(end)
-        and has_time(@planned.bus, (end - now).micros() + 1, bytes, 1, to_answer)
+        and has_time(@planned.bus, (end - now).micros() + 1, bytes, to_answer)
         and @can_give(slot, end, to_answer)
     }
   }
@@ -99,15 +99,14 @@ fn share(bus: Bus, time_left: Duration, bytes: u32, waiting: Load) -> Duration {
   claim result <= time_left or result <= bus.wire_time(bytes)
   claim every to_answer: Int {
     if to_answer > 1
-        and has_time(bus, time_left.micros(), waiting.bytes, waiting.polls, to_answer) {
+        and has_time(bus, time_left.micros(), waiting.bytes, waiting.polls * to_answer) {
       bus.wire_time(bytes) < result <= time_left
-        and has_time(bus, result.micros() + 1, bytes, 1, to_answer)
+        and has_time(bus, result.micros() + 1, bytes, to_answer)
         and has_time(
           bus,
           (time_left - result).micros(),
           waiting.bytes - bytes,
-          waiting.polls - 1,
-          to_answer,
+          (waiting.polls - 1) * to_answer,
         )
     }
   }

@@ -6,9 +6,6 @@ import ./slot_table { Bus, Device, Table }
 // The most slots before a plan repeats. It bounds the planner's work and the dry run's length.
 pub const max_cycle = 100_000
 
-// The least time that a slot may leave each of its devices to answer.
-pub const min_time_to_answer = 1ms
-
 pub type SlotCount = Int where 1 <= it <= max_cycle
 
 // A time since slot 0 began. A thousand years is well short of where a Duration's sums are clamped.
@@ -52,6 +49,15 @@ pub spec fn polls_in(entries: [Entry], slot: Int) -> Int {
   entries.count(entry => slot % entry.gap == entry.first)
 }
 
+// The answer times of the slot's devices, in microseconds.
+pub spec fn answers_in(entries: [Entry], slot: Int) -> Int {
+  entries.sum(entry => if slot % entry.gap == entry.first {
+    entry.device.answer.micros()
+  } else {
+    0
+  })
+}
+
 // The names of the slot's devices, in the order of the entries.
 pub spec fn names_in(entries: [Entry], slot: Int) -> [Text] {
   entries.filter(entry => slot % entry.gap == entry.first).map(entry => entry.device.name)
@@ -64,19 +70,53 @@ pub spec fn is_layout_of(entries: [Entry], given: Table) -> Bool {
   }
 }
 
-// Whether `time` is enough for the bytes, at ten bits each, and for each of the polls to wait
-// `to_answer` for its device. Times are in microseconds, and nothing is rounded.
-pub spec fn has_time(bus: Bus, time: Int, bytes: Int, polls: Int, to_answer: Int) -> Bool {
-  bytes * 10 * 1_000_000 <= (time - polls * to_answer) * bus.baud
+// Whether `time` is enough for the bytes, at ten bits each, and for `waits` besides. Times are in
+// microseconds, and nothing is rounded.
+pub spec fn has_time(bus: Bus, time: Int, bytes: Int, waits: Int) -> Bool {
+  bytes * 10 * 1_000_000 <= (time - waits) * bus.baud
 }
 
-// Whether the slot leaves each of its polls that many microseconds to answer.
-pub spec fn leaves(bus: Bus, entries: [Entry], slot: Int, to_answer: Int) -> Bool {
-  has_time(bus, bus.slot.micros(), bytes_in(entries, slot), polls_in(entries, slot), to_answer)
+// Whether the slot's bytes and its devices' answer times take at most that many microseconds.
+pub spec fn takes_at_most(bus: Bus, entries: [Entry], slot: Int, time: Int) -> Bool {
+  has_time(bus, time, bytes_in(entries, slot), answers_in(entries, slot))
 }
 
-// Some polls, and the bytes that they put on the wire.
-pub data Load { bytes: Size = 0, polls: Size = 0 }
+pub spec fn fits(bus: Bus, entries: [Entry], slot: Int) -> Bool {
+  bytes_in(entries, slot) <= bus.budget and takes_at_most(bus, entries, slot, bus.slot.micros())
+}
+
+// Some polls, the bytes that they put on the wire, and their answer times in microseconds.
+pub data Load { bytes: Size = 0, polls: Size = 0, answers: Size = 0 }
+
+spec fn Load.is_of(self, entries: [Entry], slot: Int) -> Bool {
+  @bytes == bytes_in(entries, slot)
+    and @polls == polls_in(entries, slot)
+    and @answers == answers_in(entries, slot)
+}
+
+// The time that the bytes and the answers need.
+pub fn Load.time(self, bus: Bus) -> Duration {
+  require @bytes <= bus.budget
+
+  // It's the fewest whole microseconds that are enough.
+  claim every time: Int {
+    has_time(bus, time, @bytes, @answers) == (result.micros() <= time)
+  }
+
+  bus.wire_time(u32(@bytes)) + @answers * 1us
+}
+
+// Each poll's equal part of the `time` that they don't need. It's negative if they need more.
+pub fn Load.spare_each(self, bus: Bus, time: Duration) -> Duration {
+  require @polls > 0, @bytes <= bus.budget, 0s <= time <= bus.slot
+
+  // It's the most whole microseconds that every poll can have.
+  claim every spare: Int {
+    has_time(bus, time.micros(), @bytes, @answers + @polls * spare) == (spare <= result.micros())
+  }
+
+  (time - @time(bus)).micros().floor_div(@polls) * 1us
+}
 
 // Each poll's equal part of the `time` that the bytes don't take. It's under a microsecond if they
 // take all of it, or more.
@@ -86,7 +126,7 @@ pub fn Load.time_to_answer(self, bus: Bus, time: Duration) -> Duration {
   // It's the most whole microseconds that every poll can have.
   claim every to_answer: Int {
     if to_answer > 0 {
-      has_time(bus, time.micros(), @bytes, @polls, to_answer) == (to_answer <= result.micros())
+      has_time(bus, time.micros(), @bytes, @polls * to_answer) == (to_answer <= result.micros())
     }
   }
 
@@ -94,13 +134,14 @@ pub fn Load.time_to_answer(self, bus: Bus, time: Duration) -> Duration {
 }
 
 fn load_of(entries: [Entry], slot: Size) -> Load {
-  claim result.bytes == bytes_in(entries, slot) and result.polls == polls_in(entries, slot)
+  claim result.is_of(entries, slot)
 
   var load = Load {}
   for entry in entries {
     if entry.is_due(slot) {
       load.bytes += frame.poll_bytes(entry.device)
       load.polls += 1
+      load.answers += entry.device.answer.micros()
     }
   }
 
@@ -111,10 +152,10 @@ pub type Plan {
   pub readonly bus: Bus,
   pub readonly entries: List<Entry>,
   pub readonly cycle: SlotCount,
+  pub readonly sets_answer_times: Bool,
 }
   claim every entry in @entries { @cycle % entry.gap == 0 and is_often_enough(entry, @bus) }
-  claim every slot in 0..@cycle { bytes_in(@entries, slot) <= @bus.budget }
-  claim every slot in 0..@cycle { leaves(@bus, @entries, slot, 1000) }
+  claim every slot in 0..@cycle { fits(@bus, @entries, slot) }
 
 pub spec fn Plan.has_distinct_devices(self) -> Bool {
   slot_table.are_distinct(@entries.map(entry => entry.device))
@@ -122,10 +163,10 @@ pub spec fn Plan.has_distinct_devices(self) -> Bool {
 
 // What's planned for a slot.
 pub fn Plan.load(self, slot: Size) -> Load {
-  claim result.bytes == bytes_in(@entries, slot) and result.polls == polls_in(@entries, slot)
+  claim result.is_of(@entries, slot)
 
-  // No slot is over the budget or leaves under 1 ms to answer, however long the polling goes on.
-  claim result.bytes <= @bus.budget and leaves(@bus, @entries, slot, 1000)
+  // Every slot fits, however long the polling goes on.
+  claim fits(@bus, @entries, slot)
 
   proof load_repeats(@entries, @cycle, slot)
   load_of(@entries, slot)
@@ -136,33 +177,43 @@ proof fn load_repeats(entries: [Entry], cycle: SlotCount, slot: Size) {
   require every entry in entries { cycle % entry.gap == 0 }
   claim bytes_in(entries, slot) == bytes_in(entries, slot % cycle)
   claim polls_in(entries, slot) == polls_in(entries, slot % cycle)
+  claim answers_in(entries, slot) == answers_in(entries, slot % cycle)
 }
 
-// The worst slot of a proposal that doesn't fit, with the names of its devices. It's the fullest if
-// that's over the budget, and otherwise the one with the least time to answer.
-pub data Overflow { slot: Size, bytes: Int, budget: Int, names: List<Text> }
+// The worst slot of a proposal that doesn't fit, with the names of its devices. `time` is what it
+// needs for its bytes and their answers, or none if it's over the budget.
+pub data Overflow { slot: Size, bytes: Int, budget: Int, time: Duration?, names: List<Text> }
 
 pub spec fn Overflow.is_real(self, bus: Bus) -> Bool {
-  @bytes > bus.budget or not has_time(bus, bus.slot.micros(), @bytes, @names.size, 1000)
+  if @time is some(needed) { needed > bus.slot } else { @bytes > bus.budget }
 }
 
-// Whether it gives its slot's own bytes and devices in that layout, and the bus's own budget.
+// Whether it gives its slot's own bytes, time and devices in that layout, and the bus's own budget.
 pub spec fn Overflow.describes(self, bus: Bus, entries: [Entry]) -> Bool {
   @bytes == bytes_in(entries, @slot)
     and @names == names_in(entries, @slot)
     and @names.size == polls_in(entries, @slot)
     and @budget == bus.budget
+    and if @time is some(needed) {
+      @bytes <= bus.budget
+        and takes_at_most(bus, entries, @slot, needed.micros())
+        and not takes_at_most(bus, entries, @slot, needed.micros() - 1)
+    } else {
+      @bytes > bus.budget
+    }
 }
 
 fn overflow_at(bus: Bus, entries: [Entry], slot: Size) -> Overflow {
   claim result.slot == slot and result.describes(bus, entries)
 
   names = entries.filter(entry => entry.is_due(slot)).map(entry => entry.device.name)
-  Overflow { slot, bytes: load_of(entries, slot).bytes, budget: bus.budget, names }
+  load = load_of(entries, slot)
+  time: Duration? = if load.bytes <= bus.budget { load.time(bus) } else { none }
+  Overflow { slot, bytes: load.bytes, budget: bus.budget, time, names }
 }
 
-// Accepts the proposal if every slot is within the budget and leaves time to answer. It's a bug to
-// propose entries that aren't the table's devices, or that are too far apart.
+// Accepts the proposal if every slot fits. It's a bug to propose entries that aren't the table's
+// devices, or that are too far apart.
 pub fn check(given: Table, entries: [Entry], cycle: SlotCount) -> Plan {
   require entries.size == given.devices.size
   require every i in 0..entries.size { entries[i].device == given.devices[i] }
@@ -170,10 +221,7 @@ pub fn check(given: Table, entries: [Entry], cycle: SlotCount) -> Plan {
     cycle % entry.gap == 0 and entry.gap <= longest_gap(entry.device, given.bus)
   }
 
-  claim succeeds == every slot in 0..cycle {
-    bytes_in(entries, slot) <= given.bus.budget and leaves(given.bus, entries, slot, 1000)
-  }
-
+  claim succeeds == every slot in 0..cycle { fits(given.bus, entries, slot) }
   claim if succeeds { result.bus == given.bus and result.entries == entries }
   claim if fails Overflow(overflow) {
     is_layout_of(entries, given)
@@ -189,29 +237,47 @@ pub fn check(given: Table, entries: [Entry], cycle: SlotCount) -> Plan {
     }
   }
 
+  // Otherwise, if the table sets answer times, no slot needs more time than the one that it names.
+  claim if fails Overflow(overflow) {
+    if given.sets_answer_times and overflow.time is some(needed) {
+      every slot in 0..cycle { takes_at_most(given.bus, entries, slot, needed.micros()) }
+    }
+  }
+
   bus = given.bus
-  var fullest: Size = 0, bytes = 0, tightest: Size = 0, least_time = forever
+  var fullest: Size = 0, bytes = 0, tightest: Size = 0, least_spare = 0s
   for slot in 0..cycle {
     invariant every done in 0..slot { bytes_in(entries, done) <= bytes }
     invariant bytes == 0 or (bytes == bytes_in(entries, fullest) and fullest < cycle)
-    invariant if least_time < min_time_to_answer {
-      not leaves(bus, entries, tightest, 1000) and tightest < cycle
+    invariant if least_spare < 0s {
+      not takes_at_most(bus, entries, tightest, bus.slot.micros()) and tightest < cycle
     } else {
-      bytes > bus.budget or every done in 0..slot { leaves(bus, entries, done, 1000) }
+      least_spare == 0s
+        and (bytes > bus.budget or every done in 0..slot { fits(bus, entries, done) })
+    }
+
+    invariant if given.sets_answer_times and bytes <= bus.budget {
+      most = bus.slot.micros() - least_spare.micros()
+      (least_spare == 0s or not takes_at_most(bus, entries, tightest, most - 1))
+        and every done in 0..slot { takes_at_most(bus, entries, done, most) }
     }
 
     load = load_of(entries, slot)
     if load.bytes > bytes { (fullest, bytes) = (slot, load.bytes) }
     if load.polls == 0 or load.bytes > bus.budget { continue }
-    time = load.time_to_answer(bus, bus.slot)
-    prove leaves(bus, entries, slot, 1000) == (time >= min_time_to_answer)
-    if time < least_time { (tightest, least_time) = (slot, time) }
+    spare = if given.sets_answer_times {
+      bus.slot - load.time(bus)
+    } else {
+      load.spare_each(bus, bus.slot)
+    }
+
+    if spare < least_spare { (tightest, least_spare) = (slot, spare) }
   }
 
   prove every slot in 0..cycle { bytes_in(entries, slot) <= bytes }
   if bytes > bus.budget { fail overflow_at(bus, entries, fullest) }
-  if least_time < min_time_to_answer { fail overflow_at(bus, entries, tightest) }
-  Plan { bus, entries, cycle }
+  if least_spare < 0s { fail overflow_at(bus, entries, tightest) }
+  Plan { bus, entries, cycle, sets_answer_times: given.sets_answer_times }
 }
 
 // Wherever a period begins, one of the device's slots begins within it. Times are in microseconds.

@@ -1,3 +1,5 @@
+import ./slot_table { AnswerTime }
+
 const bus = Bus { slot: 10ms, budget: 40, baud: 115_200 }
 
 fn device(name: Str, period: Duration, deadline: Duration) -> Device {
@@ -33,21 +35,37 @@ test "a proposal that fits is a plan, which repeats" {
 }
 
 test "a proposal that doesn't fit is refused, even for the cycle's last slot" {
-  expect propose(1, 3) fails Overflow { slot: 3, bytes: 42, budget: 40, names: ["a", "b"] }
+  expect propose(1, 3) fails Overflow {
+    slot: 3,
+    bytes: 42,
+    budget: 40,
+    time: none,
+    names: ["a", "b"],
+  }
 }
 
 // Proposes a slot for each list of sizes on the wire. A byte takes 0.1 ms.
-fn propose_slots(slots: [List<Int>]) -> Plan {
+fn propose_slots(slots: [List<Int>], answer: AnswerTime? = none) -> Plan {
   var entries = List<Entry>()
   for first, sizes in slots {
     for bytes in sizes {
-      sized = Device { ..device("{bytes}", 1s, 2s), reply_size: bytes - 10 }
+      sized = Device {
+        ..device("{bytes}", 1s, 2s),
+        reply_size: bytes - 10,
+        answer: answer else 1ms,
+      }
+
       entries.push(Entry { device: sized, gap: slots.size, first })
     }
   }
 
   devices = entries.map(entry => entry.device)
-  check(Table { bus: Bus { slot: 10ms, budget: 95, baud: 100_000 }, devices }, entries, slots.size)
+  slow_bus = Bus { slot: 10ms, budget: 95, baud: 100_000 }
+  check(
+    Table { bus: slow_bus, devices, sets_answer_times: answer is not none },
+    entries,
+    slots.size,
+  )
 }
 
 test "a slot has to leave 1 ms for each of its polls, unless it's empty" {
@@ -58,6 +76,23 @@ test "a slot has to leave 1 ms for each of its polls, unless it's empty" {
 test "a refusal names a slot that's over the budget, or else the one with the least time" {
   expect propose_slots([[91], [30, 30, 25], [40, 41]]) fails Overflow { slot: 1, bytes: 85, .. }
   expect propose_slots([[30, 30, 35], [96]]) fails Overflow { slot: 1, bytes: 96, .. }
+}
+
+test "a slot fits if its bytes and its answer times take no more than its length" {
+  expect propose_slots([[70], [], [20, 20]], answer: 3ms).cycle == 3
+  expect propose_slots([[70], [], [20, 21]], answer: 3ms) fails Overflow {
+    slot: 2,
+    time: some(10_100us),
+    ..,
+  }
+}
+
+test "with answer times, a refusal names the slot that needs the most time" {
+  // The first is shorter of time for each poll, and the second in all.
+  slots: List<List<Int>> = [[95], [25, 25, 26], [26, 25, 25]]
+  expect propose_slots(slots) fails Overflow { slot: 0, .. }
+  expect propose_slots(slots, answer: 1ms) fails Overflow { slot: 1, time: some(10_600us), .. }
+  expect propose_slots([[11, 11], [96]], answer: 1h) fails Overflow { slot: 1, time: none, .. }
 }
 
 test "a device's next slot may be this one" {

@@ -93,13 +93,13 @@ fn nested_gaps(longest: [SlotCount]) -> List<SlotCount> {
   longest.map(limit => best[limit])
 }
 
-// What some polls need of a slot: their bytes, and the time for those and for the least wait for
-// each answer. That's in microseconds times the baud, so that it adds up with no rounding.
-data Need { bytes: Int = 0, time: Int = 0 }
+// What some polls need of a slot: their bytes, and the time for those and for their answers. That's
+// in microseconds times the baud, so that it adds up with no rounding.
+data Need { bytes: Int = 0, time: i128 = 0 }
 
 fn Need.of(device: Device, bus: Bus) -> Need {
   bytes = Int(frame.poll_bytes(device))
-  Need { bytes, time: bytes * 10 * 1_000_000 + plan.min_time_to_answer.micros() * bus.baud }
+  Need { bytes, time: bytes * 10 * 1_000_000 + device.answer.micros() * bus.baud }
 }
 
 fn Need.plus(self, other: Need, count: Int = 1) -> Need {

@@ -28,6 +28,7 @@ test "one byte too many is refused, with the slot and its devices" {
     slot: 0,
     bytes: 31,
     budget: 30,
+    time: none,
     names: ["d0", "d1"],
   }
 }
