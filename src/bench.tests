@@ -14,6 +14,7 @@ pub data Answer { address: u8, asked_at: Elapsed, arrives_at: Duration, reading:
 pub shared port Bench = Wire {
   put,
   leave_input,
+  set_turnaround,
   take_input,
   time_to_input,
   requests,
@@ -27,6 +28,7 @@ pub type Wire {
   start: MonotonicTime,
   silences: List<Silence>,
   turnaround: Duration,
+  own_turnarounds: Map<u8, Duration> = Map(),
   bytes_by_slot: Map<Int, Int> = Map(),
   busy_until: Duration = 0s,
   collision_count: Int = 0,
@@ -66,10 +68,12 @@ fn Wire.put(edit self, request: [u8]) {
     else panic("no device has that address")
   reading = List.filled_by(size, i => u8.wrap(@answered.size + i))
   bytes = reply(address, request[2], reading)
-  arrives_at = @carry(heard_at + @turnaround, bytes.size)
+  arrives_at = @carry(heard_at + (@own_turnarounds.get(address) else @turnaround), bytes.size)
   @in_flight.push_back((arrives_at, bytes))
   @answered.push(Answer { address, asked_at, arrives_at, reading })
 }
+
+fn Wire.set_turnaround(edit self, address: u8, time: Duration) { @own_turnarounds[address] = time }
 
 // Leaves bytes waiting to be read, which no request of this run asked for.
 fn Wire.leave_input(edit self, bytes: [u8]) { @in_flight.push_front((0s, copy bytes)) }

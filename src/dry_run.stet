@@ -5,7 +5,8 @@ import ./frame
 import ./plan { Plan }
 
 pub fn print(planned: Plan, add: fn([u8]) fails io.Error) {
-  add(device_table(planned))
+  given_times = planned.given_times().map(time => time.round_down(1ms))
+  add(device_table(planned, given_times))
   add("\n")
 
   // The slots are printed as they're worked out, since there may be a great many.
@@ -13,14 +14,10 @@ pub fn print(planned: Plan, add: fn([u8]) fails io.Error) {
   slot_width = max("slot".size, "{planned.cycle - 1}".size)
   bytes_width = max("bytes".size, "{budget}".size)
   add("{"slot".pad_start(slot_width)}  {"bytes".pad_start(bytes_width)}  load  devices\n")
-  var peak = 0, least_time = forever
+  var peak = 0
   for slot in 0..planned.cycle {
-    load = planned.load(slot)
-    bytes = load.bytes
+    bytes = planned.load(slot).bytes
     peak = max(peak, bytes)
-    if load.polls > 0 {
-      least_time = min(least_time, load.time_to_answer(planned.bus, planned.bus.slot))
-    }
 
     var line = "{slot}".pad_start(slot_width) + "{bytes}".pad_start(bytes_width + 2)
     line += "{(bytes * 100).ceil_div(budget)}%".pad_start(6)
@@ -34,12 +31,16 @@ pub fn print(planned: Plan, add: fn([u8]) fails io.Error) {
 
   add("\nThe plan repeats every {planned.cycle.with_noun("slot", "slots")} of {planned.bus.slot}. ")
   add("The fullest has {peak} of {budget} bytes.\n")
-  add("Each device has {least_time.round_down(1ms)} to answer.\n")
+  if not planned.sets_answer_times and given_times.min() is some(least) {
+    add("Each device has {least} to answer.\n")
+  }
 }
 
-fn device_table(planned: Plan) -> Text {
-  var rows: List<List<Text>> = [["device", "bytes", "period", "deadline", "polled every"]]
-  for entry in planned.entries {
+fn device_table(planned: Plan, given_times: [Duration]) -> Text {
+  var rows: List<List<Text>> = [
+    ["device", "bytes", "period", "deadline", "polled every", "answer", "given"],
+  ]
+  for i, entry in planned.entries {
     device = entry.device
     rows.push([
       device.name,
@@ -47,8 +48,14 @@ fn device_table(planned: Plan) -> Text {
       "{device.period}",
       "{device.deadline}",
       "{planned.bus.slot * entry.gap}",
+      "{device.answer}",
+      "{given_times[i]}",
     ])
   }
 
-  unicode.format_table(rows, [:left, :right, :right, :right, :right])
+  if not planned.sets_answer_times {
+    for edit row in rows { row.truncate(row.size - 2) }
+  }
+
+  unicode.format_table(rows, [:left, :right, :right, :right, :right, :right, :right])
 }

@@ -227,6 +227,38 @@ const slow_oven = """
   device oven address=2 period=100ms reply=10 deadline=500ms answer=30ms
   """
 
+test "a device is given its answer time and its share of its tightest slot" with scenarios {
+  expected = """
+    device  bytes  period  deadline  polled every  answer  given
+    strain     20    50ms     100ms          50ms     1ms    8ms
+    oven       20   100ms     500ms         100ms    30ms   37ms
+
+    slot  bytes  load  devices
+       0     40   20%  strain oven
+       1     20   10%  strain
+
+    The plan repeats every 2 slots of 50ms. The fullest has 40 of 200 bytes.
+
+    """
+  expect_dry_run(slow_oven, expected)
+}
+
+test "a slot with no time to spare gives each device its answer time" with scenarios {
+  expected = """
+    device  bytes  period  deadline  polled every  answer  given
+    a          20    20ms      40ms          20ms     5ms    5ms
+    b          30    20ms      40ms          20ms     2ms    2ms
+    c          20    20ms      40ms          20ms     6ms    6ms
+
+    slot  bytes  load  devices
+       0     70   70%  a b c
+
+    The plan repeats every 1 slot of 20ms. The fullest has 70 of 100 bytes.
+
+    """
+  expect_dry_run(exact_fit, expected)
+}
+
 test "a bad answer time is reported with its line" with scenarios {
   stderr = "buspoll: rig:5: answer must be whole milliseconds, from 1ms to 1h\n"
   with_table(slow_oven.replace("30ms", "2500us"), () => {

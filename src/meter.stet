@@ -1,6 +1,6 @@
 // Shares out the current slot's bytes and time among the polls that are planned for it.
 import ./plan { Elapsed, Load, Plan, has_time }
-import ./slot_table { Bus }
+import ./slot_table { AnswerTime, Bus }
 
 pub type Meter {
   pub readonly planned: Plan,
@@ -15,15 +15,16 @@ spec fn Meter.waiting_in(self, slot: Size) -> Load {
   if slot == @slot { @waiting } else { @planned.load(slot) }
 }
 
-// Whether, from `now`, there's time for the bytes of each poll that `slot` still has, and for each
-// to wait `to_answer` microseconds. As a slot begins, that's so of its time to answer.
-spec fn Meter.can_give(self, slot: Size, now: Duration, to_answer: Int) -> Bool {
+// Whether, from `now`, there's time for the bytes and the answer time of each poll that `slot`
+// still has, and for each to wait `spare` microseconds more. As a slot begins, that's so of its
+// share.
+spec fn Meter.can_give(self, slot: Size, now: Duration, spare: Int) -> Bool {
   bus = @planned.bus
   time_left = (slot + 1) * bus.slot.micros() - now.micros()
   left = @waiting_in(slot)
   slot >= @slot
     and 0 <= time_left <= bus.slot.micros()
-    and has_time(bus, time_left, left.bytes, left.polls * to_answer)
+    and has_time(bus, time_left, left.bytes, left.answers + left.polls * spare)
 }
 
 pub fn Meter.new(take planned: Plan) -> Meter {
@@ -35,7 +36,13 @@ pub fn Meter.new(take planned: Plan) -> Meter {
 
 // Gives the bus to a poll that's planned for `slot`, and returns when its turn ends. Returns none
 // if it's too late for the poll to get across in its share of the slot.
-pub fn Meter.begin_turn(edit self, slot: Size, bytes: u32, now: Elapsed) -> Duration? {
+pub fn Meter.begin_turn(
+  edit self,
+  slot: Size,
+  bytes: u32,
+  answer: AnswerTime,
+  now: Elapsed,
+) -> Duration? {
   require @on_wire == 0, bytes > 0
 
   // The count starts again only for a later slot, and every turn is added to it.
@@ -55,29 +62,36 @@ pub fn Meter.begin_turn(edit self, slot: Size, bytes: u32, now: Elapsed) -> Dura
   claim if result is not none {
     @waiting.bytes == (old self).waiting_in(slot).bytes - bytes
       and @waiting.polls == (old self).waiting_in(slot).polls - 1
+      and @waiting.answers == (old self).waiting_in(slot).answers - answer.micros()
   }
 
-  // While the slot can give every poll some time to answer, this one gets it on top of its bytes'
-  // time, to the microsecond. Even if it's silent, the slot can still give that to the rest.
-  claim every to_answer: Int {
+  // While the slot has some time to spare for every poll, this one gets it on top of its bytes'
+  // time and its answer time, to the microsecond. Even if it's silent, the slot still has it for
+  // the rest.
+  claim every spare: Int {
     if (old self).waiting_in(slot).polls > 0
-        and to_answer > 1
-        and (old self).can_give(slot, now, to_answer) {
+        and spare >= 0
+        and (old self).can_give(slot, now, spare) {
       result is some(end)
-        and has_time(@planned.bus, (end - now).micros() + 1, bytes, to_answer)
-        and @can_give(slot, end, to_answer)
+        and has_time(@planned.bus, (end - now).micros() + 1, bytes, answer.micros() + spare)
+        and @can_give(slot, end, spare)
     }
   }
 
   length = @planned.bus.slot.micros()
   if slot < @slot or now.micros() / length != slot { return none }
   if slot > @slot { (@slot, @waiting, @charged) = (slot, @planned.load(slot), 0) }
-  if bytes > @waiting.bytes or @waiting.polls == 0 {
+  if bytes > @waiting.bytes or answer.micros() > @waiting.answers or @waiting.polls == 0 {
     panic("a device asks once in each of its slots, and in no other")
   }
 
-  turn = share(@planned.bus, (length - now.micros() % length) * 1us, bytes, @waiting)
-  @waiting = Load { bytes: @waiting.bytes - bytes, polls: @waiting.polls - 1 }
+  turn = share(@planned.bus, (length - now.micros() % length) * 1us, bytes, answer, @waiting)
+  @waiting = Load {
+    bytes: @waiting.bytes - bytes,
+    polls: @waiting.polls - 1,
+    answers: @waiting.answers - answer.micros(),
+  }
+
   if turn <= @planned.bus.wire_time(bytes) { return none }
   @on_wire = bytes
   now + turn
@@ -91,22 +105,28 @@ pub fn Meter.charge(edit self) {
   (@charged, @on_wire) = (@charged + @on_wire, 0)
 }
 
-// A poll's part of the time that's left in the slot: the time of its own bytes, and as long to
-// answer as each of the others. `waiting` includes this poll.
-fn share(bus: Bus, time_left: Duration, bytes: u32, waiting: Load) -> Duration {
+// A poll's part of the time that's left in the slot: the time of its own bytes, its answer time,
+// and as much of what's spare or lacking as each of the others. `waiting` includes this poll.
+fn share(bus: Bus, time_left: Duration, bytes: u32, answer: AnswerTime, waiting: Load) -> Duration {
   require 0 < bytes <= waiting.bytes <= bus.budget, waiting.polls > 0, 0s <= time_left <= bus.slot
+  require answer.micros() <= waiting.answers
 
   claim result <= time_left or result <= bus.wire_time(bytes)
-  claim every to_answer: Int {
-    if to_answer > 1
-        and has_time(bus, time_left.micros(), waiting.bytes, waiting.polls * to_answer) {
+  claim every spare: Int {
+    if spare >= 0
+        and has_time(
+          bus,
+          time_left.micros(),
+          waiting.bytes,
+          waiting.answers + waiting.polls * spare,
+        ) {
       bus.wire_time(bytes) < result <= time_left
-        and has_time(bus, result.micros() + 1, bytes, to_answer)
+        and has_time(bus, result.micros() + 1, bytes, answer.micros() + spare)
         and has_time(
           bus,
           (time_left - result).micros(),
           waiting.bytes - bytes,
-          (waiting.polls - 1) * to_answer,
+          waiting.answers - answer.micros() + (waiting.polls - 1) * spare,
         )
     }
   }
@@ -114,8 +134,10 @@ fn share(bus: Bus, time_left: Duration, bytes: u32, waiting: Load) -> Duration {
   // If each poll's bytes were rounded up separately, the slot's last poll would pay for it.
   for_all = bus.wire_time(u32(waiting.bytes))
   for_others = bus.wire_time(u32(waiting.bytes - bytes))
-  to_wait = waiting.time_to_answer(bus, time_left)
+  spare_each = waiting.spare_each(bus, time_left)
   prove bus.wire_time(bytes) - 1us <= for_all - for_others <= bus.wire_time(bytes)
-  prove to_wait <= 0s or to_wait.micros() * waiting.polls <= (time_left - for_all).micros()
+
+  // After a late start, a slow device's answer time may be more than the slot has left.
+  to_wait = min(answer + spare_each, time_left - for_all)
   for_all - for_others + to_wait
 }

@@ -81,6 +81,11 @@ pub spec fn takes_at_most(bus: Bus, entries: [Entry], slot: Int, time: Int) -> B
   has_time(bus, time, bytes_in(entries, slot), answers_in(entries, slot))
 }
 
+// Whether the slot has that many microseconds to spare for each of its polls.
+pub spec fn spares(bus: Bus, entries: [Entry], slot: Int, spare: Int) -> Bool {
+  takes_at_most(bus, entries, slot, bus.slot.micros() - polls_in(entries, slot) * spare)
+}
+
 pub spec fn fits(bus: Bus, entries: [Entry], slot: Int) -> Bool {
   bytes_in(entries, slot) <= bus.budget and takes_at_most(bus, entries, slot, bus.slot.micros())
 }
@@ -116,21 +121,6 @@ pub fn Load.spare_each(self, bus: Bus, time: Duration) -> Duration {
   }
 
   (time - @time(bus)).micros().floor_div(@polls) * 1us
-}
-
-// Each poll's equal part of the `time` that the bytes don't take. It's under a microsecond if they
-// take all of it, or more.
-pub fn Load.time_to_answer(self, bus: Bus, time: Duration) -> Duration {
-  require @polls > 0, @bytes <= bus.budget, 0s <= time <= bus.slot
-
-  // It's the most whole microseconds that every poll can have.
-  claim every to_answer: Int {
-    if to_answer > 0 {
-      has_time(bus, time.micros(), @bytes, @polls * to_answer) == (to_answer <= result.micros())
-    }
-  }
-
-  (time - bus.wire_time(u32(@bytes))) / @polls
 }
 
 fn load_of(entries: [Entry], slot: Size) -> Load {
@@ -170,6 +160,46 @@ pub fn Plan.load(self, slot: Size) -> Load {
 
   proof load_repeats(@entries, @cycle, slot)
   load_of(@entries, slot)
+}
+
+// Each device's answer time and its share of the spare time, in its tightest slot.
+pub fn Plan.given_times(self) -> List<Duration> {
+  claim result.size == @entries.size
+
+  // No device is given less than its answer time, or more than one of its slots can give each poll.
+  claim every i in 0..@entries.size { result[i] >= @entries[i].device.answer }
+  claim every i in 0..@entries.size {
+    spare = result[i].micros() - @entries[i].device.answer.micros()
+    every slot in 0..@cycle {
+      if slot % @entries[i].gap == @entries[i].first { spares(@bus, @entries, slot, spare) }
+    }
+  }
+
+  shares = List.filled_by(@cycle, slot => @share_of_spare(slot))
+  @entries.map(entry => entry.device.answer + least_share(entry, shares, @bus.slot))
+}
+
+// Each poll's part of the slot's spare time. An empty slot has all of it to spare.
+fn Plan.share_of_spare(self, slot: Size) -> Duration {
+  claim 0s <= result <= @bus.slot
+  claim every spare in 0..=result.micros() { spares(@bus, @entries, slot, spare) }
+
+  load = @load(slot)
+  if load.polls == 0 { @bus.slot } else { load.spare_each(@bus, @bus.slot) }
+}
+
+fn least_share(entry: Entry, shares: [Duration], at_most: Duration) -> Duration {
+  claim result == at_most or shares.has(result)
+  claim every slot in 0..shares.size {
+    if slot % entry.gap == entry.first { result <= shares[slot] }
+  }
+
+  var least = at_most
+  for slot, share in shares {
+    if entry.is_due(slot) { least = min(least, share) }
+  }
+
+  least
 }
 
 // Every gap divides the cycle, so checking one cycle covers all of the later slots.

@@ -1,3 +1,4 @@
+import random
 import sim
 import system { FakeLog }
 import ./bench { Answer, Bench, FakeLine, FineTime, LinuxTimer, Request, Silence, Wire, slowdown }
@@ -60,6 +61,7 @@ fn poll_for(
   given: Table,
   silences: [Silence],
   turnaround: Duration = 0s,
+  own_turnarounds: [Duration] = [],
 ) -> Outcome {
   sim.set_max_delay(0ms)
   planned = planner.make_plan(given)
@@ -68,6 +70,7 @@ fn poll_for(
       Rig = State.new(planned, start),
       Bench = Wire.new(given, start, silences, turnaround),
       Line = FakeLine {} {
+    for i, own in own_turnarounds { Bench.set_turnaround(given.devices[i].address, own) }
     always(
       () => is_within_budget(given) and Bench.collisions() == 0 and is_on_time(given, silences),
       () => with Timer = LinuxTimer {} { tasks.limit_waits(time * slowdown, () => run(planned)) },
@@ -257,6 +260,55 @@ test "a device that takes all of its time to answer is heard, beside any others"
   outcome = poll_for(1200ms, given, silences, turnaround)
   outcome.expect_true_samples(given, 1200ms)
   expect not Log.lines.any(line => line.contains("missed"))
+}
+
+// The ticket's definition: the answer time and an equal share of the spare, in the tightest slot.
+fn given_time(planned: Plan, own: Entry) -> Duration {
+  var least = forever
+  for slot in own.first..planned.cycle by own.gap {
+    due = planned.entries.filter(entry => slot % entry.gap == entry.first)
+    bits = 10 * due.sum(entry => entry.device.reply_size + 10)
+    answers = 1ms * due.sum(entry => entry.device.answer.ms())
+    spare = ((planned.bus.slot - answers) * planned.bus.baud - 1s * bits) / planned.bus.baud
+    least = min(least, own.device.answer + spare / due.size)
+  }
+
+  least
+}
+
+test "a device that takes all of its given time is heard, beside slower and quicker ones" (
+  instruments: Instruments,
+  seed: u8,
+) {
+  // The answer times take up to 90 ms, and in one slot the bytes would leave just those.
+  var rng = random.new(u64(seed)), left = 90 - instruments.size, text = ""
+  (lines, silences) = describe(instruments)
+  for line in lines.lines() {
+    extra = rng.below(left + 1)
+    left -= extra
+    text.add("{line} answer={1 + extra}ms\n")
+  }
+
+  budget = instruments.sum(one => one.reply_size + 10)
+  baud = (budget * 10 * 1000).ceil_div(10 + left)
+  given = slot_table.parse("slot 100ms\nbudget {budget}\nbaud {baud}\n{text}")
+  planned = planner.make_plan(given)
+  own_turnarounds = planned.entries.map(entry => given_time(planned, entry))
+  expect planned.given_times() == own_turnarounds
+
+  outcome = poll_for(1200ms, given, silences, own_turnarounds: own_turnarounds)
+  outcome.expect_true_samples(given, 1200ms)
+  expect not Log.lines.any(line => line.contains("missed"))
+}
+
+test "in any order of tasks, a slot with no time to spare gives each device its answer time" {
+  given = slot_table.parse(
+    full_bus.replace("reply=40", "reply=40 answer=40ms").replace("reply=20", "reply=20 answer=9ms")
+  )
+  silences = [Silence { address: each(1, 3), from: 500ms }]
+  outcome =
+    simulate(only: [], () => poll_for(1s, given, silences, own_turnarounds: [1ms, 9ms, 40ms, 40ms]))
+  outcome.expect_true_samples(given, 1s)
 }
 
 test "in any order of tasks, dead devices take no time from the one that answers" {

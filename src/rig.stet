@@ -106,16 +106,19 @@ fn State.now(self) -> Instant {
 
 // Gives the bus to the device, and returns when its turn ends. Returns none if it's too late.
 fn State.begin_turn(edit self, device: Int, slot: Size, now: Instant) -> Duration? {
-  // The turn is the meter's, for that slot, and is charged that device's own bytes.
-  claim before Meter.begin_turn(_, for_slot, bytes, at) {
+  // The turn is the meter's, for that slot, with that device's own bytes and answer time.
+  claim before Meter.begin_turn(_, for_slot, bytes, answer, at) {
     for_slot == slot
       and at == now.elapsed
       and bytes == (old @meter).planned.entries[device].device.reply_size + 10
+      and answer == (old @meter).planned.entries[device].device.answer
   }
 
   claim Meter.begin_turn returned result
 
-  @meter.begin_turn(slot, frame.poll_bytes(@meter.planned.entries[device].device), now.elapsed)
+  bytes = frame.poll_bytes(@meter.planned.entries[device].device)
+  answer = @meter.planned.entries[device].device.answer
+  @meter.begin_turn(slot, bytes, answer, now.elapsed)
 }
 
 fn State.charge(edit self) { @meter.charge() }
