@@ -8,6 +8,27 @@ import ./slot_table { Table }
 // A device doesn't answer the requests that it gets from `from` until `until`.
 pub data Silence { address: u8, from: Duration = 0s, until: Duration = forever }
 
+// The owner's 36 instruments, whose thermocouples take 10 ms to answer.
+pub fn thermocouple_rig() -> Text {
+  kinds: List<(Text, Int, Text)> = [
+    ("strain", 6, "period=100ms reply=12 deadline=300ms"),
+    ("press", 8, "period=200ms reply=4 deadline=600ms"),
+    ("tc", 16, "period=1000ms reply=2 deadline=3000ms answer=10ms"),
+    ("flow", 4, "period=500ms reply=16 deadline=1500ms"),
+    ("vib", 2, "period=500ms reply=200 deadline=1500ms"),
+  ]
+
+  var text = "slot 50ms\nbudget 400\nbaud 115200\nanswer 2ms\n", address = 0
+  for (kind, count, fields) in kinds {
+    for i in 0..count {
+      address += 1
+      text.add("device {kind}{i} address={address} {fields}\n")
+    }
+  }
+
+  text
+}
+
 pub data Request { address: u8, sent_at: Duration }
 pub data Answer { address: u8, asked_at: Elapsed, arrives_at: Duration, reading: List<u8> }
 

@@ -277,7 +277,7 @@ test "slow devices that can't share a slot get one each" with scenarios {
     """
   with_table(text, () => {
     expect run_command("rig --dry-run").stdout
-      .contains("   0    162   41%  scope t2\n   1     12    3%  t1\n")
+      .contains("   0    162   41%  scope t1\n   1     12    3%  t2\n")
   })
 }
 

@@ -195,10 +195,7 @@ fn least_share(entry: Entry, shares: [Duration], at_most: Duration) -> Duration 
   }
 
   var least = at_most
-  for slot, share in shares {
-    if entry.is_due(slot) { least = min(least, share) }
-  }
-
+  for slot in entry.first..shares.size by entry.gap { least = min(least, shares[slot]) }
   least
 }
 

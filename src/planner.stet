@@ -30,26 +30,39 @@ pub fn make_plan(given: Table, effort: Int = 10_000_000) -> Plan {
 }
 
 // Returns the first layout that fits, trying the gaps that were asked for before shorter ones. If
-// none does, returns the one that came closest to the budget.
+// none does, returns the one that came closest to the budget, and then to the slot's length.
 fn best_layout(given: Table, longest: [SlotCount], effort: Int) -> Layout {
+  // Evening out the time comes first, since a slot's spare time is its devices' margin.
+  measures: List<Measure> = if given.sets_answer_times { [:time, :bytes] } else { [:bytes] }
   var misses = List<Layout>()
   for gaps in [copy longest, round_gaps(longest), nested_gaps(longest)] {
     if cycle_of(gaps) is none { continue }
     empty = Layout.new(given, gaps)
-    for order in [empty.largest_first(), empty.fastest_first()] {
-      layout = empty.spread(order)
-      if layout.peak().fits(given.bus) { return layout }
-      misses.push(layout)
+    for measure in measures {
+      for order in [empty.largest_first(measure), empty.fastest_first(measure)] {
+        layout = empty.spread(order, measure)
+        if layout.peak().fits(given.bus) { return layout }
+        misses.push(layout)
+      }
     }
 
     var search = Search.at_gaps(given, gaps, effort)
-    if search.place_all(empty.largest_first()) { return search.layout }
+    if search.place_all(empty.largest_first(measures[0])) { return search.layout }
   }
 
   // Fast devices have the fewest choices, so a dead end among them is found early.
   var search = Search.up_to_gaps(given, longest, effort)
-  if search.place_all(search.layout.fastest_first()) { return search.layout }
-  misses.min_by(layout => layout.peak().bytes) else panic("rounded gaps always have a layout")
+  if search.place_all(search.layout.fastest_first(measures[0])) { return search.layout }
+  closest = misses.min_by(layout => {
+    peak = layout.peak()
+    if given.sets_answer_times {
+      (max(peak.bytes, given.bus.budget), peak.time)
+    } else {
+      (peak.bytes, 0)
+    }
+  })
+
+  closest else panic("rounded gaps always have a layout")
 }
 
 // Returns how many slots pass before these gaps repeat, or none if that's too many.
@@ -94,12 +107,12 @@ fn nested_gaps(longest: [SlotCount]) -> List<SlotCount> {
 }
 
 // What some polls need of a slot: their bytes, and the time for those and for their answers. That's
-// in microseconds times the baud, so that it adds up with no rounding.
-data Need { bytes: Int = 0, time: i128 = 0 }
+// in milliseconds times the baud, so that it adds up with no rounding and no overflow.
+data Need { bytes: Int = 0, time: Int = 0 }
 
 fn Need.of(device: Device, bus: Bus) -> Need {
   bytes = Int(frame.poll_bytes(device))
-  Need { bytes, time: bytes * 10 * 1_000_000 + device.answer.micros() * bus.baud }
+  Need { bytes, time: bytes * 10 * 1000 + device.answer.ms() * bus.baud }
 }
 
 fn Need.plus(self, other: Need, count: Int = 1) -> Need {
@@ -111,7 +124,17 @@ fn Need.raise_to(edit self, other: Need) {
 }
 
 fn Need.fits(self, bus: Bus) -> Bool {
-  @bytes <= bus.budget and @time <= bus.slot.micros() * bus.baud
+  @bytes <= bus.budget and @time <= bus.slot.micros() * bus.baud / 1000
+}
+
+// The part of a need that devices are sorted and spread by.
+type Measure = bytes | time
+
+fn Need.size(self, measure: Measure) -> Int {
+  match measure {
+    :bytes => @bytes
+    :time => @time
+  }
 }
 
 // The entries, and what those that have been placed need of each slot until they repeat.
@@ -129,8 +152,6 @@ fn Layout.new(given: Table, gaps: [SlotCount]) -> Layout {
 }
 
 fn Layout.cycle(self) -> SlotCount { SlotCount(@loads.size) }
-
-fn Layout.bytes(self, index: Int) -> Int { frame.poll_bytes(@entries[index].device) }
 
 fn Layout.need(self, index: Int) -> Need { Need.of(@entries[index].device, @bus) }
 
@@ -171,19 +192,19 @@ fn Layout.peak(self) -> Need {
   peak
 }
 
-fn Layout.largest_first(self) -> List<Int> {
-  List.filled_by(@entries.size, i => i).sorted_by(i => (-@bytes(i), @entries[i].gap))
+fn Layout.largest_first(self, measure: Measure) -> List<Int> {
+  List.filled_by(@entries.size, i => i).sorted_by(i => (-@need(i).size(measure), @entries[i].gap))
 }
 
-fn Layout.fastest_first(self) -> List<Int> {
-  List.filled_by(@entries.size, i => i).sorted_by(i => (@entries[i].gap, -@bytes(i)))
+fn Layout.fastest_first(self, measure: Measure) -> List<Int> {
+  List.filled_by(@entries.size, i => i).sorted_by(i => (@entries[i].gap, -@need(i).size(measure)))
 }
 
-// Puts each entry in turn where there are fewest bytes, preferring the places where it fits.
-fn Layout.spread(self, order: [Int]) -> Layout {
+// Puts each entry in turn where the least is needed, preferring the places where it fits.
+fn Layout.spread(self, order: [Int], measure: Measure) -> Layout {
   var layout = self
   for index in order {
-    first = layout.peaks(index).find_min_by(peak => (not peak.fits(@bus), peak.bytes))
+    first = layout.peaks(index).find_min_by(peak => (not peak.fits(@bus), peak.size(measure)))
       else panic("a gap is at least one slot")
     layout.place(index, first)
   }

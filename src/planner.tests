@@ -217,3 +217,73 @@ test "a table gets a plan that keeps the rules, or is told of an overflow" (
     expect is_allowed(sizes, budget, baud)
   }
 }
+
+// Each device is its period in slots, its bytes and its answer time in milliseconds. A byte takes
+// 0.1 ms, and a slot is 50 ms.
+fn timed_table(budget: Int, devices: [(Int, Int, Int)]) -> Table {
+  var text = "slot 50ms\nbudget {budget}\nbaud 100000\n"
+  for i, (period, bytes, answer) in devices {
+    text.add("device d{i} address={i} period={period * 50}ms reply={bytes - 10} deadline=1h ")
+    text.add("answer={answer}ms\n")
+  }
+
+  slot_table.parse(text)
+}
+
+test "slow devices are spread out, even if they would fit in one slot" {
+  made = make_plan(timed_table(400, [(2, 40, 1), (2, 12, 20), (2, 12, 20)]))
+  expect made.entries[1].first != made.entries[2].first
+}
+
+test "the bytes are evened out instead if the budget needs that" {
+  given = timed_table(100, [(2, 11, 20), (2, 11, 19), (2, 100, 1)])
+  expect make_plan(given, effort: 0).load(0).bytes == 100
+}
+
+test "a table that only fits its answer times one way is planned" {
+  tight = timed_table(400, [(2, 20, 22), (2, 20, 22), (2, 20, 14), (2, 20, 14), (2, 20, 14)])
+  expect gaps_in(make_plan(tight)) == [2, 2, 2, 2, 2]
+  expect make_plan(tight, effort: 0) fails plan.Overflow { time: some(56ms), .. }
+}
+
+test "a refusal for time is about the layout that came closest to fitting" {
+  given = timed_table(400, [(2, 100, 1), (2, 20, 30), (2, 20, 30), (2, 20, 30)])
+  expect make_plan(given) fails plan.Overflow { time: some(64ms), .. }
+}
+
+// Whether the devices fit at any gaps up to their periods, beside these bytes and tenths of a
+// millisecond in twelve slots.
+fn can_fit_in_time(devices: [(Int, Int, Int)], slots: [(Int, Int)], budget: Int) -> Bool {
+  (period, bytes, answer) = devices.first() else return true
+  for gap in 1..=period {
+    for first in 0..gap {
+      var next = copy slots
+      for slot in first..12 by gap {
+        next[slot] = (next[slot].0 + bytes, next[slot].1 + bytes + answer * 10)
+      }
+
+      fits = next.all(load => load.0 <= budget and load.1 <= 500)
+      if fits and can_fit_in_time(devices[1..], next, budget) { return true }
+    }
+  }
+
+  false
+}
+
+test "a small table with answer times is refused just if it fits at no gaps" {
+  var rng = random.new(u64(each(0..300)))
+  devices = List.filled_by(6, _ => (2 + rng.below(3), 11 + rng.below(70), 1 + rng.below(30)))
+  budget = 90 + rng.below(100)
+  can_be_planned = can_fit_in_time(devices, List.filled(12, (0, 0)), budget)
+  given = timed_table(budget, devices)
+  _ = make_plan(given) catch e {
+    named = e.names.map(name => devices[name[1..].to_int() else panic("a number")])
+    bytes = named.sum(device => device.1)
+    time = 100us * named.sum(device => device.1 + device.2 * 10)
+    expect not can_be_planned and e.bytes == bytes
+    expect if bytes > budget { e.time is none } else { e.time == time and time > 50ms }
+    return
+  }
+
+  expect can_be_planned
+}

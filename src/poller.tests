@@ -311,6 +311,13 @@ test "in any order of tasks, a slot with no time to spare gives each device its 
   outcome.expect_true_samples(given, 1s)
 }
 
+test "the owner's rig has room for its slow thermocouples, and none goes stale" {
+  given = slot_table.parse(bench.thermocouple_rig())
+  outcome = poll_for(3500ms, given, [], own_turnarounds: given.devices.map(device => device.answer))
+  outcome.expect_true_samples(given, 3500ms)
+  expect outcome.events.all(event => event.what is :sample(_))
+}
+
 test "in any order of tasks, dead devices take no time from the one that answers" {
   given = slot_table.parse(full_bus)
   alive = each(1, 3)

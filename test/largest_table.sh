@@ -27,3 +27,14 @@ code=0
 "$PROGRAM" table --dry-run > out 2> err || code=$?
 test "$code" = 1
 grep -q '^buspoll: slot [0-9]* overflows: it leaves less than 1ms each' err
+
+echo 'answer 2ms' >> table
+code=0
+"$PROGRAM" table --dry-run > out 2> err || code=$?
+test "$code" = 1
+grep -q '^buspoll: slot [0-9]* overflows: it needs [0-9]*ms for .*, and a slot is 10ms' err
+
+write_table 200 'i == 0 ? 100000 : 100' > table
+echo 'answer 3ms' >> table
+"$PROGRAM" table --dry-run > out
+awk '/^d[0-9]/ { devices++; if ($7 + 0 < 3) short = 1 } END { exit short || devices != 256 }' out

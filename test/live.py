@@ -119,6 +119,36 @@ device scope address=2 period=400ms reply=500 deadline=800ms
         assert samples_in("slow.csv", device) == sent and len(sent) == 4, device
 
 
+def delay_answers(rig, seconds_by_address):
+    answer = rig.answer
+
+    def answer_slowly(request):
+        time.sleep(seconds_by_address.get(request[1], 0))
+        answer(request)
+
+    rig.answer = answer_slowly
+
+
+def a_slow_instrument_is_given_its_own_time():
+    # Equal shares would give the oven a third of a second.
+    table = """
+slot 1s
+budget 100
+baud 115200
+answer 100ms
+device oven address=1 period=1s reply=2 deadline=2s answer=600ms
+device a    address=2 period=1s reply=2 deadline=2s
+device b    address=3 period=1s reply=2 deadline=2s
+"""
+    rig, master = start("own.csv", "--for", "1.95s", table=table)
+    delay_answers(rig, {1: 0.5})
+    rig.silent = {"a", "b"}
+    wait_for_first_poll(rig)
+    rig.serve(2)
+    finish(master)
+    assert samples_in("own.csv", "oven") == rig.sent["oven"] and len(rig.sent["oven"]) == 2
+
+
 def a_sample_has_the_time_of_its_request():
     table = "slot 1s\nbudget 20\nbaud 9600\ndevice slow address=1 period=1s reply=2 deadline=2s"
     rig, master = start("timed.csv", "--for", "1.9s", table=table)
@@ -436,6 +466,7 @@ def every_address_is_polled_though_nobody_reads_the_output():
 
 a_device_goes_silent_and_recovers()
 a_small_instrument_has_as_long_to_answer_as_a_large_one()
+a_slow_instrument_is_given_its_own_time()
 a_sample_has_the_time_of_its_request()
 a_reply_that_was_waiting_is_not_a_sample_whatever_is_before_it()
 the_port_is_reserved_and_set_up_before_the_first_poll()
