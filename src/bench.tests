@@ -1,8 +1,8 @@
 // Simulated instruments on a simulated wire, which keeps its own account of what it carried.
 import tasks
+import ./bus_line { Line }
 import ./frame { reply }
 import ./plan { Elapsed }
-import ./poller { Line }
 import ./slot_table { Table }
 
 // A device doesn't answer the requests that it gets from `from` until `until`.

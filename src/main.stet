@@ -6,11 +6,12 @@ import logging
 import sockets
 import system
 import tasks
+import ./bus_line { Line, LineFailure }
 import ./dry_run
 import ./meter
 import ./plan { Plan }
 import ./planner
-import ./poller { Line }
+import ./poller
 import ./rig { Rig }
 import ./sample_log
 import ./serial_line
@@ -127,7 +128,7 @@ fn poll(planned: Plan, bus: Path, log: Path, run_time: Duration, level: logging.
         sample_log.write_during(log, () => tasks.limit_waits(run_time, () => poller.run(planned)))
       }) catch e {
         problem = match e {
-          poller.LineFailure(failure) => copy failure.message
+          LineFailure(failure) => copy failure.message
           sample_log.WriteFailure(failure) => "samples were lost: {failure.message}"
           io.Error(reason) => incomplete_output(reason)
         }

@@ -2,24 +2,10 @@
 import logging
 import semaphore
 import tasks
+import ./bus_line { Line, exchange, sleep_most_of }
 import ./frame { Poll }
 import ./plan { Entry, Plan }
 import ./rig { Instant, Rig }
-
-// The serial line. `read` gives all the input that has come, and only `wait_for_input` waits.
-pub port Line {
-  send(bytes: [u8]) -> sent | stuck | closed
-  read() -> ok(List<u8>) | closed
-  wait_for_input() within forever -> ready
-}
-
-pub table LineFailure | message: Str {
-  stuck               | "the bus isn't taking requests"
-  closed              | "the bus was disconnected"
-}
-
-// A request can't be taken back, so a stop lets its turn go on, but for no longer than this.
-const stop_wait = 5s
 
 // The line carries one exchange at a time.
 shared port Talking = semaphore.Semaphore
@@ -168,10 +154,6 @@ fn sleep_until(elapsed: Duration) -> Bool {
   false
 }
 
-// Linux may overshoot by a thousandth of a wait, which for a long one is more than the next poll
-// has to answer. So this wakes a little early, and its caller waits again for the rest.
-fn sleep_most_of(time: Duration) { _ = Timer.sleep(time - time / 100) }
-
 fn take_turn(entry: Entry, device: Int, slot: Size, poll: Poll) {
   // Nothing is sent without a turn, and a turn sends one request.
   claim before Line.send(request) {
@@ -208,7 +190,7 @@ fn take_turn(entry: Entry, device: Int, slot: Size, poll: Poll) {
     return
   }
 
-  reply = exchange(poll, end) catch failure {
+  reply = exchange(poll, end, () => Rig.now().elapsed) catch failure {
     Rig.charge()
     fail failure
   }
@@ -238,64 +220,4 @@ fn take_turn(entry: Entry, device: Int, slot: Size, poll: Poll) {
 
   if went_stale { log_stale(entry) }
   if has_recovered { logging.info("recovered", fields) }
-}
-
-// Sends the request, and returns the reply's data if it comes by `end`.
-fn exchange(poll: Poll, end: Duration) -> List<u8>? {
-  // The reply is awaited only once the request has gone.
-  claim before await_reply(awaited, _) { awaited == poll and Line.send returned :sent }
-  claim before Line.send(_) { Line.read called }
-  claim if succeeds { await_reply returned result }
-
-  // What's already waiting can't be the reply, though it may look like it: every run numbers its
-  // polls from 0, so an earlier run's late reply can have this poll's number.
-  if Line.read() is :closed { fail LineFailure.closed }
-
-  match Line.send(poll.request()) {
-    :sent => {}
-    :stuck => fail LineFailure.stuck
-    :closed => fail LineFailure.closed
-  }
-
-  await_reply(poll, end)
-}
-
-// All that these reads have given, in order.
-spec fn heard(reads: [CallOf<Line.read>]) -> [u8] {
-  last = reads.last() else return []
-  heard(reads[..reads.size - 1]) + if last.result is some(:ok(bytes)) { bytes } else { [] }
-}
-
-fn await_reply(poll: Poll, end: Duration) -> List<u8>? {
-  // What it returns was found among the bytes that it read itself, and nothing found is dropped.
-  claim before Poll.find_reply(sought, bytes) {
-    sought == poll and heard(Line.read.calls).ends_with(bytes)
-  }
-
-  claim if succeeds { last Poll.find_reply returned result }
-
-  var received = List<u8>(), limit = end
-  loop {
-    invariant heard(Line.read.calls).ends_with(received)
-
-    // The time is read first, so that a reply that came while this program was held up still
-    // counts.
-    now = Rig.now().elapsed
-    :ok(bytes) = Line.read() else fail LineFailure.closed
-    received.append(bytes)
-    if poll.find_reply(received) is some(reading) { return reading }
-    if now >= limit { return none }
-    poll.drop_searched(edit received)
-    if tasks.is_canceled() {
-      limit = min(limit, now + stop_wait)
-      tasks.uncanceled(forever, () => wait_for_input(limit - now))
-    } else {
-      wait_for_input(limit - now)
-    }
-  }
-}
-
-// It may return early, with no input.
-fn wait_for_input(time: Duration) {
-  _ = tasks.race(() => Line.wait_for_input(), () => sleep_most_of(time))
 }

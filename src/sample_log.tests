@@ -1,7 +1,7 @@
 import sim
 import system { FakeDisk }
+import ./bus_line { LineFailure }
 import ./planner
-import ./poller { LineFailure }
 import ./rig { Instant, State }
 import ./slot_table
 

@@ -2,7 +2,7 @@
 import exec
 import net
 import system
-import ./poller { Line }
+import ./bus_line { Line }
 import ./slot_table { Count }
 
 // Other runs are kept off the port for as long as `lock` is open.
