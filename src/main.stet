@@ -1,4 +1,5 @@
 // buspoll TABLE --bus PORT --log FILE [--for DURATION] [--verbose]
+// buspoll TABLE --bus PORT --probe
 // buspoll TABLE --dry-run
 import cli
 import io
@@ -12,9 +13,10 @@ import ./meter
 import ./plan { Plan }
 import ./planner
 import ./poller
+import ./probe
 import ./rig { Rig }
 import ./sample_log
-import ./serial_line
+import ./serial_line { SerialLine }
 import ./slot_table
 import ./status { Unprinted }
 
@@ -25,6 +27,7 @@ data Options {
   log: cli.File?,                  // the CSV file that samples are added to
   run_time: slot_table.Interval?,  // stop after this long, and not only at Ctrl-C
   verbose: Bool,                   // report every poll
+  probe: Bool,                     // measure how long each device takes to answer
   dry_run: Bool,                   // print the planned slots, and don't touch the bus
 }
 
@@ -42,16 +45,22 @@ table Cause | exit_code: u8 {
   broken    | 3
 }
 
+// A probe's exit code if a device isn't ok, or wasn't measured.
+const not_all_ok: u8 = 4
+
 // A run makes at most one plan, from the table that it read.
 claim before slot_table.parse(text) { io.read_text returned text }
 claim before planner.make_plan(given, _) { slot_table.parse returned given }
 claim before planner.make_plan(_, _) { planner.make_plan never called }
 
-// That's the plan that's printed, or that's metered and polled, on a line at its speed.
+// That's the plan that's printed, or that's metered and polled or else probed, on a line at its
+// speed.
 claim before dry_run.print(printed, _) { planner.make_plan returned printed }
 claim before rig.State.new(metered, _) { planner.make_plan returned metered }
 claim before poller.run(polled) { rig.State.new(planned: polled) returned _ }
 claim before poller.run(polled) { serial_line.open(baud: polled.bus.baud) returned _ }
+claim before probe.run(probed, _) { planner.make_plan returned probed }
+claim before probe.run(probed, _) { serial_line.open(baud: probed.bus.baud) returned _ }
 
 // No two of its devices share a name or an address.
 claim before rig.State.new(metered, _) { metered.has_distinct_devices() }
@@ -59,7 +68,7 @@ claim before rig.State.new(metered, _) { metered.has_distinct_devices() }
 // Nothing else plans, meters, sends, samples or flags.
 claim never uses plan.check except [planner.make_plan]
 claim never uses meter.Meter.new except [rig.State.new]
-claim never uses Line.send except [poller.run]
+claim never uses Line.send except [poller.run, probe.run]
 claim never uses Rig.record_sample except [poller.run]
 claim never uses Rig.check_deadline except [poller.run]
 
@@ -96,6 +105,12 @@ fn print_plan(planned: Plan) {
   }
 }
 
+fn open_bus(bus: Path, planned: Plan) -> SerialLine {
+  serial_line.open(bus, planned.bus.baud) catch e {
+    fail Failure { cause: :not_begun, message: "can't use the bus {bus.display()}: {e.message}" }
+  }
+}
+
 fn poll(planned: Plan, bus: Path, log: Path, run_time: Duration, level: logging.Level) {
   // A failure that passed through this call after a signal would lose its exit code to the signal.
   claim sockets.until_signal never failed
@@ -108,10 +123,7 @@ fn poll(planned: Plan, bus: Path, log: Path, run_time: Duration, level: logging.
   claim before poller.run(_) { Exec.control_line(what: :exclusive(false)) never called }
   claim after serial_line.open returned _ { Exec.control_line(what: :exclusive(false)) called }
 
-  line = serial_line.open(bus, planned.bus.baud) catch e {
-    fail Failure { cause: :not_begun, message: "can't use the bus {bus.display()}: {e.message}" }
-  }
-
+  line = open_bus(bus, planned)
   sample_log.prepare(log) catch e {
     line.release()
     fail Failure { cause: :not_begun, message: "can't write the log: {e.message}" }
@@ -140,14 +152,83 @@ fn poll(planned: Plan, bus: Path, log: Path, run_time: Duration, level: logging.
   }
 }
 
-fn run(options: Options) {
+// Returns whether every device is ok.
+fn probe_bus(planned: Plan, bus: Path) -> Bool {
+  // It holds the port as a run does, and writes no file and no record.
+  claim sockets.until_signal never failed
+  claim before probe.run(_, _) {
+    serial_line.open returned _ and Exec.control_line(what: :exclusive(false)) never called
+  }
+
+  claim after serial_line.open returned _ { Exec.control_line(what: :exclusive(false)) called }
+  claim never uses files except [open_bus]
+  claim never uses Log
+
+  claim if succeeds and result { probe.run returned true }
+
+  line = open_bus(bus, planned)
+  with Line = line {
+    var are_all_ok = false, problem: Text? = none
+    _ = sockets.until_signal([:int, :term, :hup], sample_log.write_limit, () => {
+      {
+        are_all_ok = probe.run(planned, found => print_line(found.line()))
+      } catch e {
+        problem = match e {
+          LineFailure(failure) => copy failure.message
+          io.Error { reason: :canceled, .. } => none
+          io.Error(reason) => incomplete_output(reason)
+        }
+      }
+    })
+
+    line.release()
+    if problem is some(message) { fail Failure { cause: :broken, message } }
+    are_all_ok
+  }
+}
+
+// As in a run, a reader that has gone isn't a failure.
+fn print_line(line: Str) {
+  io.write_stdout("{line}\n") catch io.Error { reason: :closed, .. } {}
+}
+
+fn bus_to_probe(options: Options) -> Path {
+  for (is_given, option) in [
+    (options.log is not none, "--log"),
+    (options.run_time is not none, "--for"),
+  ] {
+    if is_given {
+      fail Failure { cause: :not_begun, message: "a probe can't have {option}" }
+    }
+  }
+
+  bus = options.bus else fail Failure { cause: :not_begun, message: "a probe needs --bus" }
+  bus.path()
+}
+
+// Returns the exit code, unless it fails.
+fn run(options: Options) -> u8 {
   // A dry run doesn't open the bus or the log, and nothing else can reach them.
-  claim if options.dry_run { poll never called }
-  claim never uses Exec except [poll]
-  claim never uses files except [files.read, poll]
+  claim if options.dry_run { poll never called and probe_bus never called }
+  claim never uses Exec except [poll, probe_bus]
+  claim never uses files except [files.read, poll, probe_bus]
+
+  // A probe doesn't poll, and only ends with 0 if every device is ok.
+  claim if options.probe { poll never called }
+  claim if options.probe and not options.dry_run and succeeds {
+    result == if probe_bus returned true { 0 } else { 4 }
+  }
 
   planned = read_plan(options.slot_table)
-  if options.dry_run { return print_plan(planned) }
+  if options.dry_run {
+    print_plan(planned)
+    return 0
+  }
+
+  if options.probe {
+    return if probe_bus(planned, bus_to_probe(options)) { 0 } else { not_all_ok }
+  }
+
   (some(bus), some(log)) = (options.bus, options.log)
     else fail Failure { cause: :not_begun, message: "give both --bus and --log, or --dry-run" }
 
@@ -163,6 +244,7 @@ fn run(options: Options) {
 
   level: logging.Level = if options.verbose { :debug } else { :info }
   poll(planned, bus.path(), log.path(), options.run_time else forever, level)
+  0
 }
 
 fn main() -> u8 {
@@ -174,8 +256,6 @@ fn main() -> u8 {
 
   options = cli.read<Options>("buspoll") catch e { return cli.report(e) }
   run(options) catch failure {
-    return io.report(failure.cause.exit_code, "buspoll: {system.unquoted_line(failure.message)}")
+    io.report(failure.cause.exit_code, "buspoll: {system.unquoted_line(failure.message)}")
   }
-
-  0
 }

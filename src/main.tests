@@ -39,6 +39,7 @@ test "a dry run prints each slot and its load" with scenarios {
 fn expect_dry_run(text: Str, stdout: Str) {
   with_table(text, () => {
     expect run_command("rig --dry-run") == CommandResult { stdout }
+    expect run_command("rig --dry-run --probe --bus ttyNone --for 1s") == CommandResult { stdout }
   })
 }
 
@@ -156,7 +157,7 @@ fn crowded(slot: Duration, budget: Int, baud: Int, devices: [(Str, Int)]) -> Tex
 fn expect_refusal(text: Str, reason: Str) {
   stderr = "buspoll: slot 0 overflows: {reason}\n"
   with_table(text, () => {
-    for command in ["rig --dry-run", "rig --bus tty --log out"] {
+    for command in ["rig --dry-run", "rig --bus tty --log out", "rig --probe --bus tty"] {
       expect run_command(command) == CommandResult { exit_code: 1, stderr }
     }
 
@@ -324,5 +325,18 @@ test "a dry run needs no bus, and creates none" with scenarios {
   with_table(text, () => {
     expect run_command("rig --dry-run --bus ttyNone --log out") == CommandResult { stdout }
     expect scenarios.read_file("ttyNone") is none and scenarios.read_file("out") is none
+  })
+}
+
+test "a probe names the option that's wrong" with scenarios {
+  (options, message) = each(
+    ("--bus ttyNone --log out", "a probe can't have --log"),
+    ("--bus ttyNone --for 1s", "a probe can't have --for"),
+    ("", "a probe needs --bus"),
+  )
+  with_table(slow_oven, () => {
+    expect run_command("rig --probe {options}")
+      == CommandResult { exit_code: 2, stderr: "buspoll: {message}\n" }
+    expect scenarios.read_file("out") is none
   })
 }

@@ -6,6 +6,7 @@ import csv
 import fcntl
 import json
 import os
+import re
 import resource
 import select
 import signal
@@ -35,11 +36,13 @@ device oven   address=3  period=800ms reply=4  deadline=2s
 LOG_IS_FOLDER = "buspoll: can't write the log: \".\": it's a folder\n"
 
 
+# With no log, it's a probe.
 def start_on(bus, log, *options, table=TABLE, stdout=subprocess.PIPE, **popen):
     # Each run has a file of its own, since another may still be reading the last.
     with tempfile.NamedTemporaryFile("w", dir=".", delete=False) as file:
         file.write(table)
-    command = [os.environ["PROGRAM"], file.name, "--bus", bus, "--log", log, *options]
+    job = ["--log", log] if log else ["--probe"]
+    command = [os.environ["PROGRAM"], file.name, "--bus", bus, *job, *options]
     return subprocess.Popen(command, stdout=stdout, stderr=subprocess.PIPE, **popen)
 
 
@@ -445,8 +448,8 @@ def a_bus_that_is_not_a_port_is_refused_and_no_file_is_made():
     Path("notes.txt").write_text("not a port\n")
     reasons = {"ttyNone": "no such file or folder", "notes.txt": "it isn't a serial port"}
     for bus, reason in reasons.items():
-        master = start_on(bus, "samples.log", "--for", "1s")
-        assert finish(master, 2, f"buspoll: can't use the bus {bus}: {reason}\n") == ""
+        for master in start_on(bus, "samples.log", "--for", "1s"), start_on(bus, None):
+            assert finish(master, 2, f"buspoll: can't use the bus {bus}: {reason}\n") == ""
     assert not os.path.exists("ttyNone") and not os.path.exists("samples.log")
     assert Path("notes.txt").read_text() == "not a port\n"
 
@@ -462,6 +465,83 @@ def every_address_is_polled_though_nobody_reads_the_output():
     assert all(len(sent) == 1 for sent in rig.sent.values())
     master.wait(timeout=20)
     finish(master)
+
+
+# Each device is given 299 ms, and all ten exchanges are within one slot's budget.
+PROBED = """
+slot 600ms
+budget 200
+baud 115200
+answer 2ms
+device quick address=1 period=600ms reply=1 deadline=2s
+device oven  address=2 period=600ms reply=1 deadline=2s
+"""
+
+
+def serve_to_the_end(rig, master):
+    give_up = time.monotonic() + 30
+    while master.poll() is None and time.monotonic() < give_up:
+        rig.serve(0.05)
+
+
+def a_probe_finds_the_slow_instrument():
+    for delay, verdict, exit_code in (0.02, "ok", 0), (0.35, "too slow", 4):
+        rig, master = start(None, "--verbose", table=PROBED)
+        delay_answers(rig, {2: delay})
+        serve_to_the_end(rig, master)
+        output = finish(master, exit_code)
+        line = r"5 of 5 answered, slowest (\d+)ms, given 299ms"
+        found = re.fullmatch(f"quick: {line}: ok\noven: {line}: {verdict}\n", output)
+        assert found and int(found[2]) >= 1000 * delay, output
+        assert not is_reserved(rig.far_end)
+
+
+def a_signal_cuts_a_probe_short():
+    for kind in signal.SIGINT, signal.SIGTERM:
+        rig, master = start(None, table=PROBED)
+        rig.silent = {"oven"}
+
+        # The first device's line comes while the probe goes on.
+        while not select.select([master.stdout], [], [], 0)[0]:
+            rig.serve(0.05)
+        assert is_reserved(rig.far_end)
+        master.send_signal(kind)
+        assert re.fullmatch("quick: .*: ok\n", finish(master, 4))
+        assert not is_reserved(rig.far_end)
+
+
+def a_probe_fails_as_a_run_does():
+    rig, master = start(None, table=PROBED)
+    wait_for_first_poll(rig)
+    rig.unplug()
+    assert finish(master, 3, "buspoll: the bus was disconnected\n") == ""
+
+    reader, closed_pipe = os.pipe()
+    os.close(reader)
+    full = os.open("/dev/full", os.O_WRONLY)
+    for stdout, ending in (full, incomplete("the disk is full")), (closed_pipe, ()):
+        rig, master = start(None, table=PROBED, stdout=stdout)
+        serve_to_the_end(rig, master)
+        finish(master, *ending)
+        assert not is_reserved(rig.far_end)
+
+
+def every_address_is_probed():
+    devices = [f"device d{i} address={i} period=1h reply=200 deadline=2h" for i in range(256)]
+    rig, master = start(None, table="\n".join(["slot 10s", "budget 300000", "baud 921600", *devices]))
+    serve_to_the_end(rig, master)
+    assert [line.split(":")[0] for line in finish(master).splitlines()] == list(rig.sent)
+    assert all(len(sent) == 5 for sent in rig.sent.values())
+
+
+def a_probe_and_a_run_keep_each_other_out():
+    for first_log, second_log in (None, "kept_out.csv"), ("holder.csv", None), (None, None):
+        rig, first = start(first_log)
+        wait_for_first_poll(rig)
+        assert finish(start_on(rig.port, second_log), *in_use(rig.port)) == ""
+        first.terminate()
+        finish(first, 0 if first_log else 4)
+    assert not os.path.exists("kept_out.csv")
 
 
 a_device_goes_silent_and_recovers()
@@ -482,6 +562,10 @@ a_failure_of_the_bus_or_the_log_is_reported_before_one_of_the_output()
 a_run_that_cannot_begin_sends_nothing()
 a_bus_that_is_not_a_port_is_refused_and_no_file_is_made()
 every_address_is_polled_though_nobody_reads_the_output()
+a_probe_finds_the_slow_instrument()
+a_signal_cuts_a_probe_short()
+a_probe_fails_as_a_run_does()
+every_address_is_probed()
 
 # The system keeps other users from opening a reserved port, with a reason of its own.
 if os.geteuid() == 0:
@@ -489,3 +573,4 @@ if os.geteuid() == 0:
     a_refused_run_changes_nothing_whatever_it_calls_the_port()
     one_of_the_runs_that_start_together_polls()
     the_next_run_can_start_however_the_last_ended()
+    a_probe_and_a_run_keep_each_other_out()
