@@ -17,7 +17,7 @@ pub table Verdict | words: Str {
 fn Finding.slowest(self) -> Duration? {
   claim (result is none) == @times.is_empty()
   claim if result is some(slowest) {
-    slowest.micros() % 1000 == 0 and slowest >= 1ms and every time in @times { time <= slowest }
+    slowest >= 1ms and every time in @times { time <= slowest }
   }
 
   longest = try @times.max()

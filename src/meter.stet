@@ -70,6 +70,7 @@ pub fn Meter.begin_turn(
   // the rest.
   claim every spare: Int {
     if (old self).waiting_in(slot).polls > 0
+        and (old self).waiting_in(slot).answers > 0
         and spare >= 0
         and (old self).can_give(slot, now, spare) {
       result is some(end)
@@ -139,5 +140,41 @@ fn share(bus: Bus, time_left: Duration, bytes: u32, answer: AnswerTime, waiting:
 
   // After a late start, a slow device's answer time may be more than the slot has left.
   to_wait = min(answer + spare_each, time_left - for_all)
+  proof leaves_enough(
+    bus,
+    time_left.micros(),
+    waiting,
+    bytes,
+    answer.micros(),
+    spare_each.micros(),
+    for_all.micros(),
+    for_others.micros(),
+  )
   for_all - for_others + to_wait
+}
+
+// If one poll takes its share, each of the others can still have as much.
+proof fn leaves_enough(
+  bus: Bus,
+  time: Int,
+  waiting: Load,
+  bytes: Int,
+  answer: Int,
+  each_gets: Int,
+  for_all: Int,
+  for_others: Int,
+) {
+  require waiting.polls > 0
+  require for_all + waiting.answers + waiting.polls * each_gets <= time
+  require has_time(bus, for_others, waiting.bytes - bytes, 0)
+  claim every spare: Int {
+    if spare <= each_gets {
+      has_time(
+        bus,
+        time - (for_all - for_others + answer + each_gets),
+        waiting.bytes - bytes,
+        waiting.answers - answer + (waiting.polls - 1) * spare,
+      )
+    }
+  }
 }

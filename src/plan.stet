@@ -156,7 +156,8 @@ pub fn Plan.load(self, slot: Size) -> Load {
   claim result.is_of(@entries, slot)
 
   // Every slot fits, however long the polling goes on.
-  claim fits(@bus, @entries, slot)
+  claim result.bytes <= @bus.budget
+    and has_time(@bus, @bus.slot.micros(), result.bytes, result.answers)
 
   proof load_repeats(@entries, @cycle, slot)
   load_of(@entries, slot)
@@ -194,8 +195,17 @@ fn least_share(entry: Entry, shares: [Duration], at_most: Duration) -> Duration 
     if slot % entry.gap == entry.first { result <= shares[slot] }
   }
 
-  var least = at_most
-  for slot in entry.first..shares.size by entry.gap { least = min(least, shares[slot]) }
+  var least = at_most, slot = entry.first
+  while slot < shares.size {
+    invariant slot >= 0 and slot % entry.gap == entry.first
+    invariant every done in 0..min(slot, shares.size) {
+      if done % entry.gap == entry.first { least <= shares[done] }
+    }
+
+    least = min(least, shares[slot])
+    slot = entry.next_slot(slot + 1)
+  }
+
   least
 }
 

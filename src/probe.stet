@@ -34,6 +34,10 @@ pub fn run<E>(planned: Plan, report: fn(Finding) fails E) -> Bool {
       and every measure returned found { found.verdict() is :ok }
   }
 
+  // There's no way round the claims on these functions.
+  claim never uses ask except [measure]
+  claim never uses bus_line.Line.send except [ask]
+
   given_times = planned.given_times()
   var past = List<Traffic>(), are_all_ok = true
   for i, entry in planned.entries {
