@@ -165,6 +165,9 @@ fn probe_bus(planned: Plan, bus: Path) -> Bool {
   claim never uses Log
 
   claim if succeeds and result { probe.run returned true }
+  claim if succeeds {
+    every io.write_stdout(_) failed problem { problem.reason is :closed | :canceled }
+  }
 
   line = open_bus(bus, planned)
   with Line = line {

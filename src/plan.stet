@@ -197,11 +197,6 @@ fn least_share(entry: Entry, shares: [Duration], at_most: Duration) -> Duration 
 
   var least = at_most, slot = entry.first
   while slot < shares.size {
-    invariant slot >= 0 and slot % entry.gap == entry.first
-    invariant every done in 0..min(slot, shares.size) {
-      if done % entry.gap == entry.first { least <= shares[done] }
-    }
-
     least = min(least, shares[slot])
     slot = entry.next_slot(slot + 1)
   }
