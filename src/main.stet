@@ -196,17 +196,14 @@ fn print_line(line: Str) {
 }
 
 fn bus_to_probe(options: Options) -> Path {
-  for (is_given, option) in [
-    (options.log is not none, "--log"),
-    (options.run_time is not none, "--for"),
-  ] {
-    if is_given {
-      fail Failure { cause: :not_begun, message: "a probe can't have {option}" }
-    }
-  }
-
+  if options.log is not none { fail not_for_a_probe("--log") }
+  if options.run_time is not none { fail not_for_a_probe("--for") }
   bus = options.bus else fail Failure { cause: :not_begun, message: "a probe needs --bus" }
   bus.path()
+}
+
+fn not_for_a_probe(option: Str) -> Failure {
+  Failure { cause: :not_begun, message: "a probe can't have {option}" }
 }
 
 // Returns the exit code, unless it fails.

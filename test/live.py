@@ -528,7 +528,8 @@ def a_probe_fails_as_a_run_does():
 
 def every_address_is_probed():
     devices = [f"device d{i} address={i} period=1h reply=200 deadline=2h" for i in range(256)]
-    rig, master = start(None, table="\n".join(["slot 10s", "budget 300000", "baud 921600", *devices]))
+    table = "\n".join(["slot 10s", "budget 300000", "baud 921600", *devices])
+    rig, master = start(None, table=table)
     serve_to_the_end(rig, master)
     assert [line.split(":")[0] for line in finish(master).splitlines()] == list(rig.sent)
     assert all(len(sent) == 5 for sent in rig.sent.values())
