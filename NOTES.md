@@ -4,21 +4,23 @@
 None.
 
 ## What must always hold
-1. No slot carries more bytes than my budget, in the plan or on the wire, in a run or a probe. On the
-   wire, that needs the machine and the devices to keep time. Every device in an accepted table is
-   given at least its answer time.
+1. No slot carries more bytes than my budget, in the plan or on the wire, in a run or a probe. On
+   the wire, that needs the machine and the devices to keep time. Every device in an accepted table
+   is given at least its answer time.
 2. If my table is refused for its load, I'm told a slot that really is over the budget, or too short
    for its bytes and its devices' answer times.
 3. Every device in an accepted table has a slot in each of its periods.
 4. On a machine that keeps time, if no device answers later than it's given, every answer is logged
-   and only silent devices are flagged stale, whatever their sizes, and whichever of them are silent.
+   and only silent devices are flagged stale, whatever their sizes, and whichever of them are
+   silent.
 5. A silent device is flagged no later than one slot after its deadline passes, and never before.
 6. Every sample in my log is what that device sent for that poll, and a normal stop loses none. The
    exceptions are the frames that can't be told from its reply: one of the wrong size that has a
    matching checksum at the table's size, one with this poll's number that's a multiple of 256 polls
    late or from an earlier run, and a garbled one whose checksum happens to match.
 7. A dry run never touches the bus.
-8. At most one run or probe uses a port's device file at a time, and a refused one doesn't disturb it.
+8. At most one run or probe uses a port's device file at a time, and a refused one doesn't disturb
+   it.
 9. A failure of standard output costs no sample, and unless its reader closed the pipe, the run
    doesn't exit with 0.
 10. A probe never calls a device ok that missed a request or was too slow, apart from rule 6's
@@ -32,14 +34,14 @@ None.
   is polled at least that often, and periods that wouldn't repeat by then are shortened.
 - Any `answer` in a table counts as setting an answer time, even `answer 1ms`. One may be written in
   any unit, as `2000us` or `1.5s`, and times of a second or more are printed in seconds.
-- Slots are numbered from 0. A refusal is about the layout that came closest to the budget, and names
-  the fullest slot if that's over the budget. Otherwise, if the table sets an answer time, it's about
-  the layout within the budget that came closest to fitting, and names the slot that needs the most
-  time. If the table sets none, it names the slot with the least time to answer.
+- Slots are numbered from 0. A refusal is about the layout that came closest to the budget, and
+  names the fullest slot if that's over the budget. Otherwise, if the table sets an answer time,
+  it's about the layout within the budget that came closest to fitting, and names the slot that
+  needs the most time. If the table sets none, it names the slot with the least time to answer.
 - The order of the polls within a slot isn't fixed.
 - The polls that are left in a slot share equally the time that a quick answer leaves over, and the
-  time that a late machine loses, but no poll takes the time of the others' bytes. A poll that's left
-  no time to answer is missed.
+  time that a late machine loses, but no poll takes the time of the others' bytes. A poll that's
+  left no time to answer is missed.
 - Until a device's first sample, its deadline counts from the start of the run.
 - A stale device is still polled, and its next fresh sample clears the flag. Until then its timeouts
   are only reported with `--verbose`. Stale devices don't change the exit code.
@@ -67,6 +69,6 @@ None.
 - A probe has no slots of its own, so it keeps to the budget in every stretch of time as long as a
   slot. It charges each request in full, answered or not, until a slot after its exchange has ended.
 - A signal stops a probe as it does a run. The device that's being asked gets no line.
-- A probe stops at once, with 3, if a line can't be written. If the reader has closed the pipe, it goes
-  on, and its exit code still says whether every device is ok. It waits for a slow reader.
+- A probe stops at once, with 3, if a line can't be written. If the reader has closed the pipe, it
+  goes on, and its exit code still says whether every device is ok. It waits for a slow reader.
 - A probe ignores `--verbose`. As in a run, the table is read before the options are checked.

@@ -13,19 +13,23 @@ Build it with `stet release -o out/buspoll`. To try it with no rig, on instrumen
 Without `--for`, it polls until Ctrl-C or SIGTERM. It exits with 0 after a normal stop, 1 if the
 table is refused, 2 if it can't begin, and 3 if the bus, the log or standard output fails.
 
-While a run holds a port, a second run on it is refused at once, even as root or through a link. It
-exits with 2, says `can't use the bus PORT: it's in use`, and leaves the port and its log alone.
-There's nothing to set up, or to clean up after a kill. Only a second device file for the port, as
-`mknod` makes, gets root past this.
+While a run or a probe holds a port, another on it is refused at once, even as root or through a
+link. It exits with 2, says `can't use the bus PORT: it's in use`, and leaves the port and its log
+alone. There's nothing to set up, or to clean up after a kill. Only a second device file for the
+port, as `mknod` makes, gets root past this.
 
 ## The slot table
 
     slot 50ms     # how long each slot lasts
     budget 100    # the most bytes in a slot
     baud 115200   # the line's speed, with 8 data bits, no parity and 1 stop bit
+    answer 2ms    # optional: the answer time of each device that has none of its own
 
     device strain address=1 period=50ms  reply=12 deadline=100ms
-    device flow   address=2 period=100ms reply=30 deadline=250ms
+    device flow   address=2 period=100ms reply=30 deadline=250ms answer=10ms
+
+A device's *answer time* is how long it needs to answer, besides its bytes' time. It's whole
+milliseconds from 1ms to 1h, and 1ms unless the table sets it.
 
 A poll costs its reply size and 10 bytes of request and framing. A period has to be at least one
 slot, and a deadline at least two. A device is polled more often than its period if its deadline
@@ -36,7 +40,9 @@ A plan polls each device at a fixed gap. Before it refuses a table, the planner 
 too, but it limits its search to a fraction of a second. That was enough for every drawn table of up
 to a dozen devices. With dozens, it can refuse a table that some layout would fit: it missed about
 half of the drawn tables of 24 or 48 devices at the least budget known to fit, and 4% to 13% of them
-with a tenth more. The worst that's known needed a third more.
+with a tenth more. The worst that's known needed a third more. With answer times, it spreads the
+slow devices out. It missed 18 of 240 drawn tables of that size at the shortest slot known to fit,
+and none with a twentieth more.
 
 ## The bus
 
@@ -46,14 +52,22 @@ with a tenth more. The worst that's known needed a third more.
 The checksum is CRC-16/MODBUS, low byte first, and lets about 1 in 65,536 garbled frames through.
 The bus carries one exchange at a time.
 
-A slot's *time to answer* is its length, less the time that its planned bytes take on the line,
-divided by the number of its polls. Each poll is given the time of its own bytes and at least that
-long to answer. A table is refused unless the planner finds a layout in which every slot is within
-the budget and leaves 1 ms or more to answer. The dry run ends with the least of any slot:
+A slot *fits* if it's within the budget, and its bytes' time and its devices' answer times add up to
+no more than its length. A table is refused unless the planner finds a layout in which every slot
+fits. The refusal names a slot that's over the budget, or else the one that needs the most time:
+
+    buspoll: slot 0 overflows: it needs 21ms for a, b, c, and a slot is 20ms
+
+A slot's spare time is shared equally among its polls. A device's *given time* is its answer time
+plus that share, in its tightest slot, and each poll gets at least that besides its bytes' time. The
+dry run shows both, as `answer` and `given`.
+
+If the table sets no answer time, a refusal says that the slot leaves less than 1ms each to answer.
+The dry run then has neither column, and ends with the least given time:
 
     Each device has 20ms to answer.
 
-That time has to cover the delays of the instrument, the adapter and the machine. A slower
+The given time has to cover the delays of the instrument, the adapter and the machine. A slower
 instrument may go stale, and its late replies can talk over the next device's.
 
 The instruments' frames can't change, which leaves two limits:
@@ -65,7 +79,25 @@ The instruments' frames can't change, which leaves two limits:
   instrument that queues its requests, is logged as new. So is an earlier run's late reply, if it
   has this poll's number and comes after the request.
 
-## What it writes
+## Finding the slow instruments
+
+    out/buspoll demo/rig.table --bus PORT --probe
+
+A probe asks each device five times, in the table's order and within the byte budget. Besides the
+bytes' time, it waits up to a second for each reply, or the given time if that's longer. It writes
+no log, and prints a line as each device is done:
+
+    strain0: 5 of 5 answered, slowest 2ms, given 3ms: ok
+    tc0: 5 of 5 answered, slowest 11ms, given 3ms: too slow
+    flow0: 4 of 5 answered, slowest 2ms, given 3ms: unreliable
+    oven: 0 of 5 answered: silent
+
+`slowest` is the longest time from a request to its reply's end, less the bytes' time. It's rounded
+up, so it can be copied into the table as `answer=11ms`. A probe exits with 0 if every device is ok,
+and with 4 if one isn't or a signal cuts it short. Its failures have a run's codes, and it can't
+have `--log` or `--for`.
+
+## What a run writes
 
     time,device,data,event
     2027-01-07T08:43:37.311Z,strain,000102030405060708090a0b,sample
@@ -83,16 +115,18 @@ report. A pipe whose reader is slow, or has closed it, isn't a failure.
 ## What's proved and what's tested
 
 **The plan.** The search isn't proved, so each plan is checked before it's used. It's proved that a
-run has one plan, made from the table that was read, and that this is the plan that's printed, or
-metered and polled. In it:
-- No slot is over the budget or leaves less than 1 ms to answer, however long the run.
+run has one plan, made from the table that was read, and that this is the plan that's printed,
+probed, or metered and polled. In it:
+- Every slot fits, however long the run.
+- Each device's given time is at least its answer time, and each of its slots can spare the
+  difference for every one of its polls. That it's no less than they can spare is only tested.
 - One of each device's slots begins in every stretch of time as long as its period.
 - A sample that's asked for in one of a device's slots is within its deadline until the next ends.
 - No two devices share a name or an address.
 
-**A refusal.** It's proved that its slot is over the budget, or leaves less than 1 ms to answer, in
-the layout that was checked, and that it has that slot's bytes and devices, in the table's order.
-That doesn't show that no other layout fits.
+**A refusal.** It's proved that its slot doesn't fit in the layout that was checked, and that it has
+that slot's bytes, time and devices, in the table's order. If the table sets answer times and it's
+refused for time, no slot of that layout needs more. That doesn't show that no other layout fits.
 
 **The polling.** These are proved, and their times are those that the program read from its clock:
 - Each device asks for a turn only in its own planned slots, and once in each. It passes over one
@@ -101,7 +135,8 @@ That doesn't show that no other layout fits.
   slot and is charged that device's bytes, and the turns of a slot never add up to more than the
   budget.
 - If a slot's first turn begins with the slot, and each other by the time that the last was to end,
-  every turn is as long as its bytes' time and the slot's time to answer, to within a microsecond.
+  every turn is as long as its bytes' time, its device's answer time and its share of the slot's
+  spare time, to within a microsecond.
 - Opening the port only succeeds if the system agreed to lock it, to reserve it and to set the
   table's speed. The system is asked to free it again when the run stops or fails.
 - A run that doesn't get the lock leaves the port's modes, speed and reservation alone, and doesn't
@@ -118,28 +153,42 @@ That doesn't show that no other layout fits.
 - No event is dropped on the way. A write of the log adds the rows made from all that are waiting,
   or fails.
 
-**The records.** It's proved that the program doesn't exit with 0 after a record's write has failed,
-unless the reader had closed the output or the write was given up at the stop.
+**The probe.** It's proved that:
+- It only exits with 0 if it has asked every device five times, in the table's order, and each is
+  ok.
+- A device that's ok had a whole reply to each of its five requests, with that request's number and
+  a matching checksum, and no time that was measured for it is over its given time. `too slow` means
+  just that one is over the printed given time. Measuring the times is only tested.
+- Each exchange is added in full to a list, and first waits until the budget has room for it beside
+  those on the list that ended less than a slot ago. That the list lasts for the whole probe, and
+  that the wire then stays within the budget, is only tested.
+- It opens and frees the port as a run does, and writes no file and no JSON record.
+
+**The records.** It's proved that the program doesn't exit with 0 after the write of a record or of
+a probe's line has failed, unless the reader had closed the output or the write was given up at the
+stop.
 
 Two rules are checked at run time, and would end the program if they broke: that turns don't
-overlap, and that a slot isn't asked for more polls or bytes than were planned.
+overlap, and that a slot isn't asked for more polls, bytes or answer time than were planned.
 
 The rest is only tested, in simulation and on a pseudo-terminal, and not on real hardware:
 - The polling and the looks at deadlines go on until the stop.
 - On a machine that keeps time, each device's requests go out in its own slots, and a silent device
-  is flagged within a slot of its deadline. If no device answers later than the dry run allows, the
+  is flagged within a slot of its deadline. If no device answers later than it's given, the
   bytes on the wire stay within the budget, every answer is logged, and those that answer stay
   fresh.
 - When the polling goes on after a stall, every poll that it missed is reported, and the devices
   that went stale are flagged. A stall just as a request is sent can push that poll into a later
   slot, on top of that slot's budget.
 - The planner finds a plan. On drawn tables of seven devices it's compared with every layout at
-  fixed gaps, and on tables of ten, a longer period never needs a larger budget.
+  fixed gaps, and on tables of ten, a longer period never needs a larger budget. With answer times,
+  it's compared with every layout on tables of six.
 - The port really is reserved, and then freed. Its lock lasts as long as the run and keeps a second
   run out, and one of the runs that start together polls. These were only tried as root.
 - A reply that was waiting before its request isn't a sample.
 - Reading the table's values, working out a checksum, and the text of the plan, of a refusal, of the
-  log's rows and of the JSON records.
+  log's rows, of the JSON records and of a probe's lines.
+- A probe's waits for a reply, and its stop at a signal.
 - A failure of standard output costs no sample, and is reported with exit code 3.
 - The log is written as the polling goes on, and a normal stop loses no sample, even of a poll
   that's under way, if its answer comes within 5 s.
