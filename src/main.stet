@@ -99,6 +99,12 @@ fn read_plan(file: cli.File) -> Plan {
 
 fn incomplete_output(reason: io.Error) -> Text { "the output is incomplete: {reason}" }
 
+// Whether each record or line that it tried to print was printed, or its reader had gone or was too
+// slow.
+spec fn has_lost_no_output() -> Bool {
+  every io.write_stdout(_) failed problem { problem.reason is :closed | :canceled }
+}
+
 fn print_plan(planned: Plan) {
   io.with_stdout(add => dry_run.print(planned, add)) catch e {
     fail Failure { cause: :broken, message: incomplete_output(e) }
@@ -122,6 +128,8 @@ fn poll(planned: Plan, bus: Path, log: Path, run_time: Duration, level: logging.
   // The port is given back however the run ends, and not before it's polled.
   claim before poller.run(_) { Exec.control_line(what: :exclusive(false)) never called }
   claim after serial_line.open returned _ { Exec.control_line(what: :exclusive(false)) called }
+
+  claim if succeeds { has_lost_no_output() }
 
   line = open_bus(bus, planned)
   sample_log.prepare(log) catch e {
@@ -165,9 +173,7 @@ fn probe_bus(planned: Plan, bus: Path) -> Bool {
   claim never uses Log
 
   claim if succeeds and result { probe.run returned true }
-  claim if succeeds {
-    every io.write_stdout(_) failed problem { problem.reason is :closed | :canceled }
-  }
+  claim if succeeds { has_lost_no_output() }
 
   line = open_bus(bus, planned)
   with Line = line {
@@ -219,6 +225,8 @@ fn run(options: Options) -> u8 {
     result == if probe_bus returned true { 0 } else { 4 }
   }
 
+  claim if succeeds { has_lost_no_output() }
+
   planned = read_plan(options.slot_table)
   if options.dry_run {
     print_plan(planned)
@@ -248,11 +256,7 @@ fn run(options: Options) -> u8 {
 }
 
 fn main() -> u8 {
-  // It only exits with 0 if each record that it tried to print was printed, or its reader had gone
-  // or was too slow.
-  claim if result == 0 {
-    every io.write_stdout(_) failed problem { problem.reason is :closed | :canceled }
-  }
+  claim if result == 0 { has_lost_no_output() }
 
   options = cli.read<Options>("buspoll") catch e { return cli.report(e) }
   run(options) catch failure {
