@@ -1,23 +1,26 @@
 # Notes
 
 ## Open questions
-None.
+- Should a retry go with less than its device's given time, if there's no room for that? It doesn't,
+  since a device that took its time would then lose its answer and talk over the next, against rule
+  4. But a device that's alone in all of its slots is given a whole slot, so it can only be retried
+  in an empty one, however light the load.
 
 ## What must always hold
 1. No slot carries more bytes than my budget, in the plan or on the wire, in a run or a probe. On
-   the wire, that needs the machine and the devices to keep time. Every device in an accepted table
-   is given at least its answer time.
+   the wire, that counts retries, and needs the machine and the devices to keep time. Every device
+   in an accepted table is given at least its answer time.
 2. If my table is refused for its load, I'm told a slot that really is over the budget, or too short
    for its bytes and its devices' answer times.
 3. Every device in an accepted table has a slot in each of its periods.
 4. On a machine that keeps time, if no device answers later than it's given, every answer is logged
    and only silent devices are flagged stale, whatever their sizes, and whichever of them are
-   silent.
+   silent. That goes for retries too.
 5. A silent device is flagged no later than one slot after its deadline passes, and never before.
 6. Every sample in my log is what that device sent for that poll, and a normal stop loses none. The
    exceptions are the frames that can't be told from its reply: one of the wrong size that has a
-   matching checksum at the table's size, one with this poll's number that's a multiple of 256 polls
-   late or from an earlier run, and a garbled one whose checksum happens to match.
+   matching checksum at the table's size, one with this poll's number that's a multiple of 256
+   requests late or from an earlier run, and a garbled one whose checksum happens to match.
 7. A dry run never touches the bus.
 8. At most one run or probe uses a port's device file at a time, and a refused one doesn't disturb
    it.
@@ -25,6 +28,8 @@ None.
    doesn't exit with 0.
 10. A probe never calls a device ok that missed a request or was too slow, apart from rule 6's
     exceptions, and only exits with 0 if every device is ok.
+11. A planned poll is retried at most once, and only after it has timed out.
+12. Without `--retry`, nothing is retried, and no poll's time or number is changed.
 
 ## Other rules
 - A budget that would take a whole slot or more at the line's speed is refused.
@@ -45,9 +50,17 @@ None.
 - Until a device's first sample, its deadline counts from the start of the run.
 - A stale device is still polled, and its next fresh sample clears the flag. Until then its timeouts
   are only reported with `--verbose`. Stale devices don't change the exit code.
-- A poll that times out or is missed isn't tried again before the device's next slot. A damaged
-  reply, one of the wrong size and one that comes after its turn all count as timeouts, apart from
-  rule 6's exceptions.
+- A poll that's missed isn't tried again before the device's next slot, and without `--retry` nor is
+  one that times out. A damaged reply, one of the wrong size and one that comes after its turn all
+  count as timeouts, apart from rule 6's exceptions.
+- "As soon as possible" gives way to rules 1 and 4. A retry waits until a slot has the bytes and the
+  given time for it and for each planned poll that's still to come, and then goes ahead of those. Of
+  the retries that have room, the oldest goes first. One that never has room leaves no record.
+- A retry waits for its device's given time and no longer. After one, the slot's other polls each
+  have their given time, and share equally what's left over.
+- A late machine doesn't cost a retry its room. It shortens the retry's wait instead, but never
+  below the device's answer time.
+- A retry's record has the slot that it was sent in, and `slot_bytes` counts retries.
 - Bytes that are waiting when a request is sent are thrown away, even if they look like its reply.
 - The log is added to, never replaced, and can't be the table or the bus. It's written and synced
   four times a second, so a kill or a power cut loses the latest samples. A row that was cut short
