@@ -5,7 +5,7 @@ import tasks
 import ./bus_line { Line, exchange, sleep_most_of }
 import ./frame { Poll }
 import ./plan { Entry, Plan }
-import ./rig { Instant, Rig }
+import ./rig { Instant, Rig, Turn }
 
 // The line carries one exchange at a time.
 shared port Talking = semaphore.Semaphore
@@ -26,9 +26,11 @@ pub fn run(planned: Plan) {
   claim never uses take_turn except [poll_device]
   claim never uses check_deadlines except [watch_deadlines]
   claim never uses Rig.begin_turn except [take_turn]
-  claim never uses Line.send except [take_turn]
-  claim never uses Rig.record_sample except [take_turn]
-  claim never uses Rig.check_deadline except [take_turn, check_deadlines]
+  claim never uses Rig.next_poll except [take_turn]
+  claim never uses use_turn except [take_turn]
+  claim never uses Line.send except [use_turn]
+  claim never uses Rig.record_sample except [use_turn]
+  claim never uses Rig.check_deadline except [use_turn, check_deadlines]
 
   with Talking = semaphore.Semaphore.new(1) {
     _ = tasks.all(
@@ -75,7 +77,7 @@ spec fn has_tried_all_before(planned: Plan, device: Int, slot: Int) -> Bool {
   entry = planned.entries[device]
   every earlier in 0..slot {
     earlier % entry.gap != entry.first
-      or (any take_turn(_, _, tried, _) returned _ { tried == earlier })
+      or (any take_turn(_, _, tried) returned _ { tried == earlier })
       or any Rig.now returned now {
         now.elapsed.micros() >= (earlier + 1) * planned.bus.slot.micros()
       }
@@ -90,41 +92,24 @@ fn poll_device(planned: Plan, device: Int) {
     asker == device and slot % planned.entries[device].gap == planned.entries[device].first
   }
 
-  claim before take_turn(_, _, slot, _) {
-    every take_turn(_, _, earlier, _) returned _ { earlier < slot }
+  claim before take_turn(_, _, slot) {
+    every take_turn(_, _, earlier) returned _ { earlier < slot }
   }
 
   // It passes over none of them, unless the clock has shown that the slot is over.
-  claim before take_turn(_, _, slot, _) { has_tried_all_before(planned, device, slot) }
+  claim before take_turn(_, _, slot) { has_tried_all_before(planned, device, slot) }
 
-  // Its polls go to its own address, and expect its own size of reply.
-  claim before take_turn(entry, index, _, poll) {
-    index == device
-      and entry == planned.entries[device]
-      and poll.address == entry.device.address
-      and poll.reply_size == entry.device.reply_size
-  }
-
-  // They're numbered in turn, so a late reply to one isn't taken for any of the next 255.
-  claim before take_turn(_, _, _, poll) { poll.sequence == take_turn.calls.size % 256 }
+  claim before take_turn(entry, index, _) { index == device and entry == planned.entries[device] }
 
   entry = planned.entries[device]
-  var poll = Poll {
-    address: entry.device.address,
-    sequence: 0,
-    reply_size: entry.device.reply_size,
-  }
-
   var slot = entry.next_slot(0)
   while sleep_until(planned.bus.slot * slot) {
     semaphore.with_permit(
       Talking,
-      () => take_turn(entry, device, slot, poll),
+      () => take_turn(entry, device, slot),
     ) catch tasks.CancelReason(_) {
       return
     }
-
-    poll.sequence +%= 1
 
     // After a stall, the slots that have gone by aren't made up, since the others are spoken for.
     due = slot + entry.gap
@@ -154,42 +139,56 @@ fn sleep_until(elapsed: Duration) -> Bool {
   false
 }
 
-fn take_turn(entry: Entry, device: Int, slot: Size, poll: Poll) {
-  // Nothing is sent without a turn, and a turn sends one request.
-  claim before Line.send(request) {
-    Rig.begin_turn(device, slot) returned some(_) and request == poll.request()
+fn take_turn(entry: Entry, device: Int, slot: Size) {
+  // Nothing is sent without a turn, and then it's the device's next poll.
+  claim before use_turn(of, turn, poll) {
+    of == entry
+      and turn.device == device
+      and turn.slot == slot
+      and Rig.begin_turn(device, slot, turn.asked) returned some(turn.end)
+      and Rig.next_poll(device) returned poll
   }
 
-  claim Line.send.calls.size <= 1 and Rig.begin_turn.calls.size <= 1
+  claim use_turn.calls.size <= 1 and Rig.begin_turn.calls.size <= 1
+  claim Rig.next_poll.calls.size <= 1
 
   // A turn is asked for at the time that the clock shows, and one that's granted is used.
   claim before Rig.begin_turn(_, _, now) { last Rig.now returned now }
-  claim after Rig.begin_turn returned some(end) { exchange(poll, end) called }
+  claim after Rig.begin_turn returned some(_) { use_turn called }
 
-  // A sample is the reply to this poll. It's this device's, and its time is when the turn began.
-  claim before Rig.record_sample(owner, reading, asked, _) {
-    owner == device
-      and exchange(poll) returned some(reading)
-      and Rig.begin_turn(device, slot, asked) returned some(_)
-  }
-
-  // Every reply is recorded, once.
-  claim after exchange returned some(reading) { Rig.record_sample(device, reading) called }
-  claim Rig.record_sample.calls.size <= 1
-
-  // The device's deadline is looked at by the clock, before a sample can hide that it has passed.
-  claim before Rig.check_deadline(_, now) { last Rig.now returned now }
-  claim before Rig.record_sample(_, _, _, now) { Rig.check_deadline(device, now) called }
-  claim before log_stale(flagged) {
-    flagged == entry and Rig.check_deadline(device) returned true
-  }
-
+  poll = Rig.next_poll(device)
   asked = Rig.now()
   end = Rig.begin_turn(device, slot, asked) else {
     log_missed(entry, slot, count: 1)
     return
   }
 
+  use_turn(entry, Turn { device, slot, asked, end }, poll)
+}
+
+// Sends the poll, and records and reports what comes of it.
+fn use_turn(entry: Entry, turn: Turn, poll: Poll) {
+  // A turn sends one request, and waits for its reply until the turn's end.
+  claim before Line.send(request) { request == poll.request() }
+  claim Line.send.calls.size <= 1 and exchange(poll, turn.end) called
+
+  // A sample is the reply to this poll. It's this device's, and its time is when the turn began.
+  claim before Rig.record_sample(owner, reading, asked, _) {
+    owner == turn.device and exchange(poll) returned some(reading) and asked == turn.asked
+  }
+
+  // Every reply is recorded, once.
+  claim after exchange returned some(reading) { Rig.record_sample(turn.device, reading) called }
+  claim Rig.record_sample.calls.size <= 1
+
+  // The device's deadline is looked at by the clock, before a sample can hide that it has passed.
+  claim before Rig.check_deadline(_, now) { last Rig.now returned now }
+  claim before Rig.record_sample(_, _, _, now) { Rig.check_deadline(turn.device, now) called }
+  claim before log_stale(flagged) {
+    flagged == entry and Rig.check_deadline(turn.device) returned true
+  }
+
+  Turn { device, slot, asked, end } = turn
   reply = exchange(poll, end, () => Rig.now().elapsed) catch failure {
     Rig.charge()
     fail failure

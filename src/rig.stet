@@ -1,5 +1,5 @@
 // The state that the polling tasks share.
-import ./frame
+import ./frame { Poll }
 import ./freshness { Freshness }
 import ./meter { Meter }
 import ./plan { Elapsed, Plan }
@@ -13,9 +13,13 @@ pub data Event { at: Instant, device: Text, what: Happening }
 // The same instant by both clocks. The wall clock can jump, so it's only used for timestamps.
 pub data Instant { elapsed: Elapsed, time: Moment }
 
+// The device has the bus from when it asked until `end`, and that slot pays for it.
+pub data Turn { device: Int, slot: Size, asked: Instant, end: Duration }
+
 // A device is known by its position in the plan.
 pub shared port Rig = State {
   now,
+  next_poll,
   begin_turn,
   charge,
   record_sample,
@@ -29,6 +33,7 @@ pub type State {
   start: MonotonicTime,
   meter: Meter,
   devices: List<Freshness>,
+  sequences: List<u8>,  // the number of each device's next request
   unwritten: List<Event> = [],
   taken: ProofOnly<List<Event>> = proof_only([]),  // the events that have gone to the log
 }
@@ -49,6 +54,10 @@ pub type State {
   claim every method {
     @meter.planned == (old @meter).planned and @start == old @start
   }
+
+  // Only `next_poll` moves a device's number on.
+  claim @sequences.size == @devices.size
+  claim every method except [next_poll] { @sequences == old @sequences }
 
   // No event is dropped or rewritten.
   claim every method { extends(@taken + @unwritten, old @taken + old @unwritten) }
@@ -92,9 +101,10 @@ spec fn has_no_early_flag(log: [Event], device: Device) -> Bool {
 // Slot 0 begins at `start`.
 pub fn State.new(planned: Plan, start: MonotonicTime) -> State {
   claim result.meter.planned == planned and result.start == start
+  claim every sequence in result.sequences { sequence == 0 }
 
   devices = planned.entries.map(entry => Freshness.new(entry.device.deadline))
-  State { start, meter: Meter.new(planned), devices }
+  State { start, meter: Meter.new(planned), devices, sequences: List.filled(devices.size, u8(0)) }
 }
 
 fn State.now(self) -> Instant {
@@ -102,6 +112,23 @@ fn State.now(self) -> Instant {
   claim Clock.now returned result.time
 
   Instant { elapsed: Clock.monotonic() - @start, time: Clock.now() }
+}
+
+fn State.next_poll(edit self, device: Int) -> Poll {
+  // A poll goes to the device's own address, and expects its own size of reply.
+  claim result.address == @device(device).address
+    and result.reply_size == @device(device).reply_size
+
+  // Its polls are numbered in turn, so a late reply to one isn't taken for any of the next 255.
+  claim result.sequence == (old @sequences)[device]
+  claim every i in 0..@sequences.size {
+    @sequences[i] == if i == device { (result.sequence + 1) % 256 } else { (old @sequences)[i] }
+  }
+
+  sequence = @sequences[device]
+  @sequences[device] = sequence +% 1
+  polled = @meter.planned.entries[device].device
+  Poll { address: polled.address, sequence, reply_size: polled.reply_size }
 }
 
 // Gives the bus to the device, and returns when its turn ends. Returns none if it's too late.
