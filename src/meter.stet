@@ -1,13 +1,15 @@
-// Shares out the current slot's bytes and time among the polls that are planned for it.
+// Shares out the current slot's bytes and time among the polls that are planned for it, and gives
+// retries what those don't need.
 import ./plan { Elapsed, Load, Plan, has_time }
-import ./slot_table { AnswerTime, Bus }
+import ./slot_table { AnswerTime, Bus, SlotLength }
 
 pub type Meter {
   pub readonly planned: Plan,
   pub readonly slot: Size,
-  pub readonly waiting: Load,      // the planned polls that haven't asked for a turn yet
-  pub readonly on_wire: Size = 0,  // the bytes of the turn that's under way
-  pub readonly charged: Size = 0,  // the bytes of the turns that have ended
+  pub readonly waiting: Load,           // the planned polls that haven't asked for a turn yet
+  pub readonly on_wire: Size = 0,       // the bytes of the turn that's under way
+  pub readonly charged: Size = 0,       // the bytes of the turns that have ended
+  pub readonly free_at: Duration = 0s,  // when the latest turn was to end
 }
   claim @waiting.bytes + @on_wire + @charged <= @planned.bus.budget
 
@@ -27,6 +29,25 @@ spec fn Meter.can_give(self, slot: Size, now: Duration, spare: Int) -> Bool {
     and has_time(bus, time_left, left.bytes, left.answers + left.polls * spare)
 }
 
+spec fn Meter.charged_in(self, slot: Size) -> Int {
+  if slot == @slot { @charged } else { 0 }
+}
+
+// Whether a turn that's asked for `now` is on time: as the slot begins, or by the last turn's end.
+pub spec fn Meter.is_on_time(self, slot: Size, now: Duration) -> Bool {
+  now.micros() == slot * @planned.bus.slot.micros() or now <= @free_at
+}
+
+// Whether, from `now`, the budget and the slot have room for the polls that are waiting and for
+// `bytes` more, if their waits for answers come to `waits` microseconds in all.
+pub spec fn Meter.has_room(self, slot: Size, now: Duration, bytes: Int, waits: Int) -> Bool {
+  bus = @planned.bus
+  to_come = @waiting_in(slot).bytes + bytes
+  slot >= @slot
+    and @charged_in(slot) + to_come <= bus.budget
+    and has_time(bus, (slot + 1) * bus.slot.micros() - now.micros(), to_come, waits)
+}
+
 pub fn Meter.new(take planned: Plan) -> Meter {
   claim result.slot == 0 and result.waiting == planned.load(0)
 
@@ -35,12 +56,13 @@ pub fn Meter.new(take planned: Plan) -> Meter {
 }
 
 // Gives the bus to a poll that's planned for `slot`, and returns when its turn ends. Returns none
-// if it's too late for the poll to get across in its share of the slot.
+// if it's too late for the poll to get across in its share of the slot. `answer` is the poll's part
+// of `waiting.answers`.
 pub fn Meter.begin_turn(
   edit self,
   slot: Size,
   bytes: u32,
-  answer: AnswerTime,
+  answer: SlotLength,
   now: Elapsed,
 ) -> Duration? {
   require @on_wire == 0, bytes > 0
@@ -56,6 +78,7 @@ pub fn Meter.begin_turn(
       and slot * @planned.bus.slot.micros() <= now.micros()
       and end.micros() <= (slot + 1) * @planned.bus.slot.micros()
       and end - now > @planned.bus.wire_time(bytes)
+      and @free_at == end
   }
 
   // A turn takes just its own poll from those that are waiting.
@@ -81,7 +104,7 @@ pub fn Meter.begin_turn(
 
   length = @planned.bus.slot.micros()
   if slot < @slot or now.micros() / length != slot { return none }
-  if slot > @slot { (@slot, @waiting, @charged) = (slot, @planned.load(slot), 0) }
+  @move_on(slot)
   if bytes > @waiting.bytes or answer.micros() > @waiting.answers or @waiting.polls == 0 {
     panic("a device asks once in each of its slots, and in no other")
   }
@@ -94,21 +117,93 @@ pub fn Meter.begin_turn(
   }
 
   if turn <= @planned.bus.wire_time(bytes) { return none }
-  @on_wire = bytes
+  (@on_wire, @free_at) = (bytes, now + turn)
   now + turn
+}
+
+// Gives the bus to a retry, and returns when its turn ends. Returns none unless the slot has room
+// for it and its `given` time, beside the waiting polls, whose given times come to `owed`
+// microseconds. Those then take the place of their answer times in `waiting`.
+pub fn Meter.begin_retry(
+  edit self,
+  slot: Size,
+  bytes: u32,
+  answer: AnswerTime,
+  given: SlotLength,
+  owed: Size,
+  now: Elapsed,
+) -> Duration? {
+  require @on_wire == 0, bytes > 0, answer <= given
+
+  // It's counted as a planned poll's turn is.
+  claim @slot >= old @slot and @planned == old @planned
+  claim @charged == if @slot == old @slot { old @charged } else { 0 }
+  claim @on_wire == if result is none { 0 } else { bytes }
+
+  // However late it is, it lies within the slot, and has its bytes' time and its answer time.
+  claim if result is some(end) {
+    @slot == slot
+      and slot * @planned.bus.slot.micros() <= now.micros()
+      and end.micros() <= (slot + 1) * @planned.bus.slot.micros()
+      and has_time(@planned.bus, (end - now).micros() + 1, bytes, answer.micros())
+  }
+
+  // Even if it's silent, every poll that was waiting still has its bytes and its given time.
+  claim if result is some(end) {
+    @waiting == Load { ..(old self).waiting_in(slot), answers: owed } and @can_give(slot, end, 0)
+  } else {
+    @waiting_in(slot) == (old self).waiting_in(slot)
+  }
+
+  // On time, it's granted just when there's room, and has its given time to the microsecond.
+  claim if (old self).is_on_time(slot, now) and now / @planned.bus.slot == slot {
+    if result is some(end) {
+      (old self).has_room(slot, now, bytes, owed + given.micros())
+        and has_time(@planned.bus, (end - now).micros() + 1, bytes, given.micros())
+        and @free_at == end
+    } else {
+      not (old self).has_room(slot, now, bytes, owed + given.micros())
+    }
+  }
+
+  bus = @planned.bus
+  if slot < @slot or now / bus.slot != slot { return none }
+  @move_on(slot)
+  if @charged + @waiting.bytes + bytes > bus.budget { return none }
+
+  // A given time can be all of a slot, and a real machine always wakes a little late. So the room
+  // is judged from when the bus was due to be free.
+  due = min(now, max(bus.slot * slot, @free_at))
+  slot_end = bus.slot * (slot + 1)
+  others = Load { ..@waiting, answers: owed }
+  together = Load { bytes: others.bytes + bytes, answers: owed + given.micros() }
+  if together.time(bus) > slot_end - due { return none }
+
+  // It's rounded down, or two retries wouldn't fit in a slot like the one that their polls shared.
+  crossing = (Int(bytes) * 10 * 1_000_000 / bus.baud) * 1us
+  end = min(now + crossing + given, slot_end - others.time(bus))
+  if end - now < crossing + answer { return none }
+  (@waiting, @on_wire, @free_at) = (others, bytes, due + crossing + given)
+  end
+}
+
+fn Meter.move_on(edit self, slot: Size) {
+  require @on_wire == 0
+
+  if slot > @slot { (@slot, @waiting, @charged) = (slot, @planned.load(slot), 0) }
 }
 
 // Ends the turn. A poll that got no reply is charged in full, since the bus was kept free for it.
 pub fn Meter.charge(edit self) {
   claim @charged == old @charged + old @on_wire and @on_wire == 0 and @slot == old @slot
-  claim @waiting == old @waiting and @planned == old @planned
+  claim @waiting == old @waiting and @planned == old @planned and @free_at == old @free_at
 
   (@charged, @on_wire) = (@charged + @on_wire, 0)
 }
 
 // A poll's part of the time that's left in the slot: the time of its own bytes, its answer time,
 // and as much of what's spare or lacking as each of the others. `waiting` includes this poll.
-fn share(bus: Bus, time_left: Duration, bytes: u32, answer: AnswerTime, waiting: Load) -> Duration {
+fn share(bus: Bus, time_left: Duration, bytes: u32, answer: SlotLength, waiting: Load) -> Duration {
   require 0 < bytes <= waiting.bytes <= bus.budget, waiting.polls > 0, 0s <= time_left <= bus.slot
   require answer.micros() <= waiting.answers
 
