@@ -29,13 +29,14 @@ pub fn thermocouple_rig() -> Text {
   text
 }
 
-pub data Request { address: u8, sent_at: Duration }
+pub data Request { address: u8, sequence: u8, sent_at: Duration }
 pub data Answer { address: u8, asked_at: Elapsed, arrives_at: Duration, reading: List<u8> }
 
 pub shared port Bench = Wire {
   put,
   leave_input,
   set_turnaround,
+  damage,
   take_input,
   time_to_input,
   requests,
@@ -50,6 +51,7 @@ pub type Wire {
   silences: List<Silence>,
   turnaround: Duration,
   own_turnarounds: Map<u8, Duration> = Map(),
+  damaged: Set<(u8, u8)> = Set(),
   bytes_by_slot: Map<Int, Int> = Map(),
   busy_until: Duration = 0s,
   collision_count: Int = 0,
@@ -82,19 +84,26 @@ fn Wire.carry(edit self, from: Duration, size: Int) -> Duration {
 
 fn Wire.put(edit self, request: [u8]) {
   (address, asked_at) = (request[1], @now())
-  @requested.push(Request { address, sent_at: asked_at })
+  @requested.push(Request { address, sequence: request[2], sent_at: asked_at })
   heard_at = @carry(asked_at, request.size)
   if @silences.any(gap => gap.address == address and gap.from <= asked_at < gap.until) { return }
   size = @given.devices.first_where(device => device.address == address)?.reply_size
     else panic("no device has that address")
   reading = List.filled_by(size, i => u8.wrap(@answered.size + i))
-  bytes = reply(address, request[2], reading)
+  var bytes = reply(address, request[2], reading)
+  is_damaged = @damaged.has((address, request[2]))
+  if is_damaged { bytes[3] ^= 1 }
   arrives_at = @carry(heard_at + (@own_turnarounds.get(address) else @turnaround), bytes.size)
   @in_flight.push_back((arrives_at, bytes))
-  @answered.push(Answer { address, asked_at, arrives_at, reading })
+  if not is_damaged {
+    @answered.push(Answer { address, asked_at, arrives_at, reading })
+  }
 }
 
 fn Wire.set_turnaround(edit self, address: u8, time: Duration) { @own_turnarounds[address] = time }
+
+// Noise flips a bit of the device's reply to the request with that number.
+fn Wire.damage(edit self, address: u8, sequence: u8) { @damaged.add((address, sequence)) }
 
 // Leaves bytes waiting to be read, which no request of this run asked for.
 fn Wire.leave_input(edit self, bytes: [u8]) { @in_flight.push_front((0s, copy bytes)) }

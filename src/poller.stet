@@ -1,4 +1,5 @@
-// Polls the devices, with a task for each, and one more that watches their deadlines.
+// Polls the devices, with a task for each, and one more that watches their deadlines. A retry is
+// sent by whichever task has the line when there's room for it, so that it needn't queue.
 import logging
 import semaphore
 import tasks
@@ -26,8 +27,10 @@ pub fn run(planned: Plan) {
   claim never uses take_turn except [poll_device]
   claim never uses check_deadlines except [watch_deadlines]
   claim never uses Rig.begin_turn except [take_turn]
-  claim never uses Rig.next_poll except [take_turn]
-  claim never uses use_turn except [take_turn]
+  claim never uses Rig.begin_retry except [send_retry]
+  claim never uses Rig.want_retry except [use_turn]
+  claim never uses Rig.next_poll except [take_turn, send_retry]
+  claim never uses use_turn except [take_turn, send_retry]
   claim never uses Line.send except [use_turn]
   claim never uses Rig.record_sample except [use_turn]
   claim never uses Rig.check_deadline except [use_turn, check_deadlines]
@@ -36,6 +39,7 @@ pub fn run(planned: Plan) {
     _ = tasks.all(
       () => watch_deadlines(planned),
       () => tasks.each_index(planned.entries.size, device => poll_device(planned, device)),
+      () => if Rig.has_retries() { retry_in_each_slot(planned) },
     )
   }
 }
@@ -104,10 +108,12 @@ fn poll_device(planned: Plan, device: Int) {
   entry = planned.entries[device]
   var slot = entry.next_slot(0)
   while sleep_until(planned.bus.slot * slot) {
-    semaphore.with_permit(
-      Talking,
-      () => take_turn(entry, device, slot),
-    ) catch tasks.CancelReason(_) {
+    semaphore.with_permit(Talking, () => {
+      send_retries(planned)
+      if tasks.cancel_reason() is some(reason) { fail reason }
+      take_turn(entry, device, slot)
+      send_retries(planned)
+    }) catch tasks.CancelReason(_) {
       return
     }
 
@@ -116,6 +122,29 @@ fn poll_device(planned: Plan, device: Int) {
     slot = entry.next_slot(max(slot + 1, Rig.now().elapsed / planned.bus.slot))
     if slot > due { log_missed(entry, due, count: (slot - due) / entry.gap) }
   }
+}
+
+// A slot with no planned poll has no other task to send its retries.
+fn retry_in_each_slot(planned: Plan) {
+  var slot = 1
+  while sleep_until(planned.bus.slot * slot) {
+    slot = Rig.now().elapsed / planned.bus.slot + 1
+    semaphore.with_permit(Talking, () => send_retries(planned)) catch tasks.CancelReason(_) {
+      return
+    }
+  }
+}
+
+// Sends each retry that there's room for now.
+fn send_retries(planned: Plan) {
+  while not tasks.is_canceled() and send_retry(planned) {}
+}
+
+// Returns whether it sent one.
+fn send_retry(planned: Plan) -> Bool {
+  turn = Rig.begin_retry(Rig.now()) else return false
+  use_turn(planned.entries[turn.device], turn, Rig.next_poll(turn.device))
+  true
 }
 
 // One record stands for a run of polls, so that a long stall can't crowd out the other records.
@@ -188,7 +217,7 @@ fn use_turn(entry: Entry, turn: Turn, poll: Poll) {
     flagged == entry and Rig.check_deadline(turn.device) returned true
   }
 
-  Turn { device, slot, asked, end } = turn
+  Turn { device, slot, asked, end, is_retry } = turn
   reply = exchange(poll, end, () => Rig.now().elapsed) catch failure {
     Rig.charge()
     fail failure
@@ -204,7 +233,8 @@ fn use_turn(entry: Entry, turn: Turn, poll: Poll) {
   }
 
   fields: [(LogLine, LogLine)] = [("device", "{entry.device.name}")]
-  numbers: [(LogLine, Int)] = [("slot", slot), ("slot_bytes", Rig.slot_load())]
+  var numbers: List<(LogLine, Int)> = [("slot", slot), ("slot_bytes", Rig.slot_load())]
+  if is_retry { numbers.push(("retry", 1)) }
   if reply is not none {
     logging.log(:debug, "poll", fields, numbers)
   } else if now.elapsed >= end {
@@ -215,6 +245,7 @@ fn use_turn(entry: Entry, turn: Turn, poll: Poll) {
       fields,
       numbers,
     )
+    if not is_retry { Rig.want_retry(device, slot) }
   }
 
   if went_stale { log_stale(entry) }

@@ -4,6 +4,7 @@ import system { FakeLog }
 import ./bench { Answer, Bench, FakeLine, FineTime, LinuxTimer, Request, Silence, Wire, slowdown }
 import ./dry_run
 import ./planner
+import ./retries { Retries }
 import ./rig { Event, State }
 import ./slot_table { Table }
 
@@ -27,7 +28,7 @@ fn is_within_budget(given: Table) -> Bool {
 }
 
 // The ages come from the wire's own account of the replies that it has delivered.
-fn is_on_time(given: Table, silences: [Silence]) -> Bool {
+fn is_on_time(given: Table, silences: [Silence], damaged: [(u8, u8)] = []) -> Bool {
   now = Rig.now().elapsed
   answers = Bench.answers()
   for index, device in given.devices {
@@ -35,6 +36,7 @@ fn is_on_time(given: Table, silences: [Silence]) -> Bool {
     age = now - (newest?.asked_at else 0s)
     state = Rig.freshness(index)
     always_answers = silences.all(silence => silence.address != device.address)
+      and damaged.all(((address, _)) => address != device.address)
     if always_answers and (now - state.newest > device.deadline or state.is_stale) { return false }
     if age > device.deadline + given.bus.slot and not state.is_stale { return false }
   }
@@ -43,11 +45,11 @@ fn is_on_time(given: Table, silences: [Silence]) -> Bool {
 }
 
 // Each device was asked once in each of its slots that has ended, and in nobody else's.
-fn expect_planned_requests(planned: Plan, time: Duration) {
+fn expect_planned_requests(planned: Plan, requests: [Request], time: Duration) {
   slots = List.filled_by(time / planned.bus.slot + 1, slot => slot)
   for entry in planned.entries {
     own = slots.filter(slot => slot % entry.gap == entry.first)
-    asked_in = Bench.requests()
+    asked_in = requests
       .filter(request => request.address == entry.device.address)
       .map(request => request.sent_at / planned.bus.slot)
     expect asked_in == own.first_items(asked_in.size)
@@ -75,7 +77,7 @@ fn poll_for(
       () => is_within_budget(given) and Bench.collisions() == 0 and is_on_time(given, silences),
       () => with Timer = LinuxTimer {} { tasks.limit_waits(time * slowdown, () => run(planned)) },
     )
-    expect_planned_requests(planned, time)
+    expect_planned_requests(planned, Bench.requests(), time)
     outcome = Outcome { events: Rig.take_events(), answers: Bench.answers() }
     expect outcome.events.all(event => event.at.time == began + event.at.elapsed)
     outcome.expect_timely_flags(given)
@@ -539,4 +541,137 @@ test "a line that fails stops the polling" {
     Line.read.answer_next(:closed)
     expect run(planned) fails :closed
   }
+}
+
+// The requests on the wire. A device's first in each of its own slots is its planned poll.
+data Traffic {
+  planned: Plan,
+  outcome: Outcome,
+  polls: List<Request> = [],
+  retries: List<Request> = [],
+}
+
+fn Traffic.entry(self, request: Request) -> Entry {
+  @planned.entries.first_where(entry => entry.device.address == request.address)
+    else panic("it's listed")
+}
+
+fn Traffic.slot(self, request: Request) -> Int { request.sent_at / @planned.bus.slot }
+
+fn Traffic.add(edit self, request: Request) {
+  is_planned = @slot(request) % @entry(request).gap == @entry(request).first
+    and not @polls.any(poll => poll.address == request.address and @slot(poll) == @slot(request))
+  if is_planned { @polls.push(request) } else { @retries.push(request) }
+}
+
+// Whether the poll went unanswered, and at that time its device is neither flagged nor due again.
+fn Traffic.may_retry(self, poll: Request, at: Duration) -> Bool {
+  flag = @outcome.events.last_where(event => {
+    event.device == @entry(poll).device.name
+      and event.what is not :sample(_)
+      and event.at.elapsed < at
+  })
+
+  not @outcome.answers.any(answer => answer.asked_at == poll.sent_at)
+    and poll.sent_at < at < @planned.bus.slot * (@slot(poll) + @entry(poll).gap)
+    and flag?.what != :stale
+}
+
+fn Traffic.expect_lawful_retries(self) {
+  for retry in @retries {
+    poll = @polls.last_where(one => one.address == retry.address and one.sent_at < retry.sent_at)
+      else panic("a retry follows a poll")
+    expect @may_retry(poll, retry.sent_at) and retry.sequence == poll.sequence +% 1
+  }
+
+  for entry in @planned.entries {
+    own = (@polls + @retries).filter(request => request.address == entry.device.address)
+    expect own.sorted_by(request => request.sent_at).map(request => request.sequence)
+      == List.filled_by(own.size, i => u8.wrap(i))
+  }
+}
+
+// Polls with retries on a machine that keeps time, and checks the rules after every step. Each of
+// `damaged` is an address, and the number of a request whose reply is damaged.
+fn retry_for(
+  time: Duration,
+  given: Table,
+  damaged: [(u8, u8)],
+  silences: [Silence] = [],
+  own_turnarounds: [Duration] = [],
+) -> Traffic {
+  sim.set_max_delay(0ms)
+  planned = planner.make_plan(given)
+  start = Clock.monotonic()
+  with Clock, Timer = FineTime.new(),
+      Rig = State.new(planned, start, Retries.new(planned)),
+      Bench = Wire.new(given, start, silences),
+      Line = FakeLine {} {
+    for i, own in own_turnarounds { Bench.set_turnaround(given.devices[i].address, own) }
+    for (address, sequence) in damaged { Bench.damage(address, sequence) }
+    always(
+      () => is_within_budget(given)
+        and Bench.collisions() == 0
+        and is_on_time(given, silences, damaged),
+      () => with Timer = LinuxTimer {} { tasks.limit_waits(time * slowdown, () => run(planned)) },
+    )
+    outcome = Outcome { events: Rig.take_events(), answers: Bench.answers() }
+    outcome.expect_true_samples(given, stopped_at: forever)
+    outcome.expect_timely_flags(given)
+    expect Bench.requests().all(request => request.sent_at <= time)
+    expect not Log.lines.any(line => line.contains("missed"))
+
+    var traffic = Traffic { planned, outcome }
+    for request in Bench.requests() { traffic.add(request) }
+    expect_planned_requests(planned, traffic.polls, time)
+    traffic.expect_lawful_retries()
+    expect Log.lines.count(line => line.contains("retry")) == traffic.retries.size
+    traffic
+  }
+}
+
+// Its device is given all of its slot, and the next three are empty.
+const lone_device = """
+  slot 100ms
+  budget 20
+  baud 20000
+  device a address=1 period=400ms reply=10 deadline=600ms
+  """
+
+test "a damaged reply is asked for again, and costs no flag" {
+  traffic = retry_for(899ms, slot_table.parse(lone_device), [(1, 1)])
+  expect traffic.retries == [Request { address: 1, sequence: 2, sent_at: 500ms }]
+  expect traffic.outcome.story("a") == "..."
+  expect Log.lines == [
+    `debug: poll device="a" slot=0 slot_bytes=20`,
+    `warn: timeout device="a" slot=4 slot_bytes=20`,
+    `debug: poll device="a" slot=5 slot_bytes=20 retry=1`,
+    `debug: poll device="a" slot=8 slot_bytes=20`,
+  ]
+}
+
+test "a retry isn't retried" {
+  _ = retry_for(499ms, slot_table.parse(lone_device), [(1, 0), (1, 1)])
+  expect Log.lines == [
+    `warn: timeout device="a" slot=0 slot_bytes=20`,
+    `warn: timeout device="a" slot=1 slot_bytes=20 retry=1`,
+    `debug: poll device="a" slot=4 slot_bytes=20`,
+  ]
+}
+
+test "a device that's flagged stale isn't retried" {
+  traffic = retry_for(2s, slot_table.parse(lone_device), [], [Silence { address: 1 }])
+  expect traffic.retries.map(retry => retry.sent_at) == [100ms, 500ms]
+}
+
+test "a retry with no room gives way to the next planned poll, and leaves no record" {
+  traffic = retry_for(999ms, slot_table.parse(full_bus), [(3, 1)])
+  expect traffic.retries.is_empty()
+  expect Log.lines.count(line => line.starts_with("warn")) == 1
+}
+
+test "a stop comes before a retry that's waiting, and lets one that's under way finish" {
+  (stop, story) = each((50ms, ""), (150ms, "."))
+  traffic = retry_for(stop, slot_table.parse(lone_device), [(1, 0)], own_turnarounds: [90ms])
+  expect traffic.outcome.story("a") == story and traffic.retries.size == story.size
 }

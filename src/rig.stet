@@ -3,6 +3,7 @@ import ./frame { Poll }
 import ./freshness { Freshness }
 import ./meter { Meter }
 import ./plan { Elapsed, Plan }
+import ./retries { Retries, Timeout }
 import ./slot_table { Device }
 
 pub type Happening = sample(List<u8>) | stale | recovered
@@ -14,13 +15,16 @@ pub data Event { at: Instant, device: Text, what: Happening }
 pub data Instant { elapsed: Elapsed, time: Moment }
 
 // The device has the bus from when it asked until `end`, and that slot pays for it.
-pub data Turn { device: Int, slot: Size, asked: Instant, end: Duration }
+pub data Turn { device: Int, slot: Size, asked: Instant, end: Duration, is_retry: Bool = false }
 
 // A device is known by its position in the plan.
 pub shared port Rig = State {
   now,
   next_poll,
   begin_turn,
+  has_retries,
+  want_retry,
+  begin_retry,
   charge,
   record_sample,
   check_deadline,
@@ -34,6 +38,7 @@ pub type State {
   meter: Meter,
   devices: List<Freshness>,
   sequences: List<u8>,  // the number of each device's next request
+  retries: Retries?,    // none if the run doesn't retry
   unwritten: List<Event> = [],
   taken: ProofOnly<List<Event>> = proof_only([]),  // the events that have gone to the log
 }
@@ -99,12 +104,18 @@ spec fn has_no_early_flag(log: [Event], device: Device) -> Bool {
 }
 
 // Slot 0 begins at `start`.
-pub fn State.new(planned: Plan, start: MonotonicTime) -> State {
+pub fn State.new(planned: Plan, start: MonotonicTime, take retries: Retries? = none) -> State {
   claim result.meter.planned == planned and result.start == start
   claim every sequence in result.sequences { sequence == 0 }
 
   devices = planned.entries.map(entry => Freshness.new(entry.device.deadline))
-  State { start, meter: Meter.new(planned), devices, sequences: List.filled(devices.size, u8(0)) }
+  State {
+    start,
+    meter: Meter.new(planned),
+    devices,
+    sequences: List.filled(devices.size, u8(0)),
+    retries,
+  }
 }
 
 fn State.now(self) -> Instant {
@@ -144,8 +155,24 @@ fn State.begin_turn(edit self, device: Int, slot: Size, now: Instant) -> Duratio
   claim Meter.begin_turn returned result
 
   bytes = frame.poll_bytes(@meter.planned.entries[device].device)
-  answer = @meter.planned.entries[device].device.answer
+  given = if edit @retries is some(retries) { retries.note_poll(device, slot) } else { none }
+  answer = given else @meter.planned.entries[device].device.answer
   @meter.begin_turn(slot, bytes, answer, now.elapsed)
+}
+
+fn State.has_retries(self) -> Bool { @retries is not none }
+
+// The device's planned poll in that slot has timed out.
+fn State.want_retry(edit self, device: Int, slot: Size) {
+  if edit @retries is some(retries) { retries.want(Timeout { device, slot }) }
+}
+
+// Gives the bus to a retry, if one is wanted and there's room for it now.
+fn State.begin_retry(edit self, now: Instant) -> Turn? {
+  edit retries = @retries else return none
+  slot = now.elapsed / @meter.planned.bus.slot
+  (timeout, end) = try retries.begin(edit @meter, @devices, slot, now.elapsed)
+  Turn { device: timeout.device, slot, asked: now, end, is_retry: true }
 }
 
 fn State.charge(edit self) { @meter.charge() }
