@@ -584,6 +584,18 @@ fn Traffic.expect_lawful_retries(self) {
     expect @may_retry(poll, retry.sent_at) and retry.sequence == poll.sequence +% 1
   }
 
+  // No poll has two.
+  for i, retry in @retries {
+    for earlier in @retries[..i] {
+      expect earlier.address != retry.address
+        or @polls.any(
+          poll => poll.address == retry.address and earlier.sent_at < poll.sent_at < retry.sent_at
+        )
+    }
+  }
+}
+
+fn Traffic.expect_numbers_in_turn(self) {
   for entry in @planned.entries {
     own = (@polls + @retries).filter(request => request.address == entry.device.address)
     expect own.sorted_by(request => request.sent_at).map(request => request.sequence)
@@ -625,6 +637,7 @@ fn retry_for(
     for request in Bench.requests() { traffic.add(request) }
     expect_planned_requests(planned, traffic.polls, time)
     traffic.expect_lawful_retries()
+    traffic.expect_numbers_in_turn()
     expect Log.lines.count(line => line.contains("retry")) == traffic.retries.size
     traffic
   }
@@ -674,4 +687,149 @@ test "a stop comes before a retry that's waiting, and lets one that's under way 
   (stop, story) = each((50ms, ""), (150ms, "."))
   traffic = retry_for(stop, slot_table.parse(lone_device), [(1, 0)], own_turnarounds: [90ms])
   expect traffic.outcome.story("a") == story and traffic.retries.size == story.size
+}
+
+// Whether the slot has the bytes and the given time for a retry of the poll at that time, and for
+// each planned poll that it hasn't sent by then.
+fn Traffic.has_room(self, poll: Request, at: Duration) -> Bool {
+  bus = @planned.bus
+  slot = at / bus.slot
+  sent = (@polls + @retries).filter(request => bus.slot * slot <= request.sent_at < at)
+  to_come = [@entry(poll)] + @planned.entries.filter(entry => {
+    slot % entry.gap == entry.first and not sent.any(one => one.address == entry.device.address)
+  })
+
+  bytes = to_come.sum(entry => entry.device.reply_size + 10)
+  waits = 1us * to_come.sum(entry => given_time(@planned, entry).micros())
+  sent.sum(request => @entry(request).device.reply_size + 10) + bytes <= bus.budget
+    and 10s * bytes <= (bus.slot * (slot + 1) - at - waits) * bus.baud
+}
+
+// The bus is free as a slot begins, as an answer ends and just before a planned poll. If no retry
+// went then, none that was waiting had room.
+fn Traffic.expect_no_needless_wait(self, stop: Duration) {
+  chances = List.filled_by(stop / @planned.bus.slot, slot => @planned.bus.slot * slot)
+    + @outcome.answers.map(answer => answer.arrives_at)
+    + @polls.map(poll => poll.sent_at)
+  for at in chances {
+    if at >= stop or @retries.any(retry => retry.sent_at == at) { continue }
+    for poll in @polls {
+      if not @may_retry(poll, at) or not @has_room(poll, at) { continue }
+      expect @retries.any(
+        retry => retry.address == poll.address and poll.sent_at < retry.sent_at < at
+      ) or @outcome.events.any(event => event.what is :stale and event.at.elapsed == at)
+    }
+  }
+}
+
+// Returns a table with room for the instruments in one slot, and when they're silent. Their
+// periods, deadlines and answer times are drawn too, so some slots have room for retries and others
+// don't.
+fn drawn_table(instruments: [Instrument], edit rng: random.Rng) -> (Table, List<Silence>) {
+  (lines, silences) = describe(instruments)
+  var text = ""
+  for line in lines.lines() { text.add("{line} answer={1 + rng.below(8)}ms\n") }
+  budget = instruments.sum(one => one.reply_size + 10) + rng.below(2) * rng.below(1000)
+  baud = budget * (200 + rng.below(800))
+  (slot_table.parse("slot 100ms\nbudget {budget}\nbaud {baud}\n{text}"), silences)
+}
+
+// About one reply in three.
+fn drawn_damage(given: Table, edit rng: random.Rng) -> List<(u8, u8)> {
+  var damaged = List<(u8, u8)>()
+  for device in given.devices {
+    for sequence in 0..30 {
+      if rng.below(3) == 0 { damaged.push((device.address, u8(sequence))) }
+    }
+  }
+
+  damaged
+}
+
+test "on any bus, a retry goes as soon as there's room, and costs no other answer" (
+  instruments: Instruments,
+  stop: Millis,
+  seed: u16,
+) {
+  var rng = random.new(u64(seed))
+  (given, silences) = drawn_table(instruments, edit rng)
+  planned = planner.make_plan(given)
+
+  // Each device answers at once, or takes all of its given time.
+  own_turnarounds = planned.entries.map(entry => given_time(planned, entry) * rng.below(2))
+  traffic = retry_for(1ms * stop, given, drawn_damage(given, edit rng), silences, own_turnarounds)
+  traffic.expect_no_needless_wait(1ms * stop)
+}
+
+// Slot 0 is tight, so both devices are given 40 ms. In slot 1, `often` is alone.
+const uneven_bus = """
+  slot 100ms
+  budget 100
+  baud 20000
+  device often  address=1 period=100ms reply=10 deadline=1s
+  device seldom address=2 period=200ms reply=10 deadline=1s
+  """
+
+test "in any order of tasks, a retry goes ahead of a dead device that would use up the slot" {
+  given = slot_table.parse(uneven_bus)
+  silences = [Silence { address: 1 }]
+  traffic = simulate(only: [], () => retry_for(399ms, given, [(2, 0)], silences, [0ms, 40ms]))
+  expect traffic.retries.has(Request { address: 2, sequence: 1, sent_at: 100ms })
+  expect traffic.outcome.story("seldom") == ".."
+}
+
+test "after a stop during a retry, the planned poll behind it isn't sent" {
+  traffic = retry_for(120ms, slot_table.parse(uneven_bus), [(2, 0)], own_turnarounds: [0ms, 40ms])
+  expect traffic.retries.size == 1 and traffic.polls.size == 2
+}
+
+test "on the owner's rig, retries save the flags that damaged replies would cost" {
+  // Each deadline is a period and a half.
+  var text = bench.thermocouple_rig()
+  for ms in [300, 600, 1500, 3000] {
+    text = text.replace("deadline={ms}ms", "deadline={ms / 2}ms")
+  }
+
+  given = slot_table.parse(text)
+
+  // One device of each kind has its second reply damaged.
+  damaged = [1, 7, 15, 31, 35].map(address => (u8(address), u8(1)))
+  own_turnarounds = given.devices.map(device => if device.answer == 10ms { 10ms } else { 1ms })
+  traffic = retry_for(1700ms, given, damaged, own_turnarounds: own_turnarounds)
+  expect traffic.retries.map(retry => retry.address).sorted() == [1, 7, 15, 31, 35]
+  expect traffic.outcome.events.all(event => event.what is :sample(_))
+}
+
+test "whatever the stalls, retries keep to the budget, and only follow a timeout" (
+  instruments: Instruments,
+  stalls: Stalls,
+  seed: u16,
+) {
+  sim.set_max_delay(0ms)
+  var rng = random.new(u64(seed))
+  (given, silences) = drawn_table(instruments, edit rng)
+  planned = planner.make_plan(given)
+  start = Clock.monotonic()
+  with Rig = State.new(planned, start, Retries.new(planned)),
+      Bench = Wire.new(given, start, silences),
+      Line = FakeLine {} {
+    for (address, sequence) in drawn_damage(given, edit rng) { Bench.damage(address, sequence) }
+    always(
+      () => is_within_budget(given) and Bench.collisions() == 0,
+      () => {
+        _ = tasks.all(
+          () => tasks.limit_waits(2s, () => run(planned)),
+          () => for (at, length) in stalls.sorted() {
+            _ = tasks.sleep(1ms * at - Rig.now().elapsed)
+            Timer.block_core(1ms * (length / 5))
+          },
+        )
+      },
+    )
+    outcome = Outcome { events: Rig.take_events(), answers: Bench.answers() }
+    outcome.expect_true_samples(given, stopped_at: forever)
+    var traffic = Traffic { planned, outcome }
+    for request in Bench.requests() { traffic.add(request) }
+    traffic.expect_lawful_retries()
+  }
 }
