@@ -1,4 +1,4 @@
-// buspoll TABLE --bus PORT --log FILE [--for DURATION] [--verbose]
+// buspoll TABLE --bus PORT --log FILE [--for DURATION] [--retry] [--verbose]
 // buspoll TABLE --bus PORT --probe
 // buspoll TABLE --dry-run
 import cli
@@ -14,6 +14,7 @@ import ./plan { Plan }
 import ./planner
 import ./poller
 import ./probe
+import ./retries { Retries }
 import ./rig { Rig }
 import ./sample_log
 import ./serial_line { SerialLine }
@@ -26,6 +27,7 @@ data Options {
   bus: cli.File?,                  // the serial port
   log: cli.File?,                  // the CSV file that samples are added to
   run_time: slot_table.Interval?,  // stop after this long, and not only at Ctrl-C
+  retry: Bool,                     // ask a device once more if its poll times out
   verbose: Bool,                   // report every poll
   probe: Bool,                     // measure how long each device takes to answer
   dry_run: Bool,                   // print the planned slots, and don't touch the bus
@@ -65,10 +67,11 @@ claim before probe.run(probed, _) { serial_line.open(baud: probed.bus.baud) retu
 // No two of its devices share a name or an address.
 claim before rig.State.new(metered, _) { metered.has_distinct_devices() }
 
-// Nothing else plans, meters, sends, samples or flags.
+// Nothing else plans, meters, sends, retries, samples or flags.
 claim never uses plan.check except [planner.make_plan]
 claim never uses meter.Meter.new except [rig.State.new]
 claim never uses Line.send except [poller.run, probe.run]
+claim never uses Rig.want_retry except [poller.run]
 claim never uses Rig.record_sample except [poller.run]
 claim never uses Rig.check_deadline except [poller.run]
 
@@ -117,7 +120,14 @@ fn open_bus(bus: Path, planned: Plan) -> SerialLine {
   }
 }
 
-fn poll(planned: Plan, bus: Path, log: Path, run_time: Duration, level: logging.Level) {
+fn poll(
+  planned: Plan,
+  bus: Path,
+  log: Path,
+  run_time: Duration,
+  retry: Bool,
+  level: logging.Level,
+) {
   // A failure that passed through this call after a signal would lose its exit code to the signal.
   claim sockets.until_signal never failed
 
@@ -131,6 +141,12 @@ fn poll(planned: Plan, bus: Path, log: Path, run_time: Duration, level: logging.
 
   claim if succeeds { has_lost_no_output() }
 
+  // The rig has retries just if they were asked for, and they're for this plan.
+  claim before rig.State.new(_, _, made) {
+    if made is some(fresh) { retry and Retries.new(planned) returned fresh } else { not retry }
+  }
+
+  retries: Retries? = if retry { Retries.new(planned) } else { none }
   line = open_bus(bus, planned)
   sample_log.prepare(log) catch e {
     line.release()
@@ -138,7 +154,7 @@ fn poll(planned: Plan, bus: Path, log: Path, run_time: Duration, level: logging.
   }
 
   with Line = line,
-      Rig = rig.State.new(planned, Clock.monotonic()),
+      Rig = rig.State.new(planned, Clock.monotonic(), retries),
       Unprinted = status.Backlog.new(),
       Log = status.JsonLines { min_level: level } {
     // A signal is the usual way to stop, so it ends the program with 0 once the log is written.
@@ -204,6 +220,7 @@ fn print_line(line: Str) {
 fn bus_to_probe(options: Options) -> Path {
   if options.log is not none { fail not_for_a_probe("--log") }
   if options.run_time is not none { fail not_for_a_probe("--for") }
+  if options.retry { fail not_for_a_probe("--retry") }
   bus = options.bus else fail Failure { cause: :not_begun, message: "a probe needs --bus" }
   bus.path()
 }
@@ -225,6 +242,7 @@ fn run(options: Options) -> u8 {
     result == if probe_bus returned true { 0 } else { 4 }
   }
 
+  claim before poll(_, _, _, _, retry, _) { retry == options.retry }
   claim if succeeds { has_lost_no_output() }
 
   planned = read_plan(options.slot_table)
@@ -251,7 +269,7 @@ fn run(options: Options) -> u8 {
   }
 
   level: logging.Level = if options.verbose { :debug } else { :info }
-  poll(planned, bus.path(), log.path(), options.run_time else forever, level)
+  poll(planned, bus.path(), log.path(), options.run_time else forever, options.retry, level)
   0
 }
 

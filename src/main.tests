@@ -40,6 +40,8 @@ fn expect_dry_run(text: Str, stdout: Str) {
   with_table(text, () => {
     expect run_command("rig --dry-run") == CommandResult { stdout }
     expect run_command("rig --dry-run --probe --bus ttyNone --for 1s") == CommandResult { stdout }
+    expect run_command("rig --dry-run --retry") == CommandResult { stdout }
+    expect run_command("--retry rig --probe --dry-run") == CommandResult { stdout }
   })
 }
 
@@ -159,6 +161,7 @@ fn expect_refusal(text: Str, reason: Str) {
   with_table(text, () => {
     for command in ["rig --dry-run", "rig --bus tty --log out", "rig --probe --bus tty"] {
       expect run_command(command) == CommandResult { exit_code: 1, stderr }
+      expect run_command("{command} --retry") == CommandResult { exit_code: 1, stderr }
     }
 
     expect scenarios.read_file("out") is none
@@ -332,11 +335,29 @@ test "a probe names the option that's wrong" with scenarios {
   (options, message) = each(
     ("--bus ttyNone --log out", "a probe can't have --log"),
     ("--bus ttyNone --for 1s", "a probe can't have --for"),
+    ("--bus ttyNone --retry", "a probe can't have --retry"),
     ("", "a probe needs --bus"),
   )
   with_table(slow_oven, () => {
     expect run_command("rig --probe {options}")
       == CommandResult { exit_code: 2, stderr: "buspoll: {message}\n" }
     expect scenarios.read_file("out") is none
+  })
+}
+
+test "a run with --retry is refused as any other is, and --help lists it" with scenarios {
+  with_table(slow_oven, () => {
+    expect run_command("rig --bus ttyNone --retry") == CommandResult {
+      exit_code: 2,
+      stderr: "buspoll: give both --bus and --log, or --dry-run\n",
+    }
+
+    expect run_command("--help").stdout.contains("\n  --retry ")
+  })
+
+  with_table(slow_oven.replace("30ms", "0ms"), () => {
+    stderr = "buspoll: rig:5: answer must be whole milliseconds, from 1ms to 1h\n"
+    expect run_command("rig --bus ttyNone --log out --retry")
+      == CommandResult { exit_code: 1, stderr }
   })
 }

@@ -152,6 +152,44 @@ device b    address=3 period=1s reply=2 deadline=2s
     assert samples_in("own.csv", "oven") == rig.sent["oven"] and len(rig.sent["oven"]) == 2
 
 
+# Damages the replies to the requests with those numbers. Returns a list that gets each request's
+# number, and when it came.
+def damage_replies(rig, numbers):
+    answer, heard = rig.answer, []
+
+    def answer_noisily(request):
+        heard.append((request[2], time.time()))
+        if request[2] in numbers:
+            _, size = rig.devices[request[1]]
+            frame = with_checksum(b"\x5a" + request[1:3] + bytes(size))
+            os.write(rig.line, frame[:-1] + bytes([frame[-1] ^ 1]))
+        else:
+            answer(request)
+
+    rig.answer = answer_noisily
+    return heard
+
+
+def a_damaged_reply_costs_a_flag_unless_it_is_retried():
+    # The device is given all of a slot, so its retry needs all of the next.
+    table = "slot 300ms\nbudget 20\nbaud 100000\ndevice a address=1 period=1.2s reply=10 deadline=1.8s"
+    first = [("poll", 0, None), ("timeout", 4, None)]
+    cases = [
+        (["--retry"], [("poll", 5, 1), ("poll", 8, None)]),
+        ([], [("stale", None, None), ("poll", 8, None), ("recovered", None, None)]),
+    ]
+    for options, rest in cases:
+        log = f"noisy{len(options)}.csv"
+        rig, master = start(log, "--for", "2.65s", "-v", *options, table=table)
+        heard = damage_replies(rig, {1})
+        serve_to_the_end(rig, master)
+        records = [json.loads(line) for line in finish(master).splitlines()]
+        assert [(r["msg"], r.get("slot"), r.get("retry")) for r in records] == first + rest, records
+        assert [number for number, _ in heard] == list(range(3 + len(options)))
+        assert samples_in(log, "a") == rig.sent["a"]
+        assert 0 <= heard[2][1] - [seconds(row) for row in rows_in(log, "a") if row["data"]][1] < 0.25
+
+
 def a_sample_has_the_time_of_its_request():
     table = "slot 1s\nbudget 20\nbaud 9600\ndevice slow address=1 period=1s reply=2 deadline=2s"
     rig, master = start("timed.csv", "--for", "1.9s", table=table)
@@ -448,7 +486,8 @@ def a_bus_that_is_not_a_port_is_refused_and_no_file_is_made():
     Path("notes.txt").write_text("not a port\n")
     reasons = {"ttyNone": "no such file or folder", "notes.txt": "it isn't a serial port"}
     for bus, reason in reasons.items():
-        for master in start_on(bus, "samples.log", "--for", "1s"), start_on(bus, None):
+        runs = [start_on(bus, "samples.log", "--for", "1s", *more) for more in ([], ["--retry"])]
+        for master in *runs, start_on(bus, None):
             assert finish(master, 2, f"buspoll: can't use the bus {bus}: {reason}\n") == ""
     assert not os.path.exists("ttyNone") and not os.path.exists("samples.log")
     assert Path("notes.txt").read_text() == "not a port\n"
@@ -548,6 +587,7 @@ def a_probe_and_a_run_keep_each_other_out():
 a_device_goes_silent_and_recovers()
 a_small_instrument_has_as_long_to_answer_as_a_large_one()
 a_slow_instrument_is_given_its_own_time()
+a_damaged_reply_costs_a_flag_unless_it_is_retried()
 a_sample_has_the_time_of_its_request()
 a_reply_that_was_waiting_is_not_a_sample_whatever_is_before_it()
 the_port_is_reserved_and_set_up_before_the_first_poll()
