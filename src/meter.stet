@@ -181,10 +181,20 @@ pub fn Meter.begin_retry(
 
   // It's rounded down, or two retries wouldn't fit in a slot like the one that their polls shared.
   crossing = (Int(bytes) * 10 * 1_000_000 / bus.baud) * 1us
+  prove has_time(bus, crossing.micros() + 1, bytes, 0)
+  proof adds_up(bus, bytes, u32(others.bytes))
+  prove crossing + given + others.time(bus) <= together.time(bus)
   end = min(now + crossing + given, slot_end - others.time(bus))
   if end - now < crossing + answer { return none }
   (@waiting, @on_wire, @free_at) = (others, bytes, due + crossing + given)
   end
+}
+
+// If one part's time is rounded down, the two parts take no longer than the whole.
+proof fn adds_up(bus: Bus, part: u32, rest: u32) {
+  require part + rest <= bus.budget
+  claim part * 10 * 1_000_000 / bus.baud + bus.wire_time(rest).micros()
+    <= bus.wire_time(u32(part + rest)).micros()
 }
 
 fn Meter.move_on(edit self, slot: Size) {

@@ -142,6 +142,24 @@ fn send_retries(planned: Plan) {
 
 // Returns whether it sent one.
 fn send_retry(planned: Plan) -> Bool {
+  // Nothing is sent without a turn, and then it's that device's next poll.
+  claim before use_turn(entry, turn, poll) {
+    Rig.begin_retry returned some(turn)
+      and entry == planned.entries[turn.device]
+      and Rig.next_poll(turn.device) returned poll
+  }
+
+  claim use_turn.calls.size <= 1 and Rig.begin_retry.calls.size <= 1
+
+  // A turn is asked for at the time that the clock shows, and one that's granted is used.
+  claim before Rig.begin_retry(now) { last Rig.now returned now }
+  claim after Rig.begin_retry returned some(_) { use_turn called }
+
+  // A retry that isn't sent takes no number.
+  claim before Rig.next_poll(_) {
+    Rig.begin_retry returned some(_) and Rig.next_poll never called
+  }
+
   turn = Rig.begin_retry(Rig.now()) else return false
   use_turn(planned.entries[turn.device], turn, Rig.next_poll(turn.device))
   true
@@ -174,12 +192,13 @@ fn take_turn(entry: Entry, device: Int, slot: Size) {
     of == entry
       and turn.device == device
       and turn.slot == slot
+      and not turn.is_retry
       and Rig.begin_turn(device, slot, turn.asked) returned some(turn.end)
       and Rig.next_poll(device) returned poll
   }
 
   claim use_turn.calls.size <= 1 and Rig.begin_turn.calls.size <= 1
-  claim Rig.next_poll.calls.size <= 1
+  claim Rig.next_poll.calls.size == 1
 
   // A turn is asked for at the time that the clock shows, and one that's granted is used.
   claim before Rig.begin_turn(_, _, now) { last Rig.now returned now }
@@ -215,6 +234,15 @@ fn use_turn(entry: Entry, turn: Turn, poll: Poll) {
   claim before Rig.record_sample(_, _, _, now) { Rig.check_deadline(turn.device, now) called }
   claim before log_stale(flagged) {
     flagged == entry and Rig.check_deadline(turn.device) returned true
+  }
+
+  // A retry is wanted at most once, and only for a planned poll whose turn has ended with no reply.
+  claim before Rig.want_retry(owner, slot) {
+    (owner, slot) == (turn.device, turn.slot)
+      and not turn.is_retry
+      and exchange(poll) returned none
+      and Rig.want_retry never called
+      and any Rig.now returned now { now.elapsed >= turn.end }
   }
 
   Turn { device, slot, asked, end, is_retry } = turn

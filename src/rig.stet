@@ -64,10 +64,21 @@ pub type State {
   claim @sequences.size == @devices.size
   claim every method except [next_poll] { @sequences == old @sequences }
 
+  // A run never starts or stops retrying, and only `want_retry` adds to the retries that it may
+  // send.
+  claim every method { @retries?.given_times == (old @retries)?.given_times }
+  claim every method except [want_retry] {
+    every timeout: Timeout { @times_wanted(timeout) <= (old self).times_wanted(timeout) }
+  }
+
   // No event is dropped or rewritten.
   claim every method { extends(@taken + @unwritten, old @taken + old @unwritten) }
 
 spec fn State.device(self, index: Int) -> Device { @meter.planned.entries[index].device }
+
+spec fn State.times_wanted(self, timeout: Timeout) -> Int {
+  if @retries is some(retries) { retries.times_wanted(timeout) } else { 0 }
+}
 
 spec fn extends(log: [Event], earlier: [Event]) -> Bool {
   earlier.size <= log.size and log[..earlier.size] == earlier
@@ -105,7 +116,7 @@ spec fn has_no_early_flag(log: [Event], device: Device) -> Bool {
 
 // Slot 0 begins at `start`.
 pub fn State.new(planned: Plan, start: MonotonicTime, take retries: Retries? = none) -> State {
-  claim result.meter.planned == planned and result.start == start
+  claim result.meter.planned == planned and result.start == start and result.retries == old retries
   claim every sequence in result.sequences { sequence == 0 }
 
   devices = planned.entries.map(entry => Freshness.new(entry.device.deadline))
@@ -144,15 +155,22 @@ fn State.next_poll(edit self, device: Int) -> Poll {
 
 // Gives the bus to the device, and returns when its turn ends. Returns none if it's too late.
 fn State.begin_turn(edit self, device: Int, slot: Size, now: Instant) -> Duration? {
-  // The turn is the meter's, for that slot, with that device's own bytes and answer time.
+  // The turn is the meter's, for that slot, with that device's own bytes and answer time. Once
+  // the slot has had a retry, it's with its given time.
   claim before Meter.begin_turn(_, for_slot, bytes, answer, at) {
     for_slot == slot
       and at == now.elapsed
       and bytes == (old @meter).planned.entries[device].device.reply_size + 10
-      and answer == (old @meter).planned.entries[device].device.answer
+      and answer
+        == if (old @retries) is some(retries) and retries.retried_in == slot {
+          retries.given_times[device]
+        } else {
+          (old @meter).planned.entries[device].device.answer
+        }
   }
 
   claim Meter.begin_turn returned result
+  claim if @retries is some(retries) { retries.latest_slots[device] == slot }
 
   bytes = frame.poll_bytes(@meter.planned.entries[device].device)
   given = if edit @retries is some(retries) { retries.note_poll(device, slot) } else { none }
@@ -164,11 +182,28 @@ fn State.has_retries(self) -> Bool { @retries is not none }
 
 // The device's planned poll in that slot has timed out.
 fn State.want_retry(edit self, device: Int, slot: Size) {
+  claim if (old @retries) is some(before) {
+    @retries?.wanted == before.wanted + [Timeout { device, slot }]
+  }
+
   if edit @retries is some(retries) { retries.want(Timeout { device, slot }) }
 }
 
 // Gives the bus to a retry, if one is wanted and there's room for it now.
 fn State.begin_retry(edit self, now: Instant) -> Turn? {
+  claim if @retries is none { result is none and @meter == old @meter }
+
+  // It's for a timeout that was waiting, and uses that up. The device isn't flagged or due again.
+  claim if result is some(turn) {
+    turn.is_retry
+      and turn.asked == now
+      and any Retries.begin(_, _, _, slot, at) returned some((timeout, end)) {
+        (timeout.device, slot, at, end) == (turn.device, turn.slot, now.elapsed, turn.end)
+          and @times_wanted(timeout) < (old self).times_wanted(timeout)
+          and timeout.is_open(@meter.planned, @devices, slot)
+      }
+  }
+
   edit retries = @retries else return none
   slot = now.elapsed / @meter.planned.bus.slot
   (timeout, end) = try retries.begin(edit @meter, @devices, slot, now.elapsed)
