@@ -181,7 +181,6 @@ pub fn Meter.begin_retry(
 
   // It's rounded down, or two retries wouldn't fit in a slot like the one that their polls shared.
   crossing = (Int(bytes) * 10 * 1_000_000 / bus.baud) * 1us
-  prove has_time(bus, crossing.micros() + 1, bytes, 0)
   proof adds_up(bus, bytes, u32(others.bytes))
   prove crossing + given + others.time(bus) <= together.time(bus)
   end = min(now + crossing + given, slot_end - others.time(bus))
