@@ -778,8 +778,10 @@ test "in any order of tasks, a retry goes ahead of a dead device that would use 
   expect traffic.outcome.story("seldom") == ".."
 }
 
-test "after a stop during a retry, the planned poll behind it isn't sent" {
-  traffic = retry_for(120ms, slot_table.parse(uneven_bus), [(2, 0)], own_turnarounds: [0ms, 40ms])
+test "in any order of tasks, a stop during a retry keeps back the planned poll behind it" {
+  given = slot_table.parse(uneven_bus)
+  traffic =
+    simulate(only: [], () => retry_for(120ms, given, [(2, 0)], own_turnarounds: [0ms, 40ms]))
   expect traffic.retries.size == 1 and traffic.polls.size == 2
 }
 
