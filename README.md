@@ -75,9 +75,24 @@ The instruments' frames can't change, which leaves two limits:
   longer. So if the table's size is one too small, about 1 reply in 256 is logged without its last
   byte. If it's one too large, and a stray zero follows the reply, that's logged with a wrong last
   byte.
-- **The sequence number repeats every 256 polls.** So a reply that's exactly 256 polls late, from an
-  instrument that queues its requests, is logged as new. So is an earlier run's late reply, if it
-  has this poll's number and comes after the request.
+- **The sequence number repeats every 256 polls,** counting retries. So a reply that's exactly 256
+  polls late, from an instrument that queues its requests, is logged as new. So is an earlier run's
+  late reply, if it has this poll's number and comes after the request.
+
+## Asking once more
+
+With `--retry`, a device whose planned poll times out, or whose reply is damaged, is asked once
+more. That's a new request with the device's next sequence number. Its answer is an ordinary
+`sample` row, with the time that the retry was asked for, and its `poll` or `timeout` record also
+has `"retry":1`.
+
+A retry goes as soon as a slot has room for it: the budget has to have its bytes, and the slot their
+time and the device's given time, beside the same for each planned poll that's still to come. So on
+a full bus there may be no retry, and a device that's given a whole slot needs an empty one.
+
+A retry isn't retried, and nor is a missed poll. None is sent to a device that's flagged stale, or
+after a stop, and once the device's next planned poll is due, that takes the retry's place. The
+option doesn't change the plan, and a dry run ignores it.
 
 ## Finding the slow instruments
 
@@ -95,7 +110,7 @@ no log, and prints a line as each device is done:
 `slowest` is the longest time from a request to its reply's end, less the bytes' time. It's rounded
 up, so it can be copied into the table as `answer=11ms`. A probe exits with 0 if every device is ok,
 and with 4 if one isn't or a signal cuts it short. Its failures have a run's codes, and it can't
-have `--log` or `--for`.
+have `--log`, `--for` or `--retry`.
 
 ## What a run writes
 
@@ -129,19 +144,31 @@ that slot's bytes, time and devices, in the table's order. If the table sets ans
 refused for time, no slot of that layout needs more. That doesn't show that no other layout fits.
 
 **The polling.** These are proved, and their times are those that the program read from its clock:
-- Each device asks for a turn only in its own planned slots, and once in each. It passes over one
-  only if that slot is already over.
+- Apart from retries, each device asks for a turn only in its own planned slots, and once in each.
+  It passes over one only if that slot is already over.
 - A request is sent only after a turn is granted, to that device's address. A turn lies within its
-  slot and is charged that device's bytes, and the turns of a slot never add up to more than the
-  budget.
+  slot and is charged that device's bytes, and the turns of a slot, with its retries, never add up
+  to more than the budget.
 - If a slot's first turn begins with the slot, and each other by the time that the last was to end,
   every turn is as long as its bytes' time, its device's answer time and its share of the slot's
-  spare time, to within a microsecond.
+  spare time, to within a microsecond. That holds until the slot has a retry.
 - Opening the port only succeeds if the system agreed to lock it, to reserve it and to set the
   table's speed. The system is asked to free it again when the run stops or fails.
 - A run that doesn't get the lock leaves the port's modes, speed and reservation alone, and doesn't
   poll or create its log.
 - A dry run doesn't open the bus or write a file.
+
+**Retries.** It's proved that:
+- Without `--retry` there are none, and each poll is metered by its answer time.
+- A planned poll is retried at most once, and only after its turn has ended with no reply. A retry
+  isn't retried.
+- None is granted to a device that's flagged, or in or after its next planned slot.
+- A retry has its bytes' time and its answer time, and if it's asked for on time, its given time, to
+  within a microsecond. Even if it's silent, the slot still has the bytes and the given time of each
+  planned poll that hasn't asked for its turn.
+
+That a retry is sent at all, as soon as there's room and never after a stop, is only tested. So is
+that the polls after it then each get their given time.
 
 **Samples and flags.** These are proved of the events that are handed to the log:
 - A sample is the data of a whole frame with its poll's address, number and size and a matching
@@ -173,10 +200,10 @@ overlap, and that a slot isn't asked for more polls, bytes or answer time than w
 
 The rest is only tested, in simulation and on a pseudo-terminal, and not on real hardware:
 - The polling and the looks at deadlines go on until the stop.
-- On a machine that keeps time, each device's requests go out in its own slots, and a silent device
-  is flagged within a slot of its deadline. If no device answers later than it's given, the
+- On a machine that keeps time, each device's planned polls go out in its own slots, and a silent
+  device is flagged within a slot of its deadline. If no device answers later than it's given, the
   bytes on the wire stay within the budget, every answer is logged, and those that answer stay
-  fresh.
+  fresh, with or without `--retry`.
 - When the polling goes on after a stall, every poll that it missed is reported, and the devices
   that went stale are flagged. A stall just as a request is sent can push that poll into a later
   slot, on top of that slot's budget.
