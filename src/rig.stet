@@ -71,6 +71,9 @@ pub type State {
     every timeout: Timeout { @times_wanted(timeout) <= (old self).times_wanted(timeout) }
   }
 
+  // Retries leave room for a planned poll until it has asked for its turn.
+  claim every method except [begin_turn] { @retries?.latest_slots == (old @retries)?.latest_slots }
+
   // No event is dropped or rewritten.
   claim every method { extends(@taken + @unwritten, old @taken + old @unwritten) }
 
@@ -170,7 +173,11 @@ fn State.begin_turn(edit self, device: Int, slot: Size, now: Instant) -> Duratio
   }
 
   claim Meter.begin_turn returned result
-  claim if @retries is some(retries) { retries.latest_slots[device] == slot }
+  claim if @retries is some(retries) and (old @retries) is some(before) {
+    every i in 0..retries.latest_slots.size {
+      retries.latest_slots[i] == if i == device { some(slot) } else { before.latest_slots[i] }
+    }
+  }
 
   bytes = frame.poll_bytes(@meter.planned.entries[device].device)
   given = if edit @retries is some(retries) { retries.note_poll(device, slot) } else { none }
