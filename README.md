@@ -143,15 +143,18 @@ probed, or metered and polled. In it:
 that slot's bytes, time and devices, in the table's order. If the table sets answer times and it's
 refused for time, no slot of that layout needs more. That doesn't show that no other layout fits.
 
-**The polling.** These are proved, and their times are those that the program read from its clock:
+**The polling.** A *turn* is the time that's set aside for one request and its reply. It's *on time*
+if it's asked for just as its slot begins, or no later than the turn before it was to end. A real
+machine wakes a little late, so its turns can be shorter than is said here. It's only tested that
+the wait for a reply lasts to the end of its turn, and no longer. These are proved, by the program's
+own clock:
 - Apart from retries, each device asks for a turn only in its own planned slots, and once in each.
   It passes over one only if that slot is already over.
 - A request is sent only after a turn is granted, to that device's address. A turn lies within its
   slot and is charged that device's bytes, and the turns of a slot, with its retries, never add up
   to more than the budget.
-- If a slot's first turn begins with the slot, and each other by the time that the last was to end,
-  every turn is as long as its bytes' time, its device's answer time and its share of the slot's
-  spare time, to within a microsecond. That holds until the slot has a retry.
+- While a slot's turns are on time, and until it has a retry, each has its bytes' time, its device's
+  answer time and its share of the slot's spare time, to within a microsecond.
 - Opening the port only succeeds if the system agreed to lock it, to reserve it and to set the
   table's speed. The system is asked to free it again when the run stops or fails.
 - A run that doesn't get the lock leaves the port's modes, speed and reservation alone, and doesn't
@@ -159,16 +162,18 @@ refused for time, no slot of that layout needs more. That doesn't show that no o
 - A dry run doesn't open the bus or write a file.
 
 **Retries.** It's proved that:
-- Without `--retry` there are none, and each poll is metered by its answer time.
+- Without `--retry` there are none, and each turn is worked out as above.
 - A planned poll is retried at most once, and only after its turn has ended with no reply. A retry
   isn't retried.
 - None is granted to a device that's flagged, or in or after its next planned slot.
-- A retry has its bytes' time and its answer time, and if it's asked for on time, its given time, to
-  within a microsecond. Even if it's silent, the slot still has the bytes and the given time of each
-  planned poll that hasn't asked for its turn.
+- A retry's turn has its bytes' time and its device's answer time. If it's on time, it has the whole
+  given time, to within a microsecond.
+- Even if a retry gets no answer, its slot still has the bytes and the given time for each planned
+  poll that's still to come.
 
-That a retry is sent at all, as soon as there's room and never after a stop, is only tested. So is
-that the polls after it then each get their given time.
+It's only tested that those polls then each get their given time, and that a retry is sent as soon
+as there's room and never after a stop. One exception is known: a run that's signaled to stop while
+it's paused, as by Ctrl-Z, can send one more request or retry when it wakes.
 
 **Samples and flags.** These are proved of the events that are handed to the log:
 - A sample is the data of a whole frame with its poll's address, number and size and a matching
@@ -177,8 +182,8 @@ that the polls after it then each get their given time.
 - A flag is never early: it comes more than the device's deadline after that device's last sample.
 - Every device's deadline is looked at between waits that ask for at most half a slot. A look flags
   a device that isn't flagged yet if its last sample is too old, and not otherwise.
-- No event is dropped on the way. A write of the log adds the rows made from all that are waiting,
-  or fails.
+- An event is kept until the log's next write, which adds all that are waiting or else fails. That
+  a failed write ends the run with exit code 3 is only tested.
 
 **The probe.** It's proved that:
 - It only exits with 0 if it has asked every device five times, in the table's order, and each is
@@ -186,14 +191,14 @@ that the polls after it then each get their given time.
 - A device that's ok had a whole reply to each of its five requests, with that request's number and
   a matching checksum, and no time that was measured for it is over its given time. `too slow` means
   just that one is over the printed given time. Measuring the times is only tested.
-- Each exchange is added in full to a list, and first waits until the budget has room for it beside
-  those on the list that ended less than a slot ago. That the list lasts for the whole probe, and
-  that the wire then stays within the budget, is only tested.
+- Each request is counted in full, and waits until the budget has room for it beside those that were
+  counted within the last slot's length. That the count is kept from one request to the next, so
+  that the wire stays within the budget, is only tested.
 - It opens and frees the port as a run does, and writes no file and no JSON record.
 
-**The records.** It's proved that the program doesn't exit with 0 after the write of a record or of
-a probe's line has failed, unless the reader had closed the output or the write was given up at the
-stop.
+**The records.** It's proved that the program doesn't exit with 0 if printing a record or a probe's
+line has failed, unless the reader had closed the output or still wasn't reading at the stop. That
+each poll and timeout gets its record is only tested.
 
 Two rules are checked at run time, and would end the program if they broke: that turns don't
 overlap, and that a slot isn't asked for more polls, bytes or answer time than were planned.
