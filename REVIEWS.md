@@ -67,3 +67,74 @@ a later slot?
 
 The owner has already accepted the frames' limits, and both showed as README.md says. A size that's
 one too small logged 13 of 3,000 replies, and replies that were 256 polls late were logged as new.
+
+## 2027-01-07, second review, at 401a943
+
+Three bugs, and no wrong sample or panic. No sample was lost from a log that's a plain file. The
+code is as it was for the review above, so its bug and questions still stand.
+
+### What was tried
+Again all of it ran the built program as root, on a pseudo-terminal and not on real hardware.
+- 5,400 drawn tables of up to 12 devices, each at the least budget that it's accepted at, and then
+  with its slowest periods lengthened to as much as an hour.
+- Replies that come a byte at a time at 1,200 and 9,600 baud, in a run and a probe. An adapter's
+  echo, a false start, a reply that's sent twice or holds another frame, and constant noise.
+- Five minutes of 48 devices with `--retry` and 2% of replies lost. All 58,735 answers were logged
+  in order, and the memory stayed at 3 MB. The first slots of 256 devices missed no poll.
+- Standard output that's closed, a socket, the log's own file, or a terminal that's paused, unread
+  or gone. A log that's a stream, a named pipe, a dangling link, at its size limit, or shared by two
+  runs on two ports. Odd names in the JSON records and the log.
+
+### Bugs
+**1. A table of seven devices is refused at a budget of 48, though it's accepted at 47.** Asking for
+a device less often can get a table refused too.
+
+    slot 50ms
+    budget 48
+    baud 115200
+    device a address=1 period=150ms reply=16 deadline=1s
+    device b address=2 period=300ms reply=32 deadline=1s
+    device c address=3 period=200ms reply=8  deadline=1s
+    device d address=4 period=200ms reply=12 deadline=1s
+    device e address=5 period=10s   reply=16 deadline=2h
+    device f address=6 period=10m   reply=32 deadline=2h
+    device g address=7 period=1h    reply=16 deadline=2h
+
+- Input: `--dry-run` on this table.
+- Right: a plan. The one that it prints for `budget 47` has at most 44 bytes in a slot. With
+  `period=1s` for e, f and g it prints one for `budget 42`, which serves this table too.
+- Seen: exit code 1, and `slot 1 overflows: it needs 60 bytes for b, c, and the budget is 48`. It's
+  refused at 42 and 43, accepted from 44 to 47, refused from 48 to 59, and accepted at 60.
+- How often: of 400 drawn tables of up to 12 devices at their least budget, 37 were refused once
+  their periods of 1s or 2s were lengthened to between 10s and 1h. So were 72 of 5,000 tables of up
+  to 9 devices. The smallest had 6.
+- The owner has accepted that the planner can miss a layout, but was told that this takes dozens of
+  devices, and a third more budget at worst. README.md still says so. This table fits in 42 and is
+  refused at 59, which is 40% more. The tests that README.md cites for "a longer period never needs
+  a larger budget" draw no period over 11 slots.
+
+**2. A normal stop exits with 101 if the terminal has stopped reading,** as over a stalled ssh link.
+- Input: run demo/rig.table with `-v --for 10s`, with every device answering, and with standard
+  output on a pseudo-terminal whose other end is open but isn't read.
+- Right: exit code 0, about 2 s after the stop. NOTES.md says that "a paused terminal counts as a
+  slow reader", whose waiting records are just lost. README.md has no exit code 101.
+- Seen: in 5 of 5 runs it exited with 101, 4 s after the stop, and said `The program couldn't write
+  its standard output.` So did 5 of 5 that were stopped by SIGTERM, and one without `-v` that had
+  many timeouts. The terminal had taken about 17 KB. The log had every sample. A terminal that's
+  paused by Ctrl-S, and an unread socket, both gave 0.
+
+**3. A log that's a stream gets its header again at every write.**
+- Input: run demo/rig.table with `--log >(gzip > log.gz) --for 10s`. `--log /dev/stdout` into a pipe
+  does the same.
+- Right: one header and then the rows, as in README.md, or else a refusal, as a named pipe gets.
+- Seen: 41 headers among 400 samples, with exit code 0 and no warning. A CSV reader takes 40 of them
+  for rows, from a device called `device`.
+- With `--log /dev/stdout -v` into a pipe that's first read after 2 s, a JSON record also landed in
+  the middle of a sample's data, in 2 of 6 runs, again with exit code 0. That table had 40 devices
+  with `period=80ms reply=64`, `slot 20ms`, `budget 1000` and `baud 1000000`.
+
+### For the owner to decide
+**1. Should a run refuse a log that isn't a sample log?** It only refuses its own table and bus.
+With `--log other.table`, a slip of the shell's completion, it added its rows to another rig's slot
+table and gave no warning. A CSV file with other columns got them too. Nothing that was there is
+lost.
