@@ -361,3 +361,55 @@ test "a run with --retry is refused as any other is, and --help lists it" with s
       == CommandResult { exit_code: 1, stderr }
   })
 }
+
+const three_slow_of_seven = """
+  slot 50ms
+  budget 48
+  baud 115200
+  device a address=1 period=150ms reply=16 deadline=1s
+  device b address=2 period=300ms reply=32 deadline=1s
+  device c address=3 period=200ms reply=8 deadline=1s
+  device d address=4 period=200ms reply=12 deadline=1s
+  device e address=5 period=10s reply=16 deadline=2h
+  device f address=6 period=10m reply=32 deadline=2h
+  device g address=7 period=1h reply=16 deadline=2h
+  """
+
+// A run that gets this far has a plan, and has found nothing wrong with its log.
+const no_bus = CommandResult {
+  exit_code: 2,
+  stderr: "buspoll: can't use the bus ttyNone: no such file or folder\n",
+}
+
+fn run_with_log(log: Str) -> CommandResult { run_command("rig --bus ttyNone --log {log} --for 1s") }
+
+test "seven devices, three of them slow, are accepted at every budget that they fit"
+    with scenarios {
+  with_table(three_slow_of_seven.replace("budget 48", "budget {each(42..=60)}"), () => {
+    expect run_with_log("samples.log") == no_bus
+  })
+}
+
+test "they're refused at a budget that's too small for a poll" with scenarios {
+  with_table(three_slow_of_seven.replace("budget 48", "budget 41"), () => {
+    refusal = run_command("rig --dry-run")
+    expect refusal.exit_code == 1 and refusal.stdout == ""
+    expect refusal.stderr.ends_with("and the budget is 41\n")
+  })
+}
+
+test "slow devices that need a slot to themselves get one between the fast ones" with scenarios {
+  text = """
+    slot 50ms
+    budget 42
+    baud 115200
+    device a address=1 period=150ms reply=2 deadline=2h
+    device b address=2 period=150ms reply=12 deadline=2h
+    device c address=3 period=1m reply=4 deadline=2h
+    device d address=4 period=150ms reply=2 deadline=2h
+    device e address=5 period=500ms reply=12 deadline=2h
+    device f address=6 period=10m reply=32 deadline=2h
+    device g address=7 period=10s reply=32 deadline=2h
+    """
+  with_table(text, () => { expect run_with_log("samples.log") == no_bus })
+}
