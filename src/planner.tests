@@ -172,6 +172,22 @@ test "asking for any device less often never needs a larger budget" {
   }
 }
 
+// With 50 ms slots, the slow devices go from a second or two to between 10 s and an hour.
+test "a small table keeps a plan however slow its slow devices get, and with any more budget" {
+  set_time_limit(120s)
+  seed = each(0..40)
+  var rng = random.new(u64(seed))
+  var devices = draw_devices(seed, 6 + rng.below(7), max_period: 10)
+  slow_count = 1 + rng.below(devices.size / 2)
+  for edit device in devices[..slow_count] { device.0 = 20 << rng.below(2) }
+  least = least_budget(devices)
+
+  for edit device in devices[..slow_count] { device.0 = (200 + rng.below(82)) << rng.below(9) }
+  for budget in [least, least + 1 + rng.below(20)] {
+    expect make_plan(table_of(budget, devices)) succeeds
+  }
+}
+
 type Tenths = Int where 10 <= it <= 99
 type Bytes = Int where 11 <= it <= 40
 type Kilobaud = Int where 10 <= it <= 200
