@@ -50,9 +50,18 @@ fn best_layout(given: Table, longest: [SlotCount], effort: Int) -> Layout {
     if search.place_all(empty.largest_first(measures[0])) { return search.layout }
   }
 
-  // Fast devices have the fewest choices, so a dead end among them is found early.
-  var search = Search.up_to_gaps(given, longest, effort)
-  if search.place_all(search.layout.fastest_first(measures[0])) { return search.layout }
+  if search_gaps(given, longest, measures[0], effort) is some(layout) { return layout }
+
+  // A slow device has thousands of gaps, each with a long cycle, so it can use up a search's effort
+  // at a single dead end. A layout that polls it more often serves as well, and is quicker to find.
+  for cap in gap_caps {
+    if longest.all(gap => gap <= cap) { break }
+    capped = longest.map(gap => SlotCount(min(gap, cap)))
+    if search_gaps(given, capped, measures[0], effort / 2) is some(layout) {
+      return layout.stretched(longest)
+    }
+  }
+
   closest = misses.min_by(layout => {
     peak = layout.peak()
     if given.sets_answer_times {
@@ -63,6 +72,17 @@ fn best_layout(given: Table, longest: [SlotCount], effort: Int) -> Layout {
   })
 
   closest else panic("rounded gaps always have a layout")
+}
+
+// A low cap makes a short search, and a high one lets more devices take turns in the same free
+// slot.
+const gap_caps: List<SlotCount> = [6, 8, 12, 16, 20, 24, 40, 60, 120]
+
+// Returns a layout that fits, at any gaps up to `longest`, or none if it finds none.
+fn search_gaps(given: Table, longest: [SlotCount], measure: Measure, effort: Int) -> Layout? {
+  // Fast devices have the fewest choices, so a dead end among them is found early.
+  var search = Search.up_to_gaps(given, longest, effort)
+  if search.place_all(search.layout.fastest_first(measure)) { search.layout } else { none }
 }
 
 // Returns how many slots pass before these gaps repeat, or none if that's too many.
@@ -207,6 +227,22 @@ fn Layout.spread(self, order: [Int], measure: Measure) -> Layout {
     first = layout.peaks(index).find_min_by(peak => (not peak.fits(@bus), peak.size(measure)))
       else panic("a gap is at least one slot")
     layout.place(index, first)
+  }
+
+  layout
+}
+
+// Lengthens each gap towards its `longest`. A multiple of a gap uses only some of its slots, so the
+// layout still fits. Short gaps go first, since a long one can leave the cycle no room to grow.
+fn Layout.stretched(self, longest: [SlotCount]) -> Layout {
+  var layout = self
+  for index in List.filled_by(longest.size, i => i).sorted_by(i => longest[i]) {
+    entry = @entries[index]
+    var gap = longest[index] / entry.gap * entry.gap
+    while joint_cycle(layout.cycle(), gap) is none { gap -= entry.gap }
+    layout.add_load(index, -1)
+    layout.entries[index].gap = gap
+    layout.place(index, entry.first)
   }
 
   layout

@@ -172,6 +172,25 @@ test "asking for any device less often never needs a larger budget" {
   }
 }
 
+const three_slow_of_seven: List<(Int, Int)> = [
+  (3, 26),
+  (6, 42),
+  (4, 18),
+  (4, 22),
+  (200, 26),
+  (12_000, 42),
+  (72_000, 26),
+]
+
+test "slow devices that were placed at short gaps are polled about as seldom as they asked" {
+  made = make_plan(table_of(each(42, 48, 59), three_slow_of_seven))
+  for i, gap in gaps_in(made) { expect gap * 2 > three_slow_of_seven[i].0 }
+}
+
+test "gaps are only capped if no other search finds a layout" {
+  expect gaps_in(make_plan(table_of(44, three_slow_of_seven))) == [3, 6, 4, 3, 198, 11_880, 71_280]
+}
+
 // With 50 ms slots, the slow devices go from a second or two to between 10 s and an hour.
 test "a small table keeps a plan however slow its slow devices get, and with any more budget" {
   set_time_limit(120s)
