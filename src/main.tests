@@ -413,3 +413,25 @@ test "slow devices that need a slot to themselves get one between the fast ones"
     """
   with_table(text, () => { expect run_with_log("samples.log") == no_bus })
 }
+
+fn refused_log(message: Str) -> CommandResult {
+  CommandResult { exit_code: 2, stderr: "buspoll: the log {message}\n" }
+}
+
+test "a file that isn't a sample log is refused as the log, and left alone" with scenarios {
+  (name, text) = each(("other.table", slow_oven), ("wide.csv", "time,device,data,event,note\n"))
+  with_table(slow_oven, () => {
+    scenarios.write_file(name, text)
+    expect run_with_log(name) == refused_log("{name} isn't a sample log")
+    expect run_with_log("./{name}") == refused_log("./{name} isn't a sample log")
+    expect run_command("rig --dry-run --log {name}").exit_code == 0
+    expect scenarios.read_file(name) == text
+  })
+}
+
+test "a log may have CR LF, and a last row that was cut short" with scenarios {
+  with_table(slow_oven, () => {
+    scenarios.write_file("log", "time,device,data,event\r\n2027-01-07T08:43:37.311Z,oven,0001")
+    expect run_with_log("log") == no_bus
+  })
+}
