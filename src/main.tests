@@ -435,3 +435,33 @@ test "a log may have CR LF, and a last row that was cut short" with scenarios {
     expect run_with_log("log") == no_bus
   })
 }
+
+type LogPiece = header | start_of_header(u8) | lf | cr | byte_order_mark | other(List<u8>)
+type LogPieces = List<LogPiece> where it.size <= 4
+
+test "a run goes on just if its log is empty or has the header as its first line" (
+  pieces: LogPieces,
+) with scenarios {
+  header = "time,device,data,event"
+  var bytes = copy each("", header).bytes
+  for piece in pieces {
+    match piece {
+      :header => bytes.extend(header)
+      :start_of_header(size) => bytes.extend(header.first_bytes(size % 22))
+      :lf => bytes.extend("\n")
+      :cr => bytes.extend("\r")
+      :byte_order_mark => bytes.extend("\u{feff}")
+      :other(more) => bytes.extend(more)
+    }
+  }
+
+  is_a_log = bytes.is_empty()
+    or bytes == header.bytes
+    or ["\n", "\r\n"].any(ending => bytes.starts_with(header + ending))
+  with_table(slow_oven, () => {
+    scenarios.write_file("log", bytes)
+    expect run_with_log("log")
+      == if is_a_log { no_bus } else { refused_log("log isn't a sample log") }
+    expect scenarios.read_file_bytes("log") == bytes
+  })
+}
