@@ -30,6 +30,7 @@
     exceptions, and only exits with 0 if every device is ok.
 11. A planned poll is retried at most once, and only after it has timed out.
 12. Without `--retry`, nothing is retried, and no poll's time or number is changed.
+13. A run that's refused for its log changes no file and doesn't touch the bus.
 
 ## Other rules
 - A budget that would take a whole slot or more at the line's speed is refused.
@@ -66,6 +67,8 @@
   four times a second, so a kill or a power cut loses the latest samples. A row that was cut short
   has no whole event word. If it was cut inside a quoted name, a CSV reader joins the next row
   to it.
+- The log is checked once, after the check that it isn't the table or the bus. A header with no line
+  end is accepted. One that was cut short, or that has a byte-order mark before it, is refused.
 - SIGHUP is a normal stop too, except under `nohup`.
 - A stop sends no more requests, but waits up to 5 s for the turn that's under way to end.
 - The run ends if the bus is disconnected or stops taking requests, or if a write to the log fails

@@ -120,6 +120,18 @@ fn open_bus(bus: Path, planned: Plan) -> SerialLine {
   }
 }
 
+fn check_log(log: cli.File) {
+  sample_log.check(log.path()) catch e {
+    fail Failure {
+      cause: :not_begun,
+      message: match e {
+        sample_log.Refusal(refusal) => "the log {log.text()} {refusal.reason}"
+        io.Error(reason) => "can't write the log: {reason}"
+      },
+    }
+  }
+}
+
 fn poll(
   planned: Plan,
   bus: Path,
@@ -242,6 +254,10 @@ fn run(options: Options) -> u8 {
     result == if probe_bus returned true { 0 } else { 4 }
   }
 
+  // A run that's refused for its log changes no file and doesn't touch the bus.
+  claim before poll(_, _, written, _, _, _) { sample_log.check(written) returned _ }
+  claim if sample_log.check failed { poll never called and probe_bus never called }
+
   claim before poll(_, _, _, _, retry, _) { retry == options.retry }
   claim if succeeds { has_lost_no_output() }
 
@@ -268,6 +284,7 @@ fn run(options: Options) -> u8 {
     }
   }
 
+  check_log(log)
   level: logging.Level = if options.verbose { :debug } else { :info }
   poll(planned, bus.path(), log.path(), options.run_time else forever, options.retry, level)
   0

@@ -9,13 +9,34 @@ import ./rig { Event, Rig }
 
 // The event comes last, so that a row that a crash or a failing disk cut short can't pass for a
 // sample with less data.
-const header = "time,device,data,event\n"
+const columns = "time,device,data,event"
+const header = "{columns}\n"
 const write_interval = 250ms
 
 // Samples wait in memory while a write is under way, so a dead disk can't be waited on forever.
 pub const write_limit = 1m
 
 pub data WriteFailure { message: Text }
+
+pub table Refusal  | reason: Str {
+  not_a_sample_log | "isn't a sample log"
+}
+
+// Fails with a Refusal if rows don't belong in that file. It only reads.
+pub fn check(path: Path) {
+  found = io.stat(path) else return
+  if found.kind is not :file { return }
+
+  // There's room for the columns and a CR LF.
+  var start = List.filled(columns.size + 2, u8(0))
+  start.truncate(io.open(path).read_at(0, edit start))
+  if not start.is_empty() and not has_header(start) { fail Refusal.not_a_sample_log }
+}
+
+fn has_header(start: [u8]) -> Bool {
+  rest = start.strip_prefix(columns) else return false
+  rest.is_empty() or rest.starts_with("\n") or rest.starts_with("\r\n")
+}
 
 // Creates the log if it's missing, so that a bad path is found before any polling.
 pub fn prepare(path: Path) { append(path, "") }

@@ -286,7 +286,7 @@ def a_refused_run_changes_nothing_whatever_it_calls_the_port():
     first.send_signal(signal.SIGSTOP)
     os.waitpid(first.pid, os.WUNTRACED)
     os.write(rig.line, b"the first run's")
-    Path("old.csv").write_text("a row cut short")
+    Path("old.csv").write_text("time,device,data,event\na row cut short")
 
     def state():
         port = modes_of(rig.far_end), is_reserved(rig.far_end), unread_bytes(rig.far_end)
