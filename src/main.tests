@@ -465,3 +465,20 @@ test "a run goes on just if its log is empty or has the header as its first line
     expect scenarios.read_file_bytes("log") == bytes
   })
 }
+
+test "a folder is refused as the log, and /dev/null isn't" with scenarios {
+  with_table(slow_oven, () => {
+    scenarios.write_file("logs/old.log", "time,device,data,event\n")
+    expect run_with_log("logs") == refused_log("logs isn't a plain file")
+    expect run_command("rig --dry-run --log logs").exit_code == 0
+    expect run_with_log("/dev/null") == no_bus
+  })
+}
+
+test "a log that's the table or the bus is told so, whatever else is wrong with it" with scenarios {
+  with_table(slow_oven, () => {
+    scenarios.write_file("logs/old.log", "")
+    expect run_with_log("rig") == refused_log("can't be rig")
+    expect run_command("rig --bus logs --log logs") == refused_log("can't be logs")
+  })
+}

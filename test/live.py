@@ -482,6 +482,17 @@ def a_run_that_cannot_begin_sends_nothing():
         assert not select.select([rig.line], [], [], 0)[0] and not os.path.exists(log)
 
 
+def not_plain(log):
+    return 2, f"buspoll: the log {log} isn't a plain file\n"
+
+
+def a_stream_is_refused_as_the_log():
+    _, writer = os.pipe()
+    for log in f"/dev/fd/{writer}", "/dev/stdout":
+        _, master = start(log, "-v", "--for", "1s", pass_fds=[writer])
+        assert finish(master, *not_plain(log)) == ""
+
+
 def a_bus_that_is_not_a_port_is_refused_and_no_file_is_made():
     Path("notes.txt").write_text("not a port\n")
     reasons = {"ttyNone": "no such file or folder", "notes.txt": "it isn't a serial port"}
@@ -601,6 +612,7 @@ records_that_are_lost_fail_the_run_and_cost_no_sample()
 only_an_output_that_fails_changes_the_exit_code()
 a_failure_of_the_bus_or_the_log_is_reported_before_one_of_the_output()
 a_run_that_cannot_begin_sends_nothing()
+a_stream_is_refused_as_the_log()
 a_bus_that_is_not_a_port_is_refused_and_no_file_is_made()
 every_address_is_polled_though_nobody_reads_the_output()
 a_probe_finds_the_slow_instrument()
