@@ -10,6 +10,7 @@ import re
 import resource
 import select
 import signal
+import socket
 import struct
 import subprocess
 import sys
@@ -37,13 +38,13 @@ LOG_IS_FOLDER = "buspoll: can't write the log: \".\": it's a folder\n"
 
 
 # With no log, it's a probe.
-def start_on(bus, log, *options, table=TABLE, stdout=subprocess.PIPE, **popen):
+def start_on(bus, log, *options, table=TABLE, **popen):
     # Each run has a file of its own, since another may still be reading the last.
     with tempfile.NamedTemporaryFile("w", dir=".", delete=False) as file:
         file.write(table)
     job = ["--log", log] if log else ["--probe"]
     command = [os.environ["PROGRAM"], file.name, "--bus", bus, *job, *options]
-    return subprocess.Popen(command, stdout=stdout, stderr=subprocess.PIPE, **popen)
+    return subprocess.Popen(command, **{"stdout": subprocess.PIPE, "stderr": subprocess.PIPE, **popen})
 
 
 def start(log, *options, table=TABLE, waiting=b"", **popen):
@@ -493,6 +494,39 @@ def a_stream_is_refused_as_the_log():
         assert finish(master, *not_plain(log)) == ""
 
 
+def every_kind_of_log_gets_one_header_or_is_refused_with_nothing_touched():
+    os.mkdir("kinds")
+    os.mkfifo("kinds/pipe")
+    socket.socket(socket.AF_UNIX).bind("kinds/socket")
+    terminal = os.ttyname(os.openpty()[1])
+    others = [os.path.abspath(name) for name in ("kinds", "kinds/pipe", "kinds/socket")]
+    others += ["/dev/zero", "/dev/stdout", "/dev/stderr", terminal]
+    for i, target in enumerate([*others, "/dev/null"]):
+        os.symlink(target, f"kinds/link{i}")
+        others.append(f"kinds/link{i}")
+
+    rig = Instruments(TABLE)
+    before = modes_of(rig.far_end), sorted(os.listdir("kinds"))
+    for log in others:
+        assert finish(start_on(rig.port, log, "--for", "0.1s"), *not_plain(log)) == ""
+        assert (modes_of(rig.far_end), sorted(os.listdir("kinds"))) == before, log
+        assert not select.select([rig.line], [], [], 0)[0], log
+
+    # Each of these names leads to the one plain file, and each run writes to it more than once.
+    os.symlink("plain.csv", "kinds/link")
+    names = ["kinds/plain.csv", "kinds/link", "/dev/stdout", "/dev/stderr"]
+    names += [f"{folder}/{number}" for folder in ("/dev/fd", "/proc/self/fd") for number in (1, 2)]
+    samples = []
+    for log in [*names, "/dev/null"]:
+        with open("kinds/plain.csv", "a") as file:
+            rig, master = start(log, "--for", "0.7s", stdout=file, stderr=file)
+        serve_to_the_end(rig, master)
+        text = Path("kinds/plain.csv").read_text()
+        assert master.wait() == 0 and text.count("time,device,data,event\n") == 1, (log, text)
+        samples += rig.sent["strain"] if log in names else []
+        assert samples_in("kinds/plain.csv", "strain") == samples and rig.sent["strain"], log
+
+
 def a_bus_that_is_not_a_port_is_refused_and_no_file_is_made():
     Path("notes.txt").write_text("not a port\n")
     reasons = {"ttyNone": "no such file or folder", "notes.txt": "it isn't a serial port"}
@@ -613,6 +647,7 @@ only_an_output_that_fails_changes_the_exit_code()
 a_failure_of_the_bus_or_the_log_is_reported_before_one_of_the_output()
 a_run_that_cannot_begin_sends_nothing()
 a_stream_is_refused_as_the_log()
+every_kind_of_log_gets_one_header_or_is_refused_with_nothing_touched()
 a_bus_that_is_not_a_port_is_refused_and_no_file_is_made()
 every_address_is_polled_though_nobody_reads_the_output()
 a_probe_finds_the_slow_instrument()
