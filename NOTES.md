@@ -69,6 +69,8 @@
   to it.
 - The log is checked once, after the check that it isn't the table or the bus. A header with no line
   end is accepted. One that was cut short, or that has a byte-order mark before it, is refused.
+- `/dev/null` is only taken as the log by that name. A link to it isn't a plain file. A link to a
+  folder that the link is in is refused with 2 as well, but is told "access is denied".
 - SIGHUP is a normal stop too, except under `nohup`.
 - A stop sends no more requests, but waits up to 5 s for the turn that's under way to end.
 - The run ends if the bus is disconnected or stops taking requests, or if a write to the log fails

@@ -123,9 +123,10 @@ output gets a JSON record for each timeout, missed poll, stale device and recove
 `--verbose` for each poll. A `poll missed` record stands for `count` of a device's polls in a row,
 from the one in `slot`.
 
-A log that exists and isn't empty must have `time,device,data,event` as its whole first line, ended
-by LF or CR LF. What follows isn't checked. Otherwise the run exits with 2 before it opens the bus,
-and says `the log NAME isn't a sample log`. A dry run ignores the log.
+A log that exists must be a plain file, a link to one, or `/dev/null`. If it isn't empty, its whole
+first line must be `time,device,data,event`, where CR LF is fine. What follows isn't checked.
+Otherwise the run exits with 2 before it opens the bus, and says `the log NAME isn't a plain file`
+or `the log NAME isn't a sample log`. A dry run ignores the log.
 
 If standard output fails, as on a full disk, the polling and the log go on to the stop. The run then
 says `the output is incomplete` and exits with 3, unless it has a failure of the bus or the log to

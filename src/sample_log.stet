@@ -19,13 +19,18 @@ pub const write_limit = 1m
 pub data WriteFailure { message: Text }
 
 pub table Refusal  | reason: Str {
+  not_a_plain_file | "isn't a plain file"
   not_a_sample_log | "isn't a sample log"
 }
 
 // Fails with a Refusal if rows don't belong in that file. It only reads.
 pub fn check(path: Path) {
+  // `append_lines` only takes it by this name.
+  if path.display() == "/dev/null" { return }
+
+  // Opening a pipe or a device could disturb it, so its kind is looked at first.
   found = io.stat(path) else return
-  if found.kind is not :file { return }
+  if found.kind is not :file { fail Refusal.not_a_plain_file }
 
   // There's room for the columns and a CR LF.
   var start = List.filled(columns.size + 2, u8(0))
@@ -82,7 +87,7 @@ fn append(path: Path, lines: Str) {
   claim if succeeds { io.append_lines returned _ }
 
   tasks.uncanceled(write_limit, () => {
-    cores.without_blocking(() => io.append_lines(path, lines, header))
+    cores.without_blocking(() => io.append_lines(path, lines, header_for(path)))
   }) catch e {
     fail WriteFailure {
       message: match e {
@@ -91,6 +96,13 @@ fn append(path: Path, lines: Str) {
       },
     }
   }
+}
+
+// `append_lines` gives /dev/stderr or /dev/fd/2 the header at every call, even if that's a plain
+// file. Other logs are left to it, since one could be rotated between a look here and the write.
+fn header_for(path: Path) -> Str {
+  is_stderr = path.display().ends_with("/stderr") or path.display().ends_with("/2")
+  if is_stderr and io.stat(path) is some(found) and found.size > 0 { "" } else { header }
 }
 
 fn format(events: [Event]) -> Text {

@@ -34,7 +34,7 @@ device flow   address=13 period=400ms reply=30 deadline=1s
 device oven   address=3  period=800ms reply=4  deadline=2s
 """
 
-LOG_IS_FOLDER = "buspoll: can't write the log: \".\": it's a folder\n"
+NO_FOLDER = 'buspoll: can\'t write the log: "no/log.csv": no such file or folder\n'
 
 
 # With no log, it's a probe.
@@ -250,7 +250,7 @@ def the_port_is_reserved_and_set_up_before_the_first_poll():
 
 
 def the_port_is_given_back_after_a_run():
-    for log, ending in [("free.csv", ()), (".", (2, LOG_IS_FOLDER))]:
+    for log, ending in [("free.csv", ()), ("no/log.csv", (2, NO_FOLDER))]:
         rig, master = start(log, "--for", "0.1s")
         finish(master, *ending)
         assert not is_reserved(rig.far_end), log
@@ -346,7 +346,7 @@ def the_next_run_can_start_however_the_last_ended():
         master.send_signal(kind)
         finish(master, exit_code)
         rig.serve(0.05)
-    finish(start_on(rig.port, ".", "--for", "0.1s"), 2, LOG_IS_FOLDER)
+    finish(start_on(rig.port, "no/log.csv", "--for", "0.1s"), 2, NO_FOLDER)
     for _ in range(2):
         finish(start_on(rig.port, "next.csv", "--for", "0.1s"))
 
@@ -476,8 +476,7 @@ def a_failure_of_the_bus_or_the_log_is_reported_before_one_of_the_output():
 
 
 def a_run_that_cannot_begin_sends_nothing():
-    no_folder = "buspoll: can't write the log: \"no/log.csv\": no such file or folder\n"
-    for log, options, ending in [("no/log.csv", [], (2, no_folder)), ("dry.csv", ["--dry-run"], ())]:
+    for log, options, ending in [("no/log.csv", [], (2, NO_FOLDER)), ("dry.csv", ["--dry-run"], ())]:
         rig, master = start(log, *options)
         finish(master, *ending)
         assert not select.select([rig.line], [], [], 0)[0] and not os.path.exists(log)
@@ -495,11 +494,11 @@ def a_stream_is_refused_as_the_log():
 
 
 def every_kind_of_log_gets_one_header_or_is_refused_with_nothing_touched():
-    os.mkdir("kinds")
+    os.makedirs("kinds/folder")
     os.mkfifo("kinds/pipe")
     socket.socket(socket.AF_UNIX).bind("kinds/socket")
     terminal = os.ttyname(os.openpty()[1])
-    others = [os.path.abspath(name) for name in ("kinds", "kinds/pipe", "kinds/socket")]
+    others = [os.path.abspath(f"kinds/{name}") for name in ("folder", "pipe", "socket")]
     others += ["/dev/zero", "/dev/stdout", "/dev/stderr", terminal]
     for i, target in enumerate([*others, "/dev/null"]):
         os.symlink(target, f"kinds/link{i}")
@@ -512,9 +511,15 @@ def every_kind_of_log_gets_one_header_or_is_refused_with_nothing_touched():
         assert (modes_of(rig.far_end), sorted(os.listdir("kinds"))) == before, log
         assert not select.select([rig.line], [], [], 0)[0], log
 
+    # The limits in package.stet don't let a link lead to a folder that it's in.
+    os.symlink(".", "kinds/up")
+    master = start_on(rig.port, "kinds/up", "--for", "0.1s")
+    assert master.communicate(timeout=20)[1].endswith(b'buspoll: "kinds/up": access is denied\n')
+    assert master.returncode == 2 and modes_of(rig.far_end) == before[0]
+
     # Each of these names leads to the one plain file, and each run writes to it more than once.
     os.symlink("plain.csv", "kinds/link")
-    names = ["kinds/plain.csv", "kinds/link", "/dev/stdout", "/dev/stderr"]
+    names = ["kinds/plain.csv", "kinds/link", "/dev/stdout", "/dev/stderr", "/dev//stderr"]
     names += [f"{folder}/{number}" for folder in ("/dev/fd", "/proc/self/fd") for number in (1, 2)]
     samples = []
     for log in [*names, "/dev/null"]:
