@@ -2,6 +2,7 @@
 # Runs the built program against instruments on a pseudo-terminal. The slots are long, so that a
 # busy machine doesn't make it miss one.
 import atexit
+import contextlib
 import csv
 import fcntl
 import json
@@ -459,6 +460,33 @@ def only_an_output_that_fails_changes_the_exit_code():
         assert samples_in(f"output{i}.csv", "strain") == rig.sent["strain"], i
 
 
+# The records of its first slot are more than a terminal, a pipe or a small socket holds.
+def talkative_table(name_size):
+    names = [f"{'d' * name_size}{i}" for i in range(100)]
+    devices = [f"device {names[i]} address={i} period=8s reply=2 deadline=1m" for i in range(100)]
+    return "\n".join(["slot 8s", "budget 2000", "baud 921600", *devices])
+
+
+HALF_PRINTED = 3, "buspoll: the output is incomplete: a record was left half printed\n"
+
+
+def a_stop_with_a_terminal_that_has_stopped_reading_has_a_known_exit_code():
+    reader, terminal = os.openpty()
+    rig, master = start("unread.csv", "-v", "--for", "1s", table=talkative_table(800), stdout=terminal)
+    serve_to_the_end(rig, master)
+    os.close(terminal)
+    finish(master, *(() if read_rest(reader).endswith(b"\n") else HALF_PRINTED))
+
+
+# The other end has to be closed.
+def read_rest(reader):
+    rest = b""
+    with contextlib.suppress(OSError):
+        while more := os.read(reader, 65536):
+            rest += more
+    return rest
+
+
 def a_failure_of_the_bus_or_the_log_is_reported_before_one_of_the_output():
     os.mkdir("lost")
     no_bus = "buspoll: the bus was disconnected\n"
@@ -649,6 +677,7 @@ a_last_write_that_fails_is_not_a_normal_stop()
 an_unplugged_bus_ends_the_run()
 records_that_are_lost_fail_the_run_and_cost_no_sample()
 only_an_output_that_fails_changes_the_exit_code()
+a_stop_with_a_terminal_that_has_stopped_reading_has_a_known_exit_code()
 a_failure_of_the_bus_or_the_log_is_reported_before_one_of_the_output()
 a_run_that_cannot_begin_sends_nothing()
 a_stream_is_refused_as_the_log()
