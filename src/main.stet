@@ -153,6 +153,9 @@ fn poll(
 
   claim if succeeds { has_lost_no_output() }
 
+  // If the runtime has counted any output as lost, it turns an exit code of 0 into 101.
+  claim if succeeds { last Stdout.flush returned :done }
+
   // The rig has retries just if they were asked for, and they're for this plan.
   claim before rig.State.new(_, _, made) {
     if made is some(fresh) { retry and Retries.new(planned) returned fresh } else { not retry }

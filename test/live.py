@@ -5,6 +5,7 @@ import atexit
 import contextlib
 import csv
 import fcntl
+import itertools
 import json
 import os
 import re
@@ -478,6 +479,46 @@ def a_stop_with_a_terminal_that_has_stopped_reading_has_a_known_exit_code():
     finish(master, *(() if read_rest(reader).endswith(b"\n") else HALF_PRINTED))
 
 
+def whatever_has_stopped_reading_a_stop_ends_the_run_and_says_if_a_record_was_cut():
+    def paused_terminal():
+        reader, terminal = os.openpty()
+        termios.tcflow(terminal, termios.TCOOFF)
+        return reader, terminal
+
+    def small_socket():
+        ends = socket.socketpair()
+        ends[1].setsockopt(socket.SOL_SOCKET, socket.SO_SNDBUF, 4096)
+        return [end.detach() for end in ends]
+
+    # A stalled link holds up standard error too. The runs go on together, since each stop is slow.
+    outputs = os.openpty, paused_terminal, os.pipe, small_socket
+    cases = itertools.product(outputs, [False, True], [None, signal.SIGTERM])
+    runs = []
+    for i, (make_output, has_errors_too, kind) in enumerate(cases):
+        reader, writer = make_output()
+        options = ["-v"] if kind else ["-v", "--for", "3s"]
+        errors = writer if has_errors_too else subprocess.PIPE
+        table = talkative_table(700 + 13 * i)
+        rig, master = start(f"stalled{i}.csv", *options, table=table, stdout=writer, stderr=errors)
+        atexit.register(master.kill)
+        while not all(rig.sent.values()) and master.poll() is None:
+            rig.serve(0.05)
+        if kind:
+            master.send_signal(kind)
+        runs.append((rig, master, reader, writer))
+
+    for i, (rig, master, reader, writer) in enumerate(runs):
+        errors = master.communicate(timeout=20)[1]
+        os.close(writer)
+        rest = read_rest(reader)
+        exit_code, message = (0, "") if rest[-1:] in (b"", b"\n") else HALF_PRINTED
+        assert master.returncode == exit_code, (i, master.returncode, errors, rest[-100:])
+        assert errors is None or errors.decode() == message, (i, errors)
+        with open(f"stalled{i}.csv") as log:
+            logged = [(row["device"], [row["data"]]) for row in csv.DictReader(log)]
+        assert dict(logged) == rig.sent and len(logged) == 100, i
+
+
 # The other end has to be closed.
 def read_rest(reader):
     rest = b""
@@ -678,6 +719,7 @@ an_unplugged_bus_ends_the_run()
 records_that_are_lost_fail_the_run_and_cost_no_sample()
 only_an_output_that_fails_changes_the_exit_code()
 a_stop_with_a_terminal_that_has_stopped_reading_has_a_known_exit_code()
+whatever_has_stopped_reading_a_stop_ends_the_run_and_says_if_a_record_was_cut()
 a_failure_of_the_bus_or_the_log_is_reported_before_one_of_the_output()
 a_run_that_cannot_begin_sends_nothing()
 a_stream_is_refused_as_the_log()
