@@ -80,8 +80,8 @@
 - A run's lock is an `fcntl` lock on the port's first byte. It has nothing to do with `flock`.
 - The bus can't be the run's own terminal, or `/dev/tty`: "it can't be reserved", held or not.
 - If standard output isn't read, the polling goes on. Once 10,000 records are waiting, more are
-  dropped and counted. Those still waiting 2 s after a stop are lost. A paused terminal counts as
-  a slow reader.
+  dropped and counted. Those still waiting 2 s after a stop are lost. A record that's partly
+  printed gets up to 2 s more, and the message that it was cut waits 2 s for standard error.
 - Once a write to standard output has failed, no more is printed until the stop. The waiting records
   are then tried again, one that was cut short from its start, but the run exits with 3 either way.
 - A probe has no slots of its own, so it keeps to the budget in every stretch of time as long as a

@@ -132,6 +132,10 @@ If standard output fails, as on a full disk, the polling and the log go on to th
 says `the output is incomplete` and exits with 3, unless it has a failure of the bus or the log to
 report. A pipe whose reader is slow, or has closed it, isn't a failure.
 
+Nor is a terminal that's paused or has stopped reading, as over a stalled ssh link, unless it's left
+with half a record at the stop. The run then says `the output is incomplete` and exits with 3 within
+a few seconds, though no sample is lost. That message is lost too if standard error has stalled.
+
 ## What's proved and what's tested
 
 **The plan.** The search isn't proved, so each plan is checked before it's used. It's proved that a

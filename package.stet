@@ -4,4 +4,4 @@ stet 55 sha384:26ddffcae810c9e652173bd82c143449b901fbec22662ef3d37be99e9c436ea6b
 limits src/main.stet
   may read $1
   may edit $--bus, $--log
-  only src/serial_line may use Exec, Net
+  only src/serial_line, src/last_words may use Exec, Net

@@ -9,6 +9,7 @@ import system
 import tasks
 import ./bus_line { Line, LineFailure }
 import ./dry_run
+import ./last_words
 import ./meter
 import ./plan { Plan }
 import ./planner
@@ -45,6 +46,7 @@ table Cause | exit_code: u8 {
   refused   | 1
   not_begun | 2
   broken    | 3
+  stalled   | 3
 }
 
 // A probe's exit code if a device isn't ok, or wasn't measured.
@@ -101,6 +103,8 @@ fn read_plan(file: cli.File) -> Plan {
 }
 
 fn incomplete_output(reason: io.Error) -> Text { "the output is incomplete: {reason}" }
+
+const half_printed = "the output is incomplete: a record was left half printed"
 
 // Whether each record or line that it tried to print was printed, or its reader had gone or was too
 // slow.
@@ -189,6 +193,8 @@ fn poll(
     line.release()
     if problem is some(message) { fail Failure { cause: :broken, message } }
   }
+
+  if Stdout.flush() is not :done { fail Failure { cause: :stalled, message: half_printed } }
 }
 
 // Returns whether every device is ok.
@@ -298,6 +304,12 @@ fn main() -> u8 {
 
   options = cli.read<Options>("buspoll") catch e { return cli.report(e) }
   run(options) catch failure {
+    // Standard error may be the same stalled terminal, where `report` would wait for ever.
+    if failure.cause is :stalled {
+      last_words.try_to_print("buspoll: {failure.message}")
+      return failure.cause.exit_code
+    }
+
     io.report(failure.cause.exit_code, "buspoll: {system.unquoted_line(failure.message)}")
   }
 }

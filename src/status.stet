@@ -72,7 +72,7 @@ fn print_as_they_come() {
 }
 
 // Returns false if the reader has gone, or a write was canceled before it made room. A pipe takes a
-// single line whole or not at all.
+// single line whole or not at all, but a terminal may be left with part of one.
 fn print_backlog() -> Bool {
   while Unprinted.first() is some(line) {
     io.write_stdout(line) catch io.Error { reason: :closed | :canceled, .. } { return false }
