@@ -389,6 +389,29 @@ def a_signal_lets_the_poll_that_is_under_way_finish():
     assert samples_in("under_way.csv", "slow") == rig.sent["slow"] != []
 
 
+# Does as a shell does for Ctrl-Z and `kill %1`, and returns what's sent once the program wakes.
+def stop_while_paused(rig, master, pause, kind=signal.SIGTERM):
+    atexit.register(master.kill)
+    master.send_signal(signal.SIGSTOP)
+    os.waitpid(master.pid, os.WUNTRACED)
+    rig.serve(pause)
+    master.send_signal(kind)
+    master.send_signal(signal.SIGCONT)
+    master.wait(timeout=20)
+    return os.read(rig.line, 4096) if select.select([rig.line], [], [], 0.02)[0] else b""
+
+
+def a_run_that_is_paused_and_then_stopped_sends_no_more():
+    lone = "slot 200ms\nbudget 200\nbaud 115200\ndevice a address=1 period=10s reply=4 deadline=20s"
+    for table, options in (TABLE, []), (lone, ["--retry"]):
+        rig, master = start("paused.csv", *options, table=table)
+        rig.silent = {"a"}
+        wait_for_first_poll(rig)
+        rig.serve(0.1)
+        assert stop_while_paused(rig, master, 0.6) == b"", options
+        finish(master)
+
+
 def a_last_write_that_fails_is_not_a_normal_stop():
     os.mkdir("gone")
     rig, master = start("gone/log.csv")
@@ -714,6 +737,7 @@ the_port_is_given_back_after_a_run()
 a_run_only_hinders_other_runs_on_its_port()
 a_signal_loses_no_sample()
 a_signal_lets_the_poll_that_is_under_way_finish()
+a_run_that_is_paused_and_then_stopped_sends_no_more()
 a_last_write_that_fails_is_not_a_normal_stop()
 an_unplugged_bus_ends_the_run()
 records_that_are_lost_fail_the_run_and_cost_no_sample()
