@@ -8,6 +8,7 @@ import fcntl
 import itertools
 import json
 import os
+import random
 import re
 import resource
 import select
@@ -20,6 +21,7 @@ import tempfile
 import termios
 import time
 import tty
+from concurrent.futures import ThreadPoolExecutor
 from datetime import datetime
 from pathlib import Path
 
@@ -412,6 +414,53 @@ def a_run_that_is_paused_and_then_stopped_sends_no_more():
         finish(master)
 
 
+def wherever_a_job_is_paused_a_stop_sends_no_more_and_loses_no_sample():
+    table = """
+slot 600ms
+budget 100
+baud 115200
+device a address=1 period=600ms reply=4 deadline=1m
+device b address=2 period=1.8s  reply=4 deadline=1m
+device c address=3 period=1.8s  reply=4 deadline=1m
+"""
+
+    def pause_and_stop(seed, job, kind):
+        rng = random.Random(seed)
+        log = None if job == "probe" else f"paused{seed}.csv"
+        rig, master = start(log, *(["--retry"] if job == "retry" else []), table=table)
+        rig.silent = set(rng.sample("bc", rng.randrange(3)))
+        wait_for_first_poll(rig)
+        rig.serve(rng.uniform(0, 1))
+
+        # A request may follow an answer at once, and one that's being written can't be held back.
+        time.sleep(0.02)
+        assert stop_while_paused(rig, master, rng.uniform(0.3, 1.5), kind) == b"", (seed, job, kind)
+        finish(master, 0 if log else 4)
+        for device, sent in rig.sent.items():
+            assert not log or samples_in(log, device) == sent, (seed, job, kind)
+
+    # This script may have been started with these ignored.
+    signal.signal(signal.SIGINT, signal.default_int_handler)
+    signal.signal(signal.SIGHUP, signal.SIG_DFL)
+    kinds = signal.SIGTERM, signal.SIGINT, signal.SIGHUP
+    cases = list(itertools.product(["run", "retry", "probe"], kinds)) * 3
+    with ThreadPoolExecutor(9) as pool:
+        for ran in [pool.submit(pause_and_stop, seed, *case) for seed, case in enumerate(cases)]:
+            ran.result()
+
+
+def a_signal_that_was_ignored_at_the_start_is_not_a_stop():
+    for kind in signal.SIGINT, signal.SIGHUP:
+        rig, master = start("nohup.csv", preexec_fn=lambda: signal.signal(kind, signal.SIG_IGN))
+        wait_for_first_poll(rig)
+        rig.serve(0.1)
+        master.send_signal(kind)
+        rig.serve(0.05)
+        wait_for_first_poll(rig)
+        master.terminate()
+        finish(master)
+
+
 def a_last_write_that_fails_is_not_a_normal_stop():
     os.mkdir("gone")
     rig, master = start("gone/log.csv")
@@ -738,6 +787,8 @@ a_run_only_hinders_other_runs_on_its_port()
 a_signal_loses_no_sample()
 a_signal_lets_the_poll_that_is_under_way_finish()
 a_run_that_is_paused_and_then_stopped_sends_no_more()
+wherever_a_job_is_paused_a_stop_sends_no_more_and_loses_no_sample()
+a_signal_that_was_ignored_at_the_start_is_not_a_stop()
 a_last_write_that_fails_is_not_a_normal_stop()
 an_unplugged_bus_ends_the_run()
 records_that_are_lost_fail_the_run_and_cost_no_sample()
