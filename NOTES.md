@@ -31,6 +31,8 @@
 11. A planned poll is retried at most once, and only after it has timed out.
 12. Without `--retry`, nothing is retried, and no poll's time or number is changed.
 13. A run that's refused for its log changes no file and doesn't touch the bus.
+14. No request is sent after a stop, even by a run or a probe that was paused when the stop came.
+    The exception is one that was within microseconds of being written.
 
 ## Other rules
 - A budget that would take a whole slot or more at the line's speed is refused.
@@ -72,7 +74,7 @@
 - `/dev/null` is only taken as the log by that name. A link to it isn't a plain file. A link to a
   folder that the link is in is refused with 2 as well, but is told "access is denied".
 - SIGHUP is a normal stop too, except under `nohup`.
-- A stop sends no more requests, but waits up to 5 s for the turn that's under way to end.
+- A stop waits up to 5 s for the turn that's under way to end.
 - The run ends if the bus is disconnected or stops taking requests, or if a write to the log fails
   or takes over a minute.
 - The port is reserved while it's polled, so that only root can open it too. Another user's run is

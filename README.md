@@ -181,8 +181,12 @@ own clock:
   poll that's still to come.
 
 It's only tested that those polls then each get their given time, and that a retry is sent as soon
-as there's room and never after a stop. One exception is known: a run that's signaled to stop while
-it's paused, as by Ctrl-Z, can send one more request or retry when it wakes.
+as there's room.
+
+**A stop.** It's proved that each request, retry or probe is only sent if the program has just looked
+for a stop, and found none. That the look sees every signal that has come, even one that came while
+the program was paused by Ctrl-Z, is only tested. A stop or a pause that lands in the few
+microseconds between the look and the write can't hold that request back.
 
 **Samples and flags.** These are proved of the events that are handed to the log:
 - A sample is the data of a whole frame with its poll's address, number and size and a matching

@@ -1,6 +1,7 @@
 // The bus, and one exchange of a request and its reply on it.
 import tasks
 import ./frame { Poll }
+import ./stop
 
 // The serial line. `read` gives all the input that has come, and only `wait_for_input` waits.
 pub port Line {
@@ -14,19 +15,27 @@ pub table LineFailure | message: Str {
   closed              | "the bus was disconnected"
 }
 
+pub data Stopped {}
+
 // A request can't be taken back, so a stop lets its turn go on, but for no longer than this.
 const stop_wait = 5s
 
-// Sends the request, and returns the reply's data if it comes before `clock` passes `end`.
+// Sends the request, and returns the reply's data if it comes before `clock` passes `end`. After
+// a stop, it fails with Stopped instead.
 pub fn exchange(poll: Poll, end: Duration, clock: fn() -> Duration) -> List<u8>? {
   // The reply is awaited only once the request has gone.
   claim before await_reply(awaited, _, _) { awaited == poll and Line.send returned :sent }
   claim before Line.send(_) { Line.read called }
   claim if succeeds { await_reply returned result }
 
+  // The request only goes if no stop had come once the line was read.
+  claim before Line.send(_) { last stop.has_come returned false }
+  claim before stop.has_come() { Line.read called }
+
   // What's already waiting can't be the reply, though it may look like it: every run numbers its
   // polls from 0, so an earlier run's late reply can have this poll's number.
   if Line.read() is :closed { fail LineFailure.closed }
+  if stop.has_come() { fail Stopped {} }
 
   match Line.send(poll.request()) {
     :sent => {}

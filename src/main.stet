@@ -21,6 +21,7 @@ import ./sample_log
 import ./serial_line { SerialLine }
 import ./slot_table
 import ./status { Unprinted }
+import ./stop { Stop }
 
 // Polls the instruments on a serial bus, as a slot table asks.
 data Options {
@@ -73,6 +74,7 @@ claim before rig.State.new(metered, _) { metered.has_distinct_devices() }
 claim never uses plan.check except [planner.make_plan]
 claim never uses meter.Meter.new except [rig.State.new]
 claim never uses Line.send except [poller.run, probe.run]
+claim never uses Line.send except [bus_line.exchange]
 claim never uses Rig.want_retry except [poller.run]
 claim never uses Rig.record_sample except [poller.run]
 claim never uses Rig.check_deadline except [poller.run]
@@ -178,7 +180,7 @@ fn poll(
       Log = status.JsonLines { min_level: level } {
     // A signal is the usual way to stop, so it ends the program with 0 once the log is written.
     var problem: Text? = none
-    _ = sockets.until_signal([:int, :term, :hup], sample_log.write_limit, () => {
+    stop.until_signal(sample_log.write_limit, watch => with Stop = copy watch {
       status.print_during(() => {
         sample_log.write_during(log, () => tasks.limit_waits(run_time, () => poller.run(planned)))
       }) catch e {
@@ -215,7 +217,7 @@ fn probe_bus(planned: Plan, bus: Path) -> Bool {
   line = open_bus(bus, planned)
   with Line = line {
     var are_all_ok = false, problem: Text? = none
-    _ = sockets.until_signal([:int, :term, :hup], sample_log.write_limit, () => {
+    stop.until_signal(sample_log.write_limit, watch => with Stop = copy watch {
       {
         are_all_ok = probe.run(planned, found => print_line(found.line()))
       } catch e {

@@ -3,7 +3,7 @@
 import logging
 import semaphore
 import tasks
-import ./bus_line { Line, exchange, sleep_most_of }
+import ./bus_line { Line, Stopped, exchange, sleep_most_of }
 import ./frame { Poll }
 import ./plan { Entry, Plan }
 import ./rig { Instant, Rig, Turn }
@@ -113,7 +113,7 @@ fn poll_device(planned: Plan, device: Int) {
       if tasks.cancel_reason() is some(reason) { fail reason }
       take_turn(entry, device, slot)
       send_retries(planned)
-    }) catch tasks.CancelReason(_) {
+    }) catch tasks.CancelReason(_) | Stopped(_) {
       return
     }
 
@@ -129,7 +129,8 @@ fn retry_in_each_slot(planned: Plan) {
   var slot = 1
   while sleep_until(planned.bus.slot * slot) {
     slot = Rig.now().elapsed / planned.bus.slot + 1
-    semaphore.with_permit(Talking, () => send_retries(planned)) catch tasks.CancelReason(_) {
+    semaphore.with_permit(Talking, () => send_retries(planned)) catch tasks.CancelReason(_)
+        | Stopped(_) {
       return
     }
   }

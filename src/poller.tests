@@ -1,5 +1,6 @@
 import random
 import sim
+import sockets { FakeSignals, Signals }
 import system { FakeLog }
 import ./bench { Answer, Bench, FakeLine, FineTime, LinuxTimer, Request, Silence, Wire, slowdown }
 import ./dry_run
@@ -7,6 +8,7 @@ import ./planner
 import ./retries { Retries }
 import ./rig { Event, State }
 import ./slot_table { Table }
+import ./stop { Stop, Watch }
 
 // Every slot is full, and a byte takes 0.5 ms.
 const full_bus = """
@@ -19,7 +21,7 @@ const full_bus = """
   device d address=4 period=1s    reply=40 deadline=300ms
   """
 
-with Log = FakeLog.new()
+with Log = FakeLog.new(), Stop = Watch {}
 
 data Outcome { events: List<Event>, answers: List<Answer> }
 
@@ -420,6 +422,30 @@ test "wherever a stop comes, every answer is logged and nothing more is asked" (
     outcome.expect_true_samples(given, stopped_at: forever)
     expect Bench.requests().all(request => request.sent_at <= 1ms * stop)
     expect Rig.now().elapsed <= 1ms * stop + given.bus.slot
+  }
+}
+
+test "however late a signal's cancel comes, every answer is logged and nothing more is asked" (
+  instruments: Instruments,
+  stop: Millis,
+  lag: Millis,
+) with Signals = FakeSignals.new() {
+  sim.set_max_delay(0ms)
+  (text, silences) = describe(instruments)
+  given = tightest_table(text)
+  planned = planner.make_plan(given)
+  start = Clock.monotonic()
+  :held(level, _) = Signals.catch([:term], false, 60_000) else panic("a fake catches it")
+  Signals.after(1ms * stop, :term)
+  with Rig = State.new(planned, start, each(none, some(Retries.new(planned)))),
+      Bench = Wire.new(given, start, silences, 1ms),
+      Line = FakeLine {},
+      Stop = Watch { caught_at: level } {
+    tasks.limit_waits(1ms * (stop + lag), () => run(planned))
+    outcome = Outcome { events: Rig.take_events(), answers: Bench.answers() }
+    outcome.expect_true_samples(given, stopped_at: forever)
+    expect Bench.requests().all(request => request.sent_at < 1ms * stop)
+    expect Bench.requests().is_empty() == (stop == 0)
   }
 }
 

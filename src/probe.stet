@@ -1,6 +1,6 @@
 // Measures how long each device takes to answer, one exchange at a time.
 import tasks
-import ./bus_line { exchange }
+import ./bus_line { Stopped, exchange }
 import ./finding { Finding, request_count }
 import ./frame { Poll }
 import ./plan { Plan }
@@ -11,8 +11,6 @@ const usual_wait = 1s
 
 // An exchange's bytes, all of which had crossed by `ended`.
 data Traffic { bytes: u32, ended: MonotonicTime }
-
-data Stopped {}
 
 // Hands each device's finding to `report`, and returns whether all are ok. Returns false if it's
 // canceled, and may fail with a LineFailure.

@@ -4,6 +4,9 @@ import ./bench { Bench, FakeLine, FineTime, LinuxTimer, Request, Silence, Wire, 
 import ./bus_line { Line }
 import ./planner
 import ./slot_table
+import ./stop { Stop, Watch }
+
+with Stop = Watch {}
 
 // A byte takes 0.1 ms, so each poll's take 2 ms, and each device is given 3 ms.
 const four_devices = """
