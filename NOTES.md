@@ -1,10 +1,9 @@
 # Notes
 
 ## Open questions
-- Should a retry go with less than its device's given time, if there's no room for that? It doesn't,
-  since a device that took its time would then lose its answer and talk over the next, against rule
-  4. But a device that's alone in all of its slots is given a whole slot, so it can only be retried
-  in an empty one, however light the load.
+- Should a log that's the same plain file as standard output be refused, as in
+  `--log /dev/stdout -v > out.csv`? It's accepted, since it's a link to a plain file, and gets the
+  JSON records as lines among its rows.
 
 ## What must always hold
 1. No slot carries more bytes than my budget, in the plan or on the wire, in a run or a probe. On
@@ -59,6 +58,7 @@
 - "As soon as possible" gives way to rules 1 and 4. A retry waits until a slot has the bytes and the
   given time for it and for each planned poll that's still to come, and then goes ahead of those. Of
   the retries that have room, the oldest goes first. One that never has room leaves no record.
+- A damaged reply waits out its turn before it's retried.
 - A retry waits for its device's given time and no longer. After one, the slot's other polls each
   have their given time, and share equally what's left over.
 - A late machine doesn't cost a retry its room. It shortens the retry's wait instead, but never

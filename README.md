@@ -94,6 +94,11 @@ A retry isn't retried, and nor is a missed poll. None is sent to a device that's
 after a stop, and once the device's next planned poll is due, that takes the retry's place. The
 option doesn't change the plan, and a dry run ignores it.
 
+**On a lightly loaded bus, `--retry` may save no stale flag.** The lighter the load, the longer a
+device's given time, and a retry needs room for all of it. The remedy is a shorter period. Two
+devices with 50ms slots and 150ms deadlines had 11 flags from 11 timeouts at a period of 100ms, and
+none from 19 at 50ms.
+
 ## Finding the slow instruments
 
     out/buspoll demo/rig.table --bus PORT --probe

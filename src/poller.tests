@@ -811,6 +811,19 @@ test "in any order of tasks, a stop during a retry keeps back the planned poll b
   expect traffic.retries.size == 1 and traffic.polls.size == 2
 }
 
+test "on a light bus, a shorter period saves the flag that a retry doesn't" {
+  (period, is_flagged) = each((100ms, true), (50ms, false))
+  text = """
+    slot 50ms
+    budget 200
+    baud 115200
+    device a address=1 period={period} reply=4 deadline=150ms
+    device b address=2 period={period} reply=4 deadline=150ms
+    """
+  traffic = retry_for(999ms, slot_table.parse(text), [(1, 3)], own_turnarounds: [2ms, 2ms])
+  expect traffic.outcome.story("a").contains("S") == is_flagged
+}
+
 test "on the owner's rig, retries save the flags that damaged replies would cost" {
   // Each deadline is a period and a half.
   var text = bench.thermocouple_rig()
