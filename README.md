@@ -37,12 +37,23 @@ needs that, or if the planner finds no layout at the periods that were asked for
 how often.
 
 A plan polls each device at a fixed gap. Before it refuses a table, the planner tries shorter gaps
-too, but it limits its search to a fraction of a second. That was enough for every drawn table of up
-to a dozen devices. With dozens, it can refuse a table that some layout would fit: it missed about
-half of the drawn tables of 24 or 48 devices at the least budget known to fit, and 4% to 13% of them
-with a tenth more. The worst that's known needed a third more. With answer times, it spreads the
-slow devices out. It missed 18 of 240 drawn tables of that size at the shortest slot known to fit,
-and none with a twentieth more.
+too, but it limits its search to about a second, so it can refuse a table that some layout would
+fit. These tables were drawn from layouts that fit their budget exactly, and then up to half of
+their devices were given periods of 10s to 1h, with 50ms slots:
+
+| Devices | Tables | Refused | Refused with a tenth more budget | Most extra budget needed |
+|-|-|-|-|-|
+| 8 | 500 | 0 | 0 | none |
+| 12 | 1,000 | 0 | 0 | none |
+| 24 | 200 | 56 | 30 | 36% |
+| 48 | 200 | 114 | 46 | 42% |
+
+Of about 4,000 other tables of 6 to 12 devices, each at its least budget, none was refused once its
+slow periods were lengthened to as much as an hour, or with a larger budget. A small table can still
+be missed: a different search fitted 2 of 3,000 tables of 10 to 12 devices in 2 or 3 fewer bytes.
+
+With answer times, the planner spreads the slow devices out. It missed at most 18 of 240 drawn
+tables of 24 or 48 devices at the shortest slot known to fit, and none with a twentieth more.
 
 ## The bus
 
@@ -173,6 +184,8 @@ own clock:
   table's speed. The system is asked to free it again when the run stops or fails.
 - A run that doesn't get the lock leaves the port's modes, speed and reservation alone, and doesn't
   poll or create its log.
+- A run only opens the bus or writes a file once its log has passed the check, so one that's refused
+  for its log does neither.
 - A dry run doesn't open the bus or write a file.
 
 **Retries.** It's proved that:
@@ -188,10 +201,10 @@ own clock:
 It's only tested that those polls then each get their given time, and that a retry is sent as soon
 as there's room.
 
-**A stop.** It's proved that each request, retry or probe is only sent if the program has just looked
-for a stop, and found none. That the look sees every signal that has come, even one that came while
-the program was paused by Ctrl-Z, is only tested. A stop or a pause that lands in the few
-microseconds between the look and the write can't hold that request back.
+**A stop.** It's proved that each request, in a run or a probe, is only sent once a look of its own
+has found no stop. That the look sees every signal that has come, even one that came while the
+program was paused by Ctrl-Z, is only tested. A stop or a pause that lands in the few microseconds
+between the look and the write can't hold that request back.
 
 **Samples and flags.** These are proved of the events that are handed to the log:
 - A sample is the data of a whole frame with its poll's address, number and size and a matching
@@ -215,8 +228,9 @@ microseconds between the look and the write can't hold that request back.
 - It opens and frees the port as a run does, and writes no file and no JSON record.
 
 **The records.** It's proved that the program doesn't exit with 0 if printing a record or a probe's
-line has failed, unless the reader had closed the output or still wasn't reading at the stop. That
-each poll and timeout gets its record is only tested.
+line has failed, unless the reader had closed the output or still wasn't reading at the stop. A run
+also only exits with 0 if the runtime says that no output was lost. That this catches a half-printed
+record, and that each poll and timeout gets its record, are only tested.
 
 Two rules are checked at run time, and would end the program if they broke: that turns don't
 overlap, and that a slot isn't asked for more polls, bytes or answer time than were planned.
@@ -231,8 +245,10 @@ The rest is only tested, in simulation and on a pseudo-terminal, and not on real
   that went stale are flagged. A stall just as a request is sent can push that poll into a later
   slot, on top of that slot's budget.
 - The planner finds a plan. On drawn tables of seven devices it's compared with every layout at
-  fixed gaps, and on tables of ten, a longer period never needs a larger budget. With answer times,
-  it's compared with every layout on tables of six.
+  fixed gaps, and on tables of ten, a longer period never needs a larger budget. Nor does one of up
+  to an hour, on tables of up to twelve. With answer times, it's compared with every layout on
+  tables of six.
+- Which files are refused as the log, and that a log gets one header.
 - The port really is reserved, and then freed. Its lock lasts as long as the run and keeps a second
   run out, and one of the runs that start together polls. These were only tried as root.
 - A reply that was waiting before its request isn't a sample.
