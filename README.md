@@ -144,6 +144,9 @@ first line must be `time,device,data,event`, where CR LF is fine. What follows i
 Otherwise the run exits with 2 before it opens the bus, and says `the log NAME isn't a plain file`
 or `the log NAME isn't a sample log`. A dry run ignores the log.
 
+**Don't send standard output to the log's own file,** as in `--log /dev/stdout > out.csv`. That's
+accepted, and the log then gets the JSON records among its rows.
+
 If standard output fails, as on a full disk, the polling and the log go on to the stop. The run then
 says `the output is incomplete` and exits with 3, unless it has a failure of the bus or the log to
 report. A pipe whose reader is slow, or has closed it, isn't a failure.
