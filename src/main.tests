@@ -107,6 +107,51 @@ test "empty slots have no time to answer, and the others' is rounded down" with 
   expect_dry_run(text, expected)
 }
 
+test "a table may have a byte-order mark, CR LF, tabs and comments, in any order" with scenarios {
+  text = "\u{feff}# Rig 2\r\n\r\n"
+    + "device oven\tdeadline=100ms reply=4 period=1s address=255  # the big one\r\n"
+    + "baud 115200\r\nbudget 60\r\nslot 20ms\r\n"
+  expected = """
+    device  bytes  period  deadline  polled every
+    oven       14      1s     100ms          80ms
+
+    slot  bytes  load  devices
+       0     14   24%  oven
+       1      0    0%
+       2      0    0%
+       3      0    0%
+
+    The plan repeats every 4 slots of 20ms. The fullest has 14 of 60 bytes.
+    Each device has 18ms to answer.
+
+    """
+  expect_dry_run(text, expected)
+}
+
+test "two devices that each fill a slot take turns, though one asked for less" with scenarios {
+  text = """
+    slot 50ms
+    budget 20
+    baud 100000
+    device a address=1 period=100ms reply=10 deadline=1s
+    device b address=2 period=150ms reply=10 deadline=1s
+    """
+  expected = """
+    device  bytes  period  deadline  polled every
+    a          20   100ms        1s         100ms
+    b          20   150ms        1s         100ms
+
+    slot  bytes  load  devices
+       0     20  100%  a
+       1     20  100%  b
+
+    The plan repeats every 2 slots of 50ms. The fullest has 20 of 20 bytes.
+    Each device has 48ms to answer.
+
+    """
+  expect_dry_run(text, expected)
+}
+
 test "the least time to answer needn't be the fullest slot's" with scenarios {
   text = """
     slot 4s
@@ -294,6 +339,41 @@ test "a mistake in the table is reported with its line" with scenarios {
   })
 }
 
+const one_oven = """
+  slot 50ms
+  budget 100
+  baud 115200
+  device oven address=1 period=100ms reply=4 deadline=500ms
+  """
+
+fn expect_mistake(text: Str, options: Str, message: Str) {
+  with_table(text, () => {
+    expect run_command("rig {options}")
+      == CommandResult { exit_code: 1, stderr: "buspoll: {message}\n" }
+  })
+}
+
+test "two devices can't share an address" with scenarios {
+  text = "{one_oven}\ndevice fan address=1 period=1s reply=2 deadline=2s"
+  expect_mistake(text, "--dry-run", "rig:5: address 1 already belongs to oven")
+}
+
+test "a budget can't take a whole slot" with scenarios {
+  expect_mistake(
+    "slot 20ms\nbudget 20\nbaud 10000\ndevice oven address=1 period=100ms reply=4 deadline=500ms",
+    "--dry-run",
+    "rig:2: 20 bytes take 20ms at 10000 baud, which must be less than a slot (20ms)",
+  )
+}
+
+test "a deadline under two slots is reported before an option that's wrong" with scenarios {
+  expect_mistake(
+    one_oven.replace("500ms", "99ms"),
+    "--bus ttyNone --probe --for 1s",
+    "rig:4: the period must be at least one slot (50ms), and the deadline two",
+  )
+}
+
 // test/live.py does the polling, since the simulated machine has no serial port.
 test "a run that can't begin leaves no log" with scenarios {
   with_table(three_devices, () => {
@@ -419,7 +499,11 @@ fn refused_log(message: Str) -> CommandResult {
 }
 
 test "a file that isn't a sample log is refused as the log, and left alone" with scenarios {
-  (name, text) = each(("other.table", slow_oven), ("wide.csv", "time,device,data,event,note\n"))
+  (name, text) = each(
+    ("other.table", slow_oven),
+    ("wide.csv", "time,device,data,event,note\n"),
+    ("samples.log", "\u{feff}time,device,data,event\n"),
+  )
   with_table(slow_oven, () => {
     scenarios.write_file(name, text)
     expect run_with_log(name) == refused_log("{name} isn't a sample log")
