@@ -79,6 +79,10 @@ claim never uses Rig.want_retry except [poller.run]
 claim never uses Rig.record_sample except [poller.run]
 claim never uses Rig.check_deadline except [poller.run]
 
+// Besides the serial line, just one function uses Exec or Net, and only to write to standard error.
+claim never uses Exec except [serial_line.open, SerialLine.release, last_words.try_to_print]
+claim never uses Net except [Line, last_words.try_to_print]
+
 // Events only leave the rig for the log.
 claim never uses Rig.take_events except [sample_log.write_events]
 
