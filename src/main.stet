@@ -43,15 +43,16 @@ Options is cli.Cli {
   verbose as "-v --verbose"
 }
 
-table Cause | exit_code: u8 {
-  refused   | 1
-  not_begun | 2
-  broken    | 3
-  stalled   | 3
+// Each way that the program can end. `cli.report` has the same codes for the command line: 0 after
+// --help, and 2 for a mistake.
+table Ending | exit_code: u8 {
+  normal     | 0
+  refused    | 1  // The table has a mistake, or doesn't fit.
+  not_begun  | 2
+  broken     | 3  // The bus, the log or standard output failed.
+  stalled    | 3  // Standard output's reader stopped in the middle of a record.
+  not_all_ok | 4  // A probe found a device that isn't ok, or was cut short.
 }
-
-// A probe's exit code if a device isn't ok, or wasn't measured.
-const not_all_ok: u8 = 4
 
 // A run makes at most one plan, from the table that it read.
 claim before slot_table.parse(text) { io.read_text returned text }
@@ -86,13 +87,22 @@ claim never uses Net except [Line, last_words.try_to_print]
 // Events only leave the rig for the log.
 claim never uses Rig.take_events except [sample_log.write_events]
 
-type Failure { cause: Cause, message: Text }
+type Failure { ending: Ending, message: Text } where ending is not :normal
+
+fn Failure.print(self) {
+  // Standard error may be the same stalled terminal, where an ordinary print would wait for ever.
+  if @ending is :stalled {
+    last_words.try_to_print("buspoll: {@message}")
+  } else {
+    Log.line("buspoll: {system.unquoted_line(@message)}")
+  }
+}
 
 fn read_plan(file: cli.File) -> Plan {
-  text = io.read_text(file.path()) catch e { fail Failure { cause: :not_begun, message: "{e}" } }
+  text = io.read_text(file.path()) catch e { fail Failure { ending: :not_begun, message: "{e}" } }
   given = slot_table.parse(text) catch mistake {
     place = if mistake.line is some(line) { "{file.text()}:{line}" } else { file.text() }
-    fail Failure { cause: :refused, message: "{place}: {mistake.message}" }
+    fail Failure { ending: :refused, message: "{place}: {mistake.message}" }
   }
 
   planner.make_plan(given) catch overflow {
@@ -104,7 +114,7 @@ fn read_plan(file: cli.File) -> Plan {
       some(_) => "it leaves less than {slot_table.default_answer} each for {names} to answer"
     }
 
-    fail Failure { cause: :refused, message: "slot {overflow.slot} overflows: {reason}" }
+    fail Failure { ending: :refused, message: "slot {overflow.slot} overflows: {reason}" }
   }
 }
 
@@ -120,20 +130,20 @@ spec fn has_lost_no_output() -> Bool {
 
 fn print_plan(planned: Plan) {
   io.with_stdout(add => dry_run.print(planned, add)) catch e {
-    fail Failure { cause: :broken, message: incomplete_output(e) }
+    fail Failure { ending: :broken, message: incomplete_output(e) }
   }
 }
 
 fn open_bus(bus: Path, planned: Plan) -> SerialLine {
   serial_line.open(bus, planned.bus.baud) catch e {
-    fail Failure { cause: :not_begun, message: "can't use the bus {bus.display()}: {e.message}" }
+    fail Failure { ending: :not_begun, message: "can't use the bus {bus.display()}: {e.message}" }
   }
 }
 
 fn check_log(log: cli.File) {
   sample_log.check(log.path()) catch e {
     fail Failure {
-      cause: :not_begun,
+      ending: :not_begun,
       message: match e {
         sample_log.Refusal(refusal) => "the log {log.text()} {refusal.reason}"
         io.Error(reason) => "can't write the log: {reason}"
@@ -175,7 +185,7 @@ fn poll(
   line = open_bus(bus, planned)
   sample_log.prepare(log) catch e {
     line.release()
-    fail Failure { cause: :not_begun, message: "can't write the log: {e.message}" }
+    fail Failure { ending: :not_begun, message: "can't write the log: {e.message}" }
   }
 
   with Line = line,
@@ -197,10 +207,10 @@ fn poll(
     })
 
     line.release()
-    if problem is some(message) { fail Failure { cause: :broken, message } }
+    if problem is some(message) { fail Failure { ending: :broken, message } }
   }
 
-  if Stdout.flush() is not :done { fail Failure { cause: :stalled, message: half_printed } }
+  if Stdout.flush() is not :done { fail Failure { ending: :stalled, message: half_printed } }
 }
 
 // Returns whether every device is ok.
@@ -234,7 +244,7 @@ fn probe_bus(planned: Plan, bus: Path) -> Bool {
     })
 
     line.release()
-    if problem is some(message) { fail Failure { cause: :broken, message } }
+    if problem is some(message) { fail Failure { ending: :broken, message } }
     are_all_ok
   }
 }
@@ -248,16 +258,15 @@ fn bus_to_probe(options: Options) -> Path {
   if options.log is not none { fail not_for_a_probe("--log") }
   if options.run_time is not none { fail not_for_a_probe("--for") }
   if options.retry { fail not_for_a_probe("--retry") }
-  bus = options.bus else fail Failure { cause: :not_begun, message: "a probe needs --bus" }
+  bus = options.bus else fail Failure { ending: :not_begun, message: "a probe needs --bus" }
   bus.path()
 }
 
 fn not_for_a_probe(option: Str) -> Failure {
-  Failure { cause: :not_begun, message: "a probe can't have {option}" }
+  Failure { ending: :not_begun, message: "a probe can't have {option}" }
 }
 
-// Returns the exit code, unless it fails.
-fn run(options: Options) -> u8 {
+fn run(options: Options) -> Ending {
   // A dry run doesn't open the bus or the log, and nothing else can reach them.
   claim if options.dry_run { poll never called and probe_bus never called }
   claim never uses Exec except [poll, probe_bus]
@@ -266,7 +275,7 @@ fn run(options: Options) -> u8 {
   // A probe doesn't poll, and only ends with 0 if every device is ok.
   claim if options.probe { poll never called }
   claim if options.probe and not options.dry_run and succeeds {
-    result == if probe_bus returned true { 0 } else { 4 }
+    result.exit_code == if probe_bus returned true { 0 } else { 4 }
   }
 
   // A run that's refused for its log changes no file and doesn't touch the bus.
@@ -279,43 +288,40 @@ fn run(options: Options) -> u8 {
   planned = read_plan(options.slot_table)
   if options.dry_run {
     print_plan(planned)
-    return 0
+    return :normal
   }
 
   if options.probe {
-    return if probe_bus(planned, bus_to_probe(options)) { 0 } else { not_all_ok }
+    return if probe_bus(planned, bus_to_probe(options)) { :normal } else { :not_all_ok }
   }
 
   (some(bus), some(log)) = (options.bus, options.log)
-    else fail Failure { cause: :not_begun, message: "give both --bus and --log, or --dry-run" }
+    else fail Failure { ending: :not_begun, message: "give both --bus and --log, or --dry-run" }
 
   for input in [options.slot_table, bus] {
     is_same = io.is_same_file(input.path(), log.path()) catch e {
-      fail Failure { cause: :not_begun, message: "{e}" }
+      fail Failure { ending: :not_begun, message: "{e}" }
     }
 
     if is_same {
-      fail Failure { cause: :not_begun, message: "the log can't be {input.text()}" }
+      fail Failure { ending: :not_begun, message: "the log can't be {input.text()}" }
     }
   }
 
   check_log(log)
   level: logging.Level = if options.verbose { :debug } else { :info }
   poll(planned, bus.path(), log.path(), options.run_time else forever, options.retry, level)
-  0
+  :normal
 }
 
 fn main() -> u8 {
   claim if result == 0 { has_lost_no_output() }
 
   options = cli.read<Options>("buspoll") catch e { return cli.report(e) }
-  run(options) catch failure {
-    // Standard error may be the same stalled terminal, where `report` would wait for ever.
-    if failure.cause is :stalled {
-      last_words.try_to_print("buspoll: {failure.message}")
-      return failure.cause.exit_code
-    }
-
-    io.report(failure.cause.exit_code, "buspoll: {system.unquoted_line(failure.message)}")
+  ending = run(options) catch failure {
+    failure.print()
+    failure.ending
   }
+
+  ending.exit_code
 }
