@@ -140,7 +140,18 @@ fn open_bus(bus: Path, planned: Plan) -> SerialLine {
   }
 }
 
-fn check_log(log: cli.File) {
+// Refuses a log that's one of the run's inputs, or that samples don't belong in.
+fn check_log(log: cli.File, inputs: [cli.File]) {
+  for input in inputs {
+    is_same = io.is_same_file(input.path(), log.path()) catch e {
+      fail Failure { ending: :not_begun, message: "{e}" }
+    }
+
+    if is_same {
+      fail Failure { ending: :not_begun, message: "the log can't be {input.text()}" }
+    }
+  }
+
   sample_log.check(log.path()) catch e {
     fail Failure {
       ending: :not_begun,
@@ -298,17 +309,7 @@ fn run(options: Options) -> Ending {
   (some(bus), some(log)) = (options.bus, options.log)
     else fail Failure { ending: :not_begun, message: "give both --bus and --log, or --dry-run" }
 
-  for input in [options.slot_table, bus] {
-    is_same = io.is_same_file(input.path(), log.path()) catch e {
-      fail Failure { ending: :not_begun, message: "{e}" }
-    }
-
-    if is_same {
-      fail Failure { ending: :not_begun, message: "the log can't be {input.text()}" }
-    }
-  }
-
-  check_log(log)
+  check_log(log, inputs: [options.slot_table, bus])
   level: logging.Level = if options.verbose { :debug } else { :info }
   poll(planned, bus.path(), log.path(), options.run_time else forever, options.retry, level)
   :normal
