@@ -118,7 +118,9 @@ fn read_plan(file: cli.File) -> Plan {
   }
 }
 
-fn incomplete_output(reason: io.Error) -> Text { "the output is incomplete: {reason}" }
+fn broken(message: Str) -> Failure { Failure { ending: :broken, message } }
+
+fn incomplete_output(reason: io.Error) -> Failure { broken("the output is incomplete: {reason}") }
 
 const half_printed = "the output is incomplete: a record was left half printed"
 
@@ -129,15 +131,25 @@ spec fn has_lost_no_output() -> Bool {
 }
 
 fn print_plan(planned: Plan) {
-  io.with_stdout(add => dry_run.print(planned, add)) catch e {
-    fail Failure { ending: :broken, message: incomplete_output(e) }
-  }
+  io.with_stdout(add => dry_run.print(planned, add)) catch e { fail incomplete_output(e) }
 }
 
 fn open_bus(bus: Path, planned: Plan) -> SerialLine {
   serial_line.open(bus, planned.bus.baud) catch e {
     fail Failure { ending: :not_begun, message: "can't use the bus {bus.display()}: {e.message}" }
   }
+}
+
+// Opens the port for `work`, and gives it back however that ends.
+fn hold_bus<R: Owned>(bus: Path, planned: Plan, work: fn(SerialLine) -> R fails Failure) -> R {
+  line = open_bus(bus, planned)
+  outcome = work(line) catch failure {
+    line.release()
+    fail failure
+  }
+
+  line.release()
+  outcome
 }
 
 // Refuses a log that's one of the run's inputs, or that samples don't belong in.
@@ -193,35 +205,33 @@ fn poll(
   }
 
   retries: Retries? = if retry { Retries.new(planned) } else { none }
-  line = open_bus(bus, planned)
-  sample_log.prepare(log) catch e {
-    line.release()
-    fail Failure { ending: :not_begun, message: "can't write the log: {e.message}" }
-  }
+  hold_bus(bus, planned, line => {
+    sample_log.prepare(log) catch e {
+      fail Failure { ending: :not_begun, message: "can't write the log: {e.message}" }
+    }
 
-  with Line = line,
-      Rig = rig.State.new(planned, Clock.monotonic(), retries),
-      Unprinted = status.Backlog.new(),
-      Log = status.JsonLines { min_level: level } {
-    // A signal is the usual way to stop, so it ends the program with 0 once the log is written.
-    var problem: Text? = none
-    stop.until_signal(sample_log.write_limit, watch => with Stop = copy watch {
-      status.print_during(() => {
-        sample_log.write_during(log, () => tasks.limit_waits(run_time, () => poller.run(planned)))
-      }) catch e {
-        problem = match e {
-          LineFailure(failure) => copy failure.message
-          sample_log.WriteFailure(failure) => "samples were lost: {failure.message}"
-          io.Error(reason) => incomplete_output(reason)
-        }
-      }
-    })
-
-    line.release()
-    if problem is some(message) { fail Failure { ending: :broken, message } }
-  }
+    with Line = line,
+        Rig = rig.State.new(planned, Clock.monotonic(), retries),
+        Unprinted = status.Backlog.new(),
+        Log = status.JsonLines { min_level: level } {
+      // A signal is the usual way to stop, so it ends the program with 0 once the log is written.
+      stop.until_signal(watch => with Stop = copy watch { poll_and_record(planned, log, run_time) })
+    }
+  })
 
   if Stdout.flush() is not :done { fail Failure { ending: :stalled, message: half_printed } }
+}
+
+fn poll_and_record(planned: Plan, log: Path, run_time: Duration) {
+  status.print_during(() => {
+    sample_log.write_during(log, () => tasks.limit_waits(run_time, () => poller.run(planned)))
+  }) catch e {
+    fail match e {
+      LineFailure(failure) => broken(failure.message)
+      sample_log.WriteFailure(failure) => broken("samples were lost: {failure.message}")
+      io.Error(reason) => incomplete_output(reason)
+    }
+  }
 }
 
 // Returns whether every device is ok.
@@ -239,24 +249,19 @@ fn probe_bus(planned: Plan, bus: Path) -> Bool {
   claim if succeeds and result { probe.run returned true }
   claim if succeeds { has_lost_no_output() }
 
-  line = open_bus(bus, planned)
-  with Line = line {
-    var are_all_ok = false, problem: Text? = none
-    stop.until_signal(sample_log.write_limit, watch => with Stop = copy watch {
-      {
-        are_all_ok = probe.run(planned, found => print_line(found.line()))
-      } catch e {
-        problem = match e {
-          LineFailure(failure) => copy failure.message
-          io.Error { reason: :canceled, .. } => none
-          io.Error(reason) => incomplete_output(reason)
-        }
-      }
-    })
+  hold_bus(bus, planned, line => {
+    stop.until_signal(watch => with Line = line, Stop = copy watch { probe_and_print(planned) })
+  })
+}
 
-    line.release()
-    if problem is some(message) { fail Failure { ending: :broken, message } }
-    are_all_ok
+fn probe_and_print(planned: Plan) -> Bool {
+  probe.run(planned, found => print_line(found.line())) catch e {
+    match e {
+      LineFailure(failure) => fail broken(failure.message)
+      // A stop came while a line waited for its reader.
+      io.Error { reason: :canceled, .. } => false
+      io.Error(reason) => fail incomplete_output(reason)
+    }
   }
 }
 

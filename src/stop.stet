@@ -6,6 +6,10 @@ import unix
 
 const stop_signals: List<unix.SignalKind> = [:int, :term, :hup]
 
+// How long the program has to end after a signal, before that kills it. A run needs this to be no
+// less than a write to its log may take.
+const grace = 1m
+
 pub port Stop = Watch { level }
 
 // The level of `Signals` that catches a stop, or none if there isn't one.
@@ -21,17 +25,27 @@ pub fn has_come() -> Bool {
   (Stop.level() is some(level) and Signals.received(level, 0) is :ok(_)) or tasks.is_canceled()
 }
 
-// Runs `work`, and cancels it at a signal to stop, after which it has `grace` to end.
-pub fn until_signal(grace: Duration, work: fn(Watch)) {
-  _ = sockets.until_signal(stop_signals, grace, () => {
-    watch = start_watch(grace)
-    work(watch)
-    if watch.caught_at is some(level) { _ = Signals.release(level, false) }
-  })
+// Runs `work`, and cancels it at a signal to stop. Returns its result, or fails as it does.
+pub fn until_signal<R, E: Copy>(work: fn(Watch) -> R fails E) -> R {
+  // A failure that passed through this call after a signal would lose its exit code to the signal.
+  (outcome, _) = sockets.until_signal(stop_signals, grace, () => run_watched(work))
+  match take outcome {
+    :done(value) => value
+    :failed(failure) => fail failure
+  }
+}
+
+type Outcome<R, E> = done(R) | failed(E)
+
+fn run_watched<R, E: Copy>(work: fn(Watch) -> R fails E) -> Outcome<R, E> {
+  watch = start_watch()
+  outcome = Outcome<R, E>.done(work(watch)) catch failure { :failed(failure) }
+  if watch.caught_at is some(level) { _ = Signals.release(level, false) }
+  outcome
 }
 
 // `receive_signals` won't do, since it also catches a signal that was ignored at the start.
-fn start_watch(grace: Duration) -> Watch {
+fn start_watch() -> Watch {
   :held(level, _) = Signals.catch(stop_signals, false, grace.ms()) else return Watch {}
   Watch { caught_at: level }
 }
