@@ -15,13 +15,11 @@ pub table LineFailure | message: Str {
   closed              | "the bus was disconnected"
 }
 
-pub data Stopped {}
-
 // A request can't be taken back, so a stop lets its turn go on, but for no longer than this.
 const stop_wait = 5s
 
 // Sends the request, and returns the reply's data if it comes before `clock` passes `end`. After
-// a stop, it fails with Stopped instead.
+// a stop, it fails with `stop.Stopped` instead.
 pub fn exchange(poll: Poll, end: Duration, clock: fn() -> Duration) -> List<u8>? {
   // The reply is awaited only once the request has gone.
   claim before await_reply(awaited, _, _) { awaited == poll and Line.send returned :sent }
@@ -29,13 +27,13 @@ pub fn exchange(poll: Poll, end: Duration, clock: fn() -> Duration) -> List<u8>?
   claim if succeeds { await_reply returned result }
 
   // The request only goes if no stop had come once the line was read.
-  claim before Line.send(_) { last stop.has_come returned false }
-  claim before stop.has_come() { Line.read called }
+  claim before Line.send(_) { last stop.check_before_request returned _ }
+  claim before stop.check_before_request() { Line.read called }
 
   // What's already waiting can't be the reply, though it may look like it: every run numbers its
   // polls from 0, so an earlier run's late reply can have this poll's number.
   if Line.read() is :closed { fail LineFailure.closed }
-  if stop.has_come() { fail Stopped {} }
+  stop.check_before_request()
 
   match Line.send(poll.request()) {
     :sent => {}
@@ -72,7 +70,7 @@ fn await_reply(poll: Poll, end: Duration, clock: fn() -> Duration) -> List<u8>? 
     if poll.find_reply(received) is some(reading) { return reading }
     if now >= limit { return none }
     poll.drop_searched(edit received)
-    if tasks.is_canceled() {
+    if stop.is_under_way() {
       limit = min(limit, now + stop_wait)
       tasks.uncanceled(forever, () => wait_for_input(limit - now))
     } else {

@@ -3,15 +3,16 @@
 import logging
 import semaphore
 import tasks
-import ./bus_line { Line, Stopped, exchange, sleep_most_of }
+import ./bus_line { Line, LineFailure, exchange, sleep_most_of }
 import ./frame { Poll }
 import ./plan { Entry, Plan }
 import ./rig { Instant, Rig, Turn }
+import ./stop { Stopped }
 
 // The line carries one exchange at a time.
 shared port Talking = semaphore.Semaphore
 
-// Polls until it's canceled, or fails with a LineFailure.
+// Polls until a stop, or fails with a LineFailure.
 pub fn run(planned: Plan) {
   // Every device of this plan gets one task, and its deadlines are watched.
   claim before poll_device(polled, _) { polled == planned }
@@ -35,11 +36,16 @@ pub fn run(planned: Plan) {
   claim never uses Rig.record_sample except [use_turn]
   claim never uses Rig.check_deadline except [use_turn, check_deadlines]
 
+  // Each task catches its own stop, since a task that failed would cancel the others.
   with Talking = semaphore.Semaphore.new(1) {
     _ = tasks.all(
       () => watch_deadlines(planned),
-      () => tasks.each_index(planned.entries.size, device => poll_device(planned, device)),
-      () => if Rig.has_retries() { retry_in_each_slot(planned) },
+      () => tasks.each_index(planned.entries.size, device => {
+        poll_device(planned, device) catch Stopped(_) {}
+      }),
+      () => if Rig.has_retries() {
+        retry_in_each_slot(planned) catch Stopped(_) {}
+      },
     )
   }
 }
@@ -107,15 +113,14 @@ fn poll_device(planned: Plan, device: Int) {
 
   entry = planned.entries[device]
   var slot = entry.next_slot(0)
-  while sleep_until(planned.bus.slot * slot) {
-    semaphore.with_permit(Talking, () => {
+  loop {
+    sleep_until(planned.bus.slot * slot)
+    with_line(() => {
       send_retries(planned)
-      if tasks.cancel_reason() is some(reason) { fail reason }
+      stop.check()
       take_turn(entry, device, slot)
       send_retries(planned)
-    }) catch tasks.CancelReason(_) | Stopped(_) {
-      return
-    }
+    })
 
     // After a stall, the slots that have gone by aren't made up, since the others are spoken for.
     due = slot + entry.gap
@@ -127,18 +132,22 @@ fn poll_device(planned: Plan, device: Int) {
 // A slot with no planned poll has no other task to send its retries.
 fn retry_in_each_slot(planned: Plan) {
   var slot = 1
-  while sleep_until(planned.bus.slot * slot) {
+  loop {
+    sleep_until(planned.bus.slot * slot)
     slot = Rig.now().elapsed / planned.bus.slot + 1
-    semaphore.with_permit(Talking, () => send_retries(planned)) catch tasks.CancelReason(_)
-        | Stopped(_) {
-      return
-    }
+    with_line(() => send_retries(planned))
   }
 }
 
-// Sends each retry that there's room for now.
+// Waits until no other task has the line, and keeps it during `work`.
+fn with_line(work: fn() fails LineFailure | Stopped) {
+  semaphore.with_permit(Talking, work) catch tasks.CancelReason(_) { fail Stopped {} }
+}
+
+// Sends each retry that there's room for now. It doesn't `stop.check`, since its caller may still
+// have missed polls to report.
 fn send_retries(planned: Plan) {
-  while not tasks.is_canceled() and send_retry(planned) {}
+  while not stop.is_under_way() and send_retry(planned) {}
 }
 
 // Returns whether it sent one.
@@ -176,15 +185,13 @@ fn log_missed(entry: Entry, first_slot: Int, count: Int) {
   )
 }
 
-// Returns false if the task was canceled.
-fn sleep_until(elapsed: Duration) -> Bool {
-  while not tasks.is_canceled() {
+fn sleep_until(elapsed: Duration) {
+  loop {
+    stop.check()
     left = elapsed - Rig.now().elapsed
-    if left <= 0s { return true }
+    if left <= 0s { return }
     sleep_most_of(left)
   }
-
-  false
 }
 
 fn take_turn(entry: Entry, device: Int, slot: Size) {

@@ -435,12 +435,13 @@ test "however late a signal's cancel comes, every answer is logged and nothing m
   given = tightest_table(text)
   planned = planner.make_plan(given)
   start = Clock.monotonic()
-  :held(level, _) = Signals.catch([:term], false, 60_000) else panic("a fake catches it")
+  :held(catcher, _) =
+    Signals.catch([:term], mutes: false, ms: 60_000) else panic("a fake catches it")
   Signals.after(1ms * stop, :term)
   with Rig = State.new(planned, start, each(none, some(Retries.new(planned)))),
       Bench = Wire.new(given, start, silences, 1ms),
       Line = FakeLine {},
-      Stop = Watch { caught_at: level } {
+      Stop = Watch { catcher } {
     tasks.limit_waits(1ms * (stop + lag), () => run(planned))
     outcome = Outcome { events: Rig.take_events(), answers: Bench.answers() }
     outcome.expect_true_samples(given, stopped_at: forever)

@@ -1,10 +1,10 @@
 // Measures how long each device takes to answer, one exchange at a time.
-import tasks
-import ./bus_line { Stopped, exchange }
+import ./bus_line { exchange }
 import ./finding { Finding, request_count }
 import ./frame { Poll }
 import ./plan { Plan }
 import ./slot_table { Bus, Device }
+import ./stop { Stopped }
 
 // How long a reply is waited for besides its bytes' time, unless its device is given longer.
 const usual_wait = 1s
@@ -12,8 +12,8 @@ const usual_wait = 1s
 // An exchange's bytes, all of which had crossed by `ended`.
 data Traffic { bytes: u32, ended: MonotonicTime }
 
-// Hands each device's finding to `report`, and returns whether all are ok. Returns false if it's
-// canceled, and may fail with a LineFailure.
+// Hands each device's finding to `report`, and returns whether all are ok. Returns false at a
+// stop, and may fail with a LineFailure.
 pub fn run<E>(planned: Plan, report: fn(Finding) fails E) -> Bool {
   // The devices are measured in the table's order, each against its own given time.
   claim before measure(bus, device, given, _) {
@@ -122,7 +122,7 @@ fn ask(
   past.push(Traffic { bytes, ended })
 
   // A stop may have cut the wait short, so this says nothing about the device.
-  if tasks.is_canceled() { fail Stopped {} }
+  stop.check()
   if reply is none { none } else { ended - asked - bus.wire_time(bytes) }
 }
 
@@ -131,13 +131,12 @@ fn wait_for_room(bus: Bus, past: [Traffic], bytes: u32) {
     any Clock.monotonic returned now { has_room(bus, past, bytes, now) }
   }
 
-  while not tasks.is_canceled() {
+  loop {
+    stop.check()
     now = Clock.monotonic()
     recent = past.filter(one => now - one.ended < bus.slot)
     if Int(bytes) + recent.sum(one => Int(one.bytes)) <= bus.budget { return }
     oldest = recent.first() else panic("no poll of a plan is over the budget")
     _ = Timer.sleep(bus.slot - (now - oldest.ended))
   }
-
-  fail Stopped {}
 }

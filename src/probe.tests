@@ -1,5 +1,6 @@
 import random
 import sim
+import tasks
 import ./bench { Bench, FakeLine, FineTime, LinuxTimer, Request, Silence, Wire, slowdown }
 import ./bus_line { Line }
 import ./planner
