@@ -1,7 +1,7 @@
 // Shares out the current slot's bytes and time among the polls that are planned for it, and gives
 // retries what those don't need.
 import ./plan { Elapsed, Load, Plan, has_time }
-import ./slot_table { AnswerTime, Bus, SlotLength }
+import ./slot_table { AnswerTime, Bus, Device, SlotLength }
 
 pub type Meter {
   pub readonly planned: Plan,
@@ -54,6 +54,9 @@ pub fn Meter.new(take planned: Plan) -> Meter {
   waiting = planned.load(0)
   Meter { planned, slot: 0, waiting }
 }
+
+// The device at that position in the plan.
+pub fn Meter.device(self, index: Int) -> read Device { @planned.entries[index].device }
 
 // Gives the bus to a poll that's planned for `slot`, and returns when its turn ends. Returns none
 // if it's too late for the poll to get across in its share of the slot. `answer` is the poll's part

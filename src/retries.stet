@@ -105,8 +105,7 @@ pub fn Retries.begin(
   owed = @owed_in(meter.planned, slot)
   for i in 0..@wanted.size {
     index = @wanted[i].device
-    bytes = frame.poll_bytes(meter.planned.entries[index].device)
-    answer = meter.planned.entries[index].device.answer
+    (bytes, answer) = (frame.poll_bytes(meter.device(index)), meter.device(index).answer)
     end = meter.begin_retry(slot, bytes, answer, @given_times[index], owed, now) else continue
     @retried_in = slot
     return (@wanted.remove(i), end)

@@ -44,15 +44,11 @@ pub type State {
 }
   // Each device is watched with its own deadline.
   claim @devices.size == @meter.planned.entries.size
-  claim every i in 0..@devices.size {
-    @devices[i].deadline == @meter.planned.entries[i].device.deadline
-  }
+  claim every i in 0..@devices.size { @devices[i].deadline == @device(i).deadline }
 
   // What's known of a device is what the log says under its name, and no flag there is early.
   claim if @meter.planned.has_distinct_devices() {
-    every i in 0..@devices.size {
-      agrees(@taken + @unwritten, @meter.planned.entries[i].device, @devices[i])
-    }
+    every i in 0..@devices.size { agrees(@taken + @unwritten, @device(i), @devices[i]) }
   }
 
   // The plan is never swapped for another.
@@ -77,6 +73,7 @@ pub type State {
   // No event is dropped or rewritten.
   claim every method { extends(@taken + @unwritten, old @taken + old @unwritten) }
 
+// The claims look a device up for themselves, so that they check `Meter.device` too.
 spec fn State.device(self, index: Int) -> Device { @meter.planned.entries[index].device }
 
 spec fn State.times_wanted(self, timeout: Timeout) -> Int {
@@ -152,7 +149,7 @@ fn State.next_poll(edit self, device: Int) -> Poll {
 
   sequence = @sequences[device]
   @sequences[device] = sequence +% 1
-  polled = @meter.planned.entries[device].device
+  polled = @meter.device(device)
   Poll { address: polled.address, sequence, reply_size: polled.reply_size }
 }
 
@@ -163,12 +160,12 @@ fn State.begin_turn(edit self, device: Int, slot: Size, now: Instant) -> Duratio
   claim before Meter.begin_turn(_, for_slot, bytes, answer, at) {
     for_slot == slot
       and at == now.elapsed
-      and bytes == (old @meter).planned.entries[device].device.reply_size + 10
+      and bytes == (old self).device(device).reply_size + 10
       and answer
         == if (old @retries) is some(retries) and retries.retried_in == slot {
           retries.given_times[device]
         } else {
-          (old @meter).planned.entries[device].device.answer
+          (old self).device(device).answer
         }
   }
 
@@ -179,9 +176,9 @@ fn State.begin_turn(edit self, device: Int, slot: Size, now: Instant) -> Duratio
     }
   }
 
-  bytes = frame.poll_bytes(@meter.planned.entries[device].device)
+  bytes = frame.poll_bytes(@meter.device(device))
   given = if edit @retries is some(retries) { retries.note_poll(device, slot) } else { none }
-  answer = given else @meter.planned.entries[device].device.answer
+  answer = given else @meter.device(device).answer
   @meter.begin_turn(slot, bytes, answer, now.elapsed)
 }
 
@@ -245,8 +242,7 @@ fn State.check_deadline(edit self, device: Int, now: Instant) -> Bool {
 
   went_stale = @devices[device].check(now.elapsed)
   if went_stale {
-    name = @meter.planned.entries[device].device.name
-    @unwritten.push(Event { at: now, device: name, what: :stale })
+    @unwritten.push(Event { at: now, device: @meter.device(device).name, what: :stale })
   }
 
   went_stale
@@ -275,7 +271,7 @@ fn State.record_sample(
   claim result
     == ((old @devices)[device].is_stale and now.elapsed - asked.elapsed <= @device(device).deadline)
 
-  name = @meter.planned.entries[device].device.name
+  name = @meter.device(device).name
   @unwritten.push(Event { at: asked, device: name, what: :sample(reading) })
   has_recovered = @devices[device].record(asked.elapsed, now.elapsed)
   if has_recovered {
