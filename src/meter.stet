@@ -17,16 +17,15 @@ spec fn Meter.waiting_in(self, slot: Size) -> Load {
   if slot == @slot { @waiting } else { @planned.load(slot) }
 }
 
-// Whether, from `now`, there's time for the bytes and the answer time of each poll that `slot`
-// still has, and for each to wait `spare` microseconds more. As a slot begins, that's so of its
-// share.
+// Whether, from `now`, there's time for the bytes and the wait of each poll that `slot` still has,
+// and for each to wait `spare` microseconds more. As a slot begins, that's so of its share.
 spec fn Meter.can_give(self, slot: Size, now: Duration, spare: Int) -> Bool {
   bus = @planned.bus
   time_left = (slot + 1) * bus.slot.micros() - now.micros()
   left = @waiting_in(slot)
   slot >= @slot
     and 0 <= time_left <= bus.slot.micros()
-    and has_time(bus, time_left, left.bytes, left.answers + left.polls * spare)
+    and has_time(bus, time_left, left.bytes, left.waits + left.polls * spare)
 }
 
 spec fn Meter.charged_in(self, slot: Size) -> Int {
@@ -59,13 +58,13 @@ pub fn Meter.new(take planned: Plan) -> Meter {
 pub fn Meter.device(self, index: Int) -> read Device { @planned.entries[index].device }
 
 // Gives the bus to a poll that's planned for `slot`, and returns when its turn ends. Returns none
-// if it's too late for the poll to get across in its share of the slot. `answer` is the poll's part
-// of `waiting.answers`.
+// if it's too late for the poll to get across in its share of the slot. `bytes` and `wait` are the
+// poll's parts of `waiting`.
 pub fn Meter.begin_turn(
   edit self,
   slot: Size,
   bytes: u32,
-  answer: SlotLength,
+  wait: SlotLength,
   now: Elapsed,
 ) -> Duration? {
   require @on_wire == 0, bytes > 0
@@ -88,19 +87,18 @@ pub fn Meter.begin_turn(
   claim if result is not none {
     @waiting.bytes == (old self).waiting_in(slot).bytes - bytes
       and @waiting.polls == (old self).waiting_in(slot).polls - 1
-      and @waiting.answers == (old self).waiting_in(slot).answers - answer.micros()
+      and @waiting.waits == (old self).waiting_in(slot).waits - wait.micros()
   }
 
   // While the slot has some time to spare for every poll, this one gets it on top of its bytes'
-  // time and its answer time, to the microsecond. Even if it's silent, the slot still has it for
-  // the rest.
+  // time and its wait, to the microsecond. Even if it's silent, the slot still has it for the rest.
   claim every spare: Int {
     if (old self).waiting_in(slot).polls > 0
-        and (old self).waiting_in(slot).answers > 0
+        and (old self).waiting_in(slot).waits > 0
         and spare >= 0
         and (old self).can_give(slot, now, spare) {
       result is some(end)
-        and has_time(@planned.bus, (end - now).micros() + 1, bytes, answer.micros() + spare)
+        and has_time(@planned.bus, (end - now).micros() + 1, bytes, wait.micros() + spare)
         and @can_give(slot, end, spare)
     }
   }
@@ -108,15 +106,15 @@ pub fn Meter.begin_turn(
   length = @planned.bus.slot.micros()
   if slot < @slot or now.micros() / length != slot { return none }
   @move_on(slot)
-  if bytes > @waiting.bytes or answer.micros() > @waiting.answers or @waiting.polls == 0 {
+  if bytes > @waiting.bytes or wait.micros() > @waiting.waits or @waiting.polls == 0 {
     panic("a device asks once in each of its slots, and in no other")
   }
 
-  turn = share(@planned.bus, (length - now.micros() % length) * 1us, bytes, answer, @waiting)
+  turn = share(@planned.bus, (length - now.micros() % length) * 1us, bytes, wait, @waiting)
   @waiting = Load {
     bytes: @waiting.bytes - bytes,
     polls: @waiting.polls - 1,
-    answers: @waiting.answers - answer.micros(),
+    waits: @waiting.waits - wait.micros(),
   }
 
   if turn <= @planned.bus.wire_time(bytes) { return none }
@@ -126,7 +124,7 @@ pub fn Meter.begin_turn(
 
 // Gives the bus to a retry, and returns when its turn ends. Returns none unless the slot has room
 // for it and its `given` time, beside the waiting polls, whose given times come to `owed`
-// microseconds. Those then take the place of their answer times in `waiting`.
+// microseconds. Their waits are then raised to that.
 pub fn Meter.begin_retry(
   edit self,
   slot: Size,
@@ -153,7 +151,7 @@ pub fn Meter.begin_retry(
 
   // Even if it's silent, every poll that was waiting still has its bytes and its given time.
   claim if result is some(end) {
-    @waiting == Load { ..(old self).waiting_in(slot), answers: owed } and @can_give(slot, end, 0)
+    @waiting == Load { ..(old self).waiting_in(slot), waits: owed } and @can_give(slot, end, 0)
   } else {
     @waiting_in(slot) == (old self).waiting_in(slot)
   }
@@ -178,8 +176,8 @@ pub fn Meter.begin_retry(
   // is judged from when the bus was due to be free.
   due = min(now, max(bus.slot * slot, @free_at))
   slot_end = bus.slot * (slot + 1)
-  others = Load { ..@waiting, answers: owed }
-  together = Load { bytes: others.bytes + bytes, answers: owed + given.micros() }
+  others = Load { ..@waiting, waits: owed }
+  together = Load { bytes: others.bytes + bytes, waits: owed + given.micros() }
   if together.time(bus) > slot_end - due { return none }
 
   // It's rounded down, or two retries wouldn't fit in a slot like the one that their polls shared.
@@ -213,11 +211,11 @@ pub fn Meter.charge(edit self) {
   (@charged, @on_wire) = (@charged + @on_wire, 0)
 }
 
-// A poll's part of the time that's left in the slot: the time of its own bytes, its answer time,
-// and as much of what's spare or lacking as each of the others. `waiting` includes this poll.
-fn share(bus: Bus, time_left: Duration, bytes: u32, answer: SlotLength, waiting: Load) -> Duration {
+// A poll's part of the time that's left in the slot: the time of its own bytes, its wait, and as
+// much of what's spare or lacking as each of the others. `waiting` includes this poll.
+fn share(bus: Bus, time_left: Duration, bytes: u32, wait: SlotLength, waiting: Load) -> Duration {
   require 0 < bytes <= waiting.bytes <= bus.budget, waiting.polls > 0, 0s <= time_left <= bus.slot
-  require answer.micros() <= waiting.answers
+  require wait.micros() <= waiting.waits
 
   claim result <= time_left or result <= bus.wire_time(bytes)
   claim every spare: Int {
@@ -226,15 +224,15 @@ fn share(bus: Bus, time_left: Duration, bytes: u32, answer: SlotLength, waiting:
           bus,
           time_left.micros(),
           waiting.bytes,
-          waiting.answers + waiting.polls * spare,
+          waiting.waits + waiting.polls * spare,
         ) {
       bus.wire_time(bytes) < result <= time_left
-        and has_time(bus, result.micros() + 1, bytes, answer.micros() + spare)
+        and has_time(bus, result.micros() + 1, bytes, wait.micros() + spare)
         and has_time(
           bus,
           (time_left - result).micros(),
           waiting.bytes - bytes,
-          waiting.answers - answer.micros() + (waiting.polls - 1) * spare,
+          waiting.waits - wait.micros() + (waiting.polls - 1) * spare,
         )
     }
   }
@@ -245,19 +243,19 @@ fn share(bus: Bus, time_left: Duration, bytes: u32, answer: SlotLength, waiting:
   spare_each = waiting.spare_each(bus, time_left)
   prove bus.wire_time(bytes) - 1us <= for_all - for_others <= bus.wire_time(bytes)
 
-  // After a late start, a slow device's answer time may be more than the slot has left.
-  to_wait = min(answer + spare_each, time_left - for_all)
+  // After a late start, a slow device's wait may be more than the slot has left.
+  to_answer = min(wait + spare_each, time_left - for_all)
   proof leaves_enough(
     bus,
     time_left.micros(),
     waiting,
     bytes,
-    answer.micros(),
+    wait.micros(),
     spare_each.micros(),
     for_all.micros(),
     for_others.micros(),
   )
-  for_all - for_others + to_wait
+  for_all - for_others + to_answer
 }
 
 // If one poll takes its share, each of the others can still have as much.
@@ -266,21 +264,21 @@ proof fn leaves_enough(
   time: Int,
   waiting: Load,
   bytes: Int,
-  answer: Int,
+  wait: Int,
   each_gets: Int,
   for_all: Int,
   for_others: Int,
 ) {
   require waiting.polls > 0
-  require for_all + waiting.answers + waiting.polls * each_gets <= time
+  require for_all + waiting.waits + waiting.polls * each_gets <= time
   require has_time(bus, for_others, waiting.bytes - bytes, 0)
   claim every spare: Int {
     if spare <= each_gets {
       has_time(
         bus,
-        time - (for_all - for_others + answer + each_gets),
+        time - (for_all - for_others + wait + each_gets),
         waiting.bytes - bytes,
-        waiting.answers - answer + (waiting.polls - 1) * spare,
+        waiting.waits - wait + (waiting.polls - 1) * spare,
       )
     }
   }

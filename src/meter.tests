@@ -19,9 +19,9 @@ fn Meter.poll(
   slot: Size,
   bytes: u32,
   now: Duration,
-  answer: SlotLength = 1ms,
+  wait: SlotLength = 1ms,
 ) -> Duration? {
-  end = try @begin_turn(slot, bytes, answer, now)
+  end = try @begin_turn(slot, bytes, wait, now)
   @charge()
   end
 }
@@ -65,20 +65,20 @@ test "a poll gets no turn outside its slot" {
 test "silent devices each get their own answer time, and a third of what's spare" {
   var meter = full_meter("answer=39ms")
   expect meter.poll(0, 20, 0ms) == 14ms
-  expect meter.poll(0, 50, 14ms, answer: 39ms) == 81ms
+  expect meter.poll(0, 50, 14ms, wait: 39ms) == 81ms
   expect meter.poll(0, 30, 81ms) == 100ms
 }
 
 test "a late start costs slow and quick devices the same" {
   var meter = full_meter("answer=48ms")
-  expect meter.poll(0, 50, 1500us, answer: 48ms) == 74ms
+  expect meter.poll(0, 50, 1500us, wait: 48ms) == 74ms
   expect meter.poll(0, 20, 74ms) == 84_500us
   expect meter.poll(0, 30, 84_500us) == 100ms
 }
 
 test "after a very late start, a slow device doesn't take the time of the others' bytes" {
   var meter = full_meter("answer=48ms")
-  expect meter.poll(0, 50, 30ms, answer: 48ms) == 75ms
+  expect meter.poll(0, 50, 30ms, wait: 48ms) == 75ms
 }
 
 // Even slots of 100 ms have polls of 20 and 30 bytes, which are each given 37.5 ms. Odd slots are
@@ -137,8 +137,8 @@ test "a retry goes ahead of planned polls only if each keeps its given time" {
   var meter = roomy_meter()
   expect meter.retry(20, 15ms, 0ms, owed: 50_001us) is none
   expect meter.retry(20, 15ms, 0ms, owed: 50ms) == 25ms
-  expect meter.poll(0, 20, 25ms, answer: 45ms) == 80ms
-  expect meter.poll(0, 30, 80ms, answer: 5ms) == 100ms
+  expect meter.poll(0, 20, 25ms, wait: 45ms) == 80ms
+  expect meter.poll(0, 30, 80ms, wait: 5ms) == 100ms
 }
 
 test "an empty slot has room to retry all the polls of another, at any speed" {

@@ -90,25 +90,26 @@ pub spec fn fits(bus: Bus, entries: [Entry], slot: Int) -> Bool {
   bytes_in(entries, slot) <= bus.budget and takes_at_most(bus, entries, slot, bus.slot.micros())
 }
 
-// Some polls, the bytes that they put on the wire, and their answer times in microseconds.
-pub data Load { bytes: Size = 0, polls: Size = 0, answers: Size = 0 }
+// Some polls, the bytes that they put on the wire, and their waits in microseconds. A poll's *wait*
+// is the time that's set aside for its device to answer, before any spare time is shared out.
+pub data Load { bytes: Size = 0, polls: Size = 0, waits: Size = 0 }
 
 spec fn Load.is_of(self, entries: [Entry], slot: Int) -> Bool {
   @bytes == bytes_in(entries, slot)
     and @polls == polls_in(entries, slot)
-    and @answers == answers_in(entries, slot)
+    and @waits == answers_in(entries, slot)
 }
 
-// The time that the bytes and the answers need.
+// The time that the bytes and the waits need.
 pub fn Load.time(self, bus: Bus) -> Duration {
   require @bytes <= bus.budget
 
   // It's the fewest whole microseconds that are enough.
   claim every time: Int {
-    has_time(bus, time, @bytes, @answers) == (result.micros() <= time)
+    has_time(bus, time, @bytes, @waits) == (result.micros() <= time)
   }
 
-  bus.wire_time(u32(@bytes)) + @answers * 1us
+  bus.wire_time(u32(@bytes)) + @waits * 1us
 }
 
 // Each poll's equal part of the `time` that they don't need. It's negative if they need more.
@@ -117,7 +118,7 @@ pub fn Load.spare_each(self, bus: Bus, time: Duration) -> Duration {
 
   // It's the most whole microseconds that every poll can have.
   claim every spare: Int {
-    has_time(bus, time.micros(), @bytes, @answers + @polls * spare) == (spare <= result.micros())
+    has_time(bus, time.micros(), @bytes, @waits + @polls * spare) == (spare <= result.micros())
   }
 
   (time - @time(bus)).micros().floor_div(@polls) * 1us
@@ -131,7 +132,7 @@ fn load_of(entries: [Entry], slot: Size) -> Load {
     if entry.is_due(slot) {
       load.bytes += frame.poll_bytes(entry.device)
       load.polls += 1
-      load.answers += entry.device.answer.micros()
+      load.waits += entry.device.answer.micros()
     }
   }
 
@@ -151,13 +152,13 @@ pub spec fn Plan.has_distinct_devices(self) -> Bool {
   slot_table.are_distinct(@entries.map(entry => entry.device))
 }
 
-// What's planned for a slot.
+// What's planned for a slot. A plan sets aside each device's answer time as its wait.
 pub fn Plan.load(self, slot: Size) -> Load {
   claim result.is_of(@entries, slot)
 
   // Every slot fits, however long the polling goes on.
   claim result.bytes <= @bus.budget
-    and has_time(@bus, @bus.slot.micros(), result.bytes, result.answers)
+    and has_time(@bus, @bus.slot.micros(), result.bytes, result.waits)
 
   proof load_repeats(@entries, @cycle, slot)
   load_of(@entries, slot)

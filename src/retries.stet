@@ -30,17 +30,14 @@ pub fn Retries.want(edit self, timeout: Timeout) {
   @wanted.push(timeout)
 }
 
-// Notes that the device's planned poll is asking for its turn. Returns its given time if the slot
-// has had a retry, since an equal share of what that left might come to less.
-pub fn Retries.note_poll(edit self, device: Int, slot: Size) -> Duration? {
-  claim result == if @retried_in == slot { some(@given_times[device]) } else { none }
+// Notes that the device's planned poll is asking for its turn, so retries needn't leave it room.
+pub fn Retries.note_poll(edit self, device: Int, slot: Size) {
   claim identical(self, Retries { ..old self, latest_slots: @latest_slots })
   claim every i in 0..@latest_slots.size {
     @latest_slots[i] == if i == device { some(slot) } else { (old @latest_slots)[i] }
   }
 
   @latest_slots[device] = slot
-  if @retried_in == slot { @given_times[device] } else { none }
 }
 
 // Whether the retry may be sent in that slot: its device isn't flagged, and isn't due again yet.

@@ -176,10 +176,20 @@ fn State.begin_turn(edit self, device: Int, slot: Size, now: Instant) -> Duratio
     }
   }
 
+  if edit @retries is some(retries) { retries.note_poll(device, slot) }
   bytes = frame.poll_bytes(@meter.device(device))
-  given = if edit @retries is some(retries) { retries.note_poll(device, slot) } else { none }
-  answer = given else @meter.device(device).answer
-  @meter.begin_turn(slot, bytes, answer, now.elapsed)
+  @meter.begin_turn(slot, bytes, @wait_of(device, slot), now.elapsed)
+}
+
+// The wait that's set aside for the device's planned poll in that slot. A retry takes from the
+// spare time, so after one, an answer time and a share of what's left might be less than the given
+// time.
+fn State.wait_of(self, device: Int, slot: Size) -> Duration {
+  if @retries is some(retries) and retries.retried_in == slot {
+    retries.given_times[device]
+  } else {
+    @meter.device(device).answer
+  }
 }
 
 fn State.has_retries(self) -> Bool { @retries is not none }
