@@ -29,7 +29,7 @@ pub fn run(planned: Plan) {
   claim never uses check_deadlines except [watch_deadlines]
   claim never uses Rig.begin_turn except [take_turn]
   claim never uses Rig.begin_retry except [send_retry]
-  claim never uses Rig.want_retry except [use_turn]
+  claim never uses Rig.want_retry except [take_turn]
   claim never uses Rig.next_poll except [take_turn, send_retry]
   claim never uses use_turn except [take_turn, send_retry]
   claim never uses Line.send except [use_turn]
@@ -171,7 +171,7 @@ fn send_retry(planned: Plan) -> Bool {
   }
 
   turn = Rig.begin_retry(Rig.now()) else return false
-  use_turn(planned.entries[turn.device], turn, Rig.next_poll(turn.device))
+  _ = use_turn(planned.entries[turn.device], turn, Rig.next_poll(turn.device))
   true
 }
 
@@ -212,6 +212,13 @@ fn take_turn(entry: Entry, device: Int, slot: Size) {
   claim before Rig.begin_turn(_, _, now) { last Rig.now returned now }
   claim after Rig.begin_turn returned some(_) { use_turn called }
 
+  // A retry is wanted at most once, and only for this planned poll, once it has timed out.
+  claim before Rig.want_retry(owner, for_slot) {
+    (owner, for_slot) == (device, slot)
+      and use_turn returned :timed_out
+      and Rig.want_retry never called
+  }
+
   poll = Rig.next_poll(device)
   asked = Rig.now()
   end = Rig.begin_turn(device, slot, asked) else {
@@ -219,11 +226,21 @@ fn take_turn(entry: Entry, device: Int, slot: Size) {
     return
   }
 
-  use_turn(entry, Turn { device, slot, asked, end }, poll)
+  outcome = use_turn(entry, Turn { device, slot, asked, end }, poll)
+  if outcome is :timed_out { Rig.want_retry(device, slot) }
+}
+
+// A turn is only cut short by a stop.
+type TurnOutcome = answered | timed_out | cut_short
+
+table outcome_of(has_reply: Bool, has_ended: Bool) -> TurnOutcome {
+  true  | _     => :answered
+  false | true  => :timed_out
+  false | false => :cut_short
 }
 
 // Sends the poll, and records and reports what comes of it.
-fn use_turn(entry: Entry, turn: Turn, poll: Poll) {
+fn use_turn(entry: Entry, turn: Turn, poll: Poll) -> TurnOutcome {
   // A turn sends one request, and waits for its reply until the turn's end.
   claim before Line.send(request) { request == poll.request() }
   claim Line.send.calls.size <= 1 and exchange(poll, turn.end) called
@@ -244,46 +261,57 @@ fn use_turn(entry: Entry, turn: Turn, poll: Poll) {
     flagged == entry and Rig.check_deadline(turn.device) returned true
   }
 
-  // A retry is wanted at most once, and only for a planned poll whose turn has ended with no reply.
-  claim before Rig.want_retry(owner, slot) {
-    (owner, slot) == (turn.device, turn.slot)
-      and not turn.is_retry
-      and exchange(poll) returned none
-      and Rig.want_retry never called
-      and any Rig.now returned now { now.elapsed >= turn.end }
+  // It only times out once the turn has ended with no reply.
+  claim if succeeds and result is :timed_out {
+    exchange(poll) returned none and any Rig.now returned now { now.elapsed >= turn.end }
   }
 
-  Turn { device, slot, asked, end, is_retry } = turn
-  reply = exchange(poll, end, () => Rig.now().elapsed) catch failure {
+  reply = exchange(poll, turn.end, () => Rig.now().elapsed) catch failure {
     Rig.charge()
     fail failure
   }
 
   now = Rig.now()
-  (went_stale, has_recovered) = atomic Rig {
+  outcome = outcome_of(has_reply: reply is not none, has_ended: now.elapsed >= turn.end)
+  changes = end_turn(turn, reply, now)
+  log_turn(entry, turn, outcome)
+  log_flag_changes(entry, changes)
+  outcome
+}
+
+data FlagChanges { went_stale: Bool, has_recovered: Bool }
+
+// Charges the turn's bytes and records its sample, as one step.
+fn end_turn(turn: Turn, reply: List<u8>?, now: Instant) -> FlagChanges {
+  atomic Rig {
     Rig.charge()
 
     // A deadline that passed since the last check is flagged before a new sample can hide it.
-    is_news = Rig.check_deadline(device, now)
-    (is_news, reply is some(reading) and Rig.record_sample(device, reading, asked, now))
+    went_stale = Rig.check_deadline(turn.device, now)
+    has_recovered =
+      reply is some(reading) and Rig.record_sample(turn.device, reading, turn.asked, now)
+    FlagChanges { went_stale, has_recovered }
   }
+}
 
+fn log_turn(entry: Entry, turn: Turn, outcome: TurnOutcome) {
   fields: [(LogLine, LogLine)] = [("device", "{entry.device.name}")]
-  var numbers: List<(LogLine, Int)> = [("slot", slot), ("slot_bytes", Rig.slot_load())]
-  if is_retry { numbers.push(("retry", 1)) }
-  if reply is not none {
-    logging.log(:debug, "poll", fields, numbers)
-  } else if now.elapsed >= end {
-    // Once a device is flagged, more warnings would only bury the others'.
-    logging.log(
-      if Rig.freshness(device).is_stale { :debug } else { :warn },
-      "timeout",
-      fields,
-      numbers,
-    )
-    if not is_retry { Rig.want_retry(device, slot) }
+  var numbers: List<(LogLine, Int)> = [("slot", turn.slot), ("slot_bytes", Rig.slot_load())]
+  if turn.is_retry { numbers.push(("retry", 1)) }
+  match outcome {
+    :answered => logging.log(:debug, "poll", fields, numbers)
+    :timed_out => {
+      // Once a device is flagged, more warnings would only bury the others'.
+      level: logging.Level = if Rig.freshness(turn.device).is_stale { :debug } else { :warn }
+      logging.log(level, "timeout", fields, numbers)
+    }
+    :cut_short => {}
   }
+}
 
-  if went_stale { log_stale(entry) }
-  if has_recovered { logging.info("recovered", fields) }
+fn log_flag_changes(entry: Entry, changes: FlagChanges) {
+  if changes.went_stale { log_stale(entry) }
+  if changes.has_recovered {
+    logging.info("recovered", [("device", "{entry.device.name}")])
+  }
 }
