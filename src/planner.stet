@@ -30,38 +30,81 @@ pub fn make_plan(given: Table, effort: Int = 10_000_000) -> Plan {
 }
 
 // Returns the first layout that fits, trying the gaps that were asked for before shorter ones. If
-// none does, returns the one that came closest to the budget, and then to the slot's length.
+// none does, returns the one that the refusal is to be about.
 fn best_layout(given: Table, longest: [SlotCount], effort: Int) -> Layout {
-  // Evening out the time comes first, since a slot's spare time is its devices' margin.
-  measures: List<Measure> = if given.sets_answer_times { [:time, :bytes] } else { [:bytes] }
   var misses = List<Layout>()
   for gaps in [copy longest, round_gaps(longest), nested_gaps(longest)] {
     if cycle_of(gaps) is none { continue }
-    empty = Layout.new(given, gaps)
-    for measure in measures {
-      for order in [empty.largest_first(measure), empty.fastest_first(measure)] {
-        layout = empty.spread(order, measure)
-        if layout.peak().fits(given.bus) { return layout }
-        misses.push(layout)
-      }
-    }
-
-    var search = Search.at_gaps(given, gaps, effort)
-    if search.place_all(empty.largest_first(measures[0])) { return search.layout }
+    if spread_at_gaps(given, gaps, edit misses) is some(layout) { return layout }
+    if search_at_gaps(given, gaps, effort) is some(layout) { return layout }
   }
 
-  if search_gaps(given, longest, measures[0], effort) is some(layout) { return layout }
+  search_up_to_gaps(given, longest, effort)
+    else search_capped_gaps(given, longest, effort)
+    else closest_miss(given, misses)
+}
 
-  // A slow device has thousands of gaps, each with a long cycle, so it can use up a search's effort
-  // at a single dead end. A layout that polls it more often serves as well, and is quicker to find.
+// What to even out, best first. Time comes before bytes, since a slot's spare time is its devices'
+// margin.
+fn measures_for(given: Table) -> List<Measure> {
+  if given.sets_answer_times { [:time, :bytes] } else { [:bytes] }
+}
+
+// Spreads the devices out in a few quick ways, and returns the first layout that fits. Those that
+// don't are added to `misses`.
+fn spread_at_gaps(given: Table, gaps: [SlotCount], edit misses: List<Layout>) -> Layout? {
+  empty = Layout.new(given, gaps)
+  for measure in measures_for(given) {
+    for order in [empty.largest_first(measure), empty.fastest_first(measure)] {
+      layout = empty.spread(order, measure)
+      if layout.peak().fits(given.bus) { return layout }
+      misses.push(layout)
+    }
+  }
+
+  none
+}
+
+// Returns a layout that fits at just these gaps, or none if it finds none.
+fn search_at_gaps(given: Table, gaps: [SlotCount], effort: Int) -> Layout? {
+  var search = Search.at_gaps(given, gaps, effort)
+  order = search.layout.largest_first(measures_for(given)[0])
+  if search.place_all(order) { search.layout } else { none }
+}
+
+// Returns a layout that fits, at any gaps up to `longest`, or none if it finds none.
+fn search_up_to_gaps(given: Table, longest: [SlotCount], effort: Int) -> Layout? {
+  var search = Search.up_to_gaps(given, longest, effort)
+
+  // Fast devices have the fewest choices, so a dead end among them is found early.
+  order = search.layout.fastest_first(measures_for(given)[0])
+  if search.place_all(order) { search.layout } else { none }
+}
+
+// A low cap makes a short search, and a high one lets more devices take turns in the same free
+// slot.
+const gap_caps: List<SlotCount> = [6, 8, 12, 16, 20, 24, 40, 60, 120]
+
+// A slow device has thousands of gaps, each with a long cycle, so it can use up a search's effort
+// at a single dead end. A layout that polls it more often serves as well, and is quicker to find.
+fn search_capped_gaps(given: Table, longest: [SlotCount], effort: Int) -> Layout? {
+  // A table that's refused may go through every cap, so each gets less than a whole search's
+  // effort. That keeps a refusal to about a second.
+  effort_for_each = effort / 2
   for cap in gap_caps {
     if longest.all(gap => gap <= cap) { break }
     capped = longest.map(gap => SlotCount(min(gap, cap)))
-    if search_gaps(given, capped, measures[0], effort / 2) is some(layout) {
+    if search_up_to_gaps(given, capped, effort_for_each) is some(layout) {
       return layout.stretched(longest)
     }
   }
 
+  none
+}
+
+// Returns the layout that came closest to the budget. If the table sets answer times, all that are
+// within the budget count as equally close, and a tie goes to the one that needs the least time.
+fn closest_miss(given: Table, misses: [Layout]) -> Layout {
   closest = misses.min_by(layout => {
     peak = layout.peak()
     if given.sets_answer_times {
@@ -72,17 +115,6 @@ fn best_layout(given: Table, longest: [SlotCount], effort: Int) -> Layout {
   })
 
   closest else panic("rounded gaps always have a layout")
-}
-
-// A low cap makes a short search, and a high one lets more devices take turns in the same free
-// slot.
-const gap_caps: List<SlotCount> = [6, 8, 12, 16, 20, 24, 40, 60, 120]
-
-// Returns a layout that fits, at any gaps up to `longest`, or none if it finds none.
-fn search_gaps(given: Table, longest: [SlotCount], measure: Measure, effort: Int) -> Layout? {
-  // Fast devices have the fewest choices, so a dead end among them is found early.
-  var search = Search.up_to_gaps(given, longest, effort)
-  if search.place_all(search.layout.fastest_first(measure)) { search.layout } else { none }
 }
 
 // Returns how many slots pass before these gaps repeat, or none if that's too many.
