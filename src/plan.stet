@@ -124,6 +124,13 @@ pub fn Load.spare_each(self, bus: Bus, time: Duration) -> Duration {
   (time - @time(bus)).micros().floor_div(@polls) * 1us
 }
 
+// Each poll's part of a whole slot's spare time. An empty slot has all of it to spare.
+fn Load.share_of_spare(self, bus: Bus) -> Duration {
+  require @bytes <= bus.budget
+
+  if @polls == 0 { bus.slot } else { @spare_each(bus, bus.slot) }
+}
+
 fn load_of(entries: [Entry], slot: Size) -> Load {
   claim result.is_of(entries, slot)
 
@@ -181,13 +188,11 @@ pub fn Plan.given_times(self) -> List<Duration> {
   @entries.map(entry => entry.device.answer + least_share(entry, shares, @bus.slot))
 }
 
-// Each poll's part of the slot's spare time. An empty slot has all of it to spare.
 fn Plan.share_of_spare(self, slot: Size) -> Duration {
   claim 0s <= result <= @bus.slot
   claim every spare in 0..=result.micros() { spares(@bus, @entries, slot, spare) }
 
-  load = @load(slot)
-  if load.polls == 0 { @bus.slot } else { load.spare_each(@bus, @bus.slot) }
+  @load(slot).share_of_spare(@bus)
 }
 
 fn least_share(entry: Entry, shares: [Duration], at_most: Duration) -> Duration {
@@ -278,39 +283,44 @@ pub fn check(given: Table, entries: [Entry], cycle: SlotCount) -> Plan {
   }
 
   bus = given.bus
-  var fullest: Size = 0, bytes = 0, tightest: Size = 0, least_spare = 0s
-  for slot in 0..cycle {
-    invariant every done in 0..slot { bytes_in(entries, done) <= bytes }
-    invariant bytes == 0 or (bytes == bytes_in(entries, fullest) and fullest < cycle)
-    invariant if least_spare < 0s {
-      not takes_at_most(bus, entries, tightest, bus.slot.micros()) and tightest < cycle
-    } else {
-      least_spare == 0s
-        and (bytes > bus.budget or every done in 0..slot { fits(bus, entries, done) })
-    }
+  loads = List.filled_by(cycle, slot => load_of(entries, slot))
+  fullest = fullest_slot(loads)
+  if loads[fullest].bytes > bus.budget { fail overflow_at(bus, entries, fullest) }
 
-    invariant if given.sets_answer_times and bytes <= bus.budget {
-      most = bus.slot.micros() - least_spare.micros()
-      (least_spare == 0s or not takes_at_most(bus, entries, tightest, most - 1))
-        and every done in 0..slot { takes_at_most(bus, entries, done, most) }
-    }
-
-    load = load_of(entries, slot)
-    if load.bytes > bytes { (fullest, bytes) = (slot, load.bytes) }
-    if load.polls == 0 or load.bytes > bus.budget { continue }
-    spare = if given.sets_answer_times {
-      bus.slot - load.time(bus)
-    } else {
-      load.spare_each(bus, bus.slot)
-    }
-
-    if spare < least_spare { (tightest, least_spare) = (slot, spare) }
+  // If any slot is short of time, both of these are. Each suits the words of its table's refusal.
+  tightest = if given.sets_answer_times {
+    slot_needing_most_time(bus, loads)
+  } else {
+    slot_with_least_spare_each(bus, loads)
   }
 
-  prove every slot in 0..cycle { bytes_in(entries, slot) <= bytes }
-  if bytes > bus.budget { fail overflow_at(bus, entries, fullest) }
-  if least_spare < 0s { fail overflow_at(bus, entries, tightest) }
+  if loads[tightest].time(bus) > bus.slot { fail overflow_at(bus, entries, tightest) }
   Plan { bus, entries, cycle, sets_answer_times: given.sets_answer_times }
+}
+
+// Here and in the next two, a tie goes to the earliest slot.
+fn fullest_slot(loads: [Load]) -> Size {
+  claim result < loads.size and every load in loads { load.bytes <= loads[result].bytes }
+
+  loads.find_max_by(load => load.bytes) else panic("a cycle has a slot")
+}
+
+fn slot_needing_most_time(bus: Bus, loads: [Load]) -> Size {
+  require every load in loads { load.bytes <= bus.budget }
+
+  claim result < loads.size and every load in loads { load.time(bus) <= loads[result].time(bus) }
+
+  loads.find_max_by(load => load.time(bus)) else panic("a cycle has a slot")
+}
+
+fn slot_with_least_spare_each(bus: Bus, loads: [Load]) -> Size {
+  require every load in loads { load.bytes <= bus.budget }
+
+  claim result < loads.size and every load in loads {
+    loads[result].share_of_spare(bus) <= load.share_of_spare(bus)
+  }
+
+  loads.find_min_by(load => load.share_of_spare(bus)) else panic("a cycle has a slot")
 }
 
 // Wherever a period begins, one of the device's slots begins within it. Times are in microseconds.
