@@ -4,6 +4,7 @@ import sockets { FakeSignals, Signals }
 import system { FakeLog }
 import ./bench { Answer, Bench, FakeLine, FineTime, LinuxTimer, Request, Silence, Wire, slowdown }
 import ./dry_run
+import ./outcome { Outcome }
 import ./planner
 import ./retries { Retries }
 import ./rig { Event, State }
@@ -22,8 +23,6 @@ const full_bus = """
   """
 
 with Log = FakeLog.new(), Stop = Watch {}
-
-data Outcome { events: List<Event>, answers: List<Answer> }
 
 fn is_within_budget(given: Table) -> Bool {
   Bench.fullest_slot() <= given.bus.budget and Rig.slot_load() <= given.bus.budget
@@ -46,19 +45,6 @@ fn is_on_time(given: Table, silences: [Silence], damaged: [(u8, u8)] = []) -> Bo
   true
 }
 
-// Each device was asked once in each of its slots that has ended, and in nobody else's.
-fn expect_planned_requests(planned: Plan, requests: [Request], time: Duration) {
-  slots = List.filled_by(time / planned.bus.slot + 1, slot => slot)
-  for entry in planned.entries {
-    own = slots.filter(slot => slot % entry.gap == entry.first)
-    asked_in = requests
-      .filter(request => request.address == entry.device.address)
-      .map(request => request.sent_at / planned.bus.slot)
-    expect asked_in == own.first_items(asked_in.size)
-    expect asked_in.size >= own.count(slot => planned.bus.slot * (slot + 1) <= time)
-  }
-}
-
 // Polls on a machine that keeps time, and checks the rules after every step.
 fn poll_for(
   time: Duration,
@@ -79,35 +65,13 @@ fn poll_for(
       () => is_within_budget(given) and Bench.collisions() == 0 and is_on_time(given, silences),
       () => with Timer = LinuxTimer {} { tasks.limit_waits(time * slowdown, () => run(planned)) },
     )
-    expect_planned_requests(planned, Bench.requests(), time)
-    outcome = Outcome { events: Rig.take_events(), answers: Bench.answers() }
+    outcome = Outcome.collect(given, planned)
+    outcome.expect_planned_polls(time)
+    expect outcome.retries.is_empty()
     expect outcome.events.all(event => event.at.time == began + event.at.elapsed)
-    outcome.expect_timely_flags(given)
+    outcome.expect_timely_flags()
     outcome
   }
-}
-
-// By the wire's own account, each flag comes after its device's deadline and within a slot of it.
-fn Outcome.expect_timely_flags(self, given: Table) {
-  for device in given.devices {
-    for event in @events {
-      if event.device != device.name or event.what is not :stale { continue }
-      at = event.at.elapsed
-      newest = @answers.last_where(a => a.address == device.address and a.arrives_at < at)
-      expect device.deadline < at - (newest?.asked_at else 0s) <= device.deadline + given.bus.slot
-    }
-  }
-}
-
-// A device's events, with a dot for each sample.
-fn Outcome.story(self, device: Str) -> Text {
-  marks = @events.filter(event => event.device == device).map(event => match event.what {
-    :sample(_) => "."
-    :stale => "S"
-    :recovered => "R"
-  })
-
-  marks.join("")
 }
 
 test "a device that goes silent is flagged, and cleared when it answers again" {
@@ -148,36 +112,6 @@ test "a long wait for a silent device takes no time from the next one" {
   expect outcome.story("temp") == "."
 }
 
-// Every sample is one that its device sent, in order and with the time of its request, and none
-// that arrived is missing.
-fn Outcome.expect_true_samples(self, given: Table, stopped_at: Duration) {
-  for device in given.devices {
-    sent = @answers.filter(answer => answer.address == device.address)
-    logged = @events.filter_map(event => {
-      if event.device == device.name and event.what is :sample(reading) {
-        (event.at.elapsed, copy reading)
-      } else {
-        none
-      }
-    })
-
-    expect logged == sent.first_items(logged.size).map(answer => (answer.asked_at, answer.reading))
-    expect logged.size >= sent.count(answer => answer.arrives_at < stopped_at)
-  }
-}
-
-// The records that standard output should get for the log's flags and recoveries.
-fn Outcome.announcements(self, given: Table) -> List<Text> {
-  @events.filter_map(event => {
-    device = given.devices.first_where(one => one.name == event.device) else panic("it's listed")
-    match event.what {
-      :sample(_) => none
-      :stale => "error: stale device=\"{device.name}\" deadline={device.deadline}"
-      :recovered => "info: recovered device=\"{device.name}\""
-    }
-  })
-}
-
 type Slots = Int where 1 <= it <= 4
 type Millis = Int where 0 <= it <= 1500
 type ReplySize = Int where 1 <= it <= 500
@@ -208,9 +142,9 @@ test "on any bus, samples stay fresh and silent devices are flagged in time" (
   (text, silences) = describe(instruments)
   given = tightest_table(text)
   outcome = poll_for(2s, given, silences, turnaround: 1ms)
-  outcome.expect_true_samples(given, 2s)
+  outcome.expect_true_samples(2s)
   expect Log.lines.filter(line => not line.starts_with("debug") and not line.starts_with("warn"))
-    == outcome.announcements(given)
+    == outcome.announcements()
   expect not Log.lines.any(line => line.contains("missed"))
 }
 
@@ -262,7 +196,7 @@ test "a device that takes all of its time to answer is heard, beside any others"
   expect printed.ends_with("Each device has {turnaround.ms()}ms to answer.\n")
 
   outcome = poll_for(1200ms, given, silences, turnaround)
-  outcome.expect_true_samples(given, 1200ms)
+  outcome.expect_true_samples(1200ms)
   expect not Log.lines.any(line => line.contains("missed"))
 }
 
@@ -301,7 +235,7 @@ test "a device that takes all of its given time is heard, beside slower and quic
   expect planned.given_times() == own_turnarounds
 
   outcome = poll_for(1200ms, given, silences, own_turnarounds: own_turnarounds)
-  outcome.expect_true_samples(given, 1200ms)
+  outcome.expect_true_samples(1200ms)
   expect not Log.lines.any(line => line.contains("missed"))
 }
 
@@ -312,13 +246,13 @@ test "in any order of tasks, a slot with no time to spare gives each device its 
   silences = [Silence { address: each(1, 3), from: 500ms }]
   outcome =
     simulate(only: [], () => poll_for(1s, given, silences, own_turnarounds: [1ms, 9ms, 40ms, 40ms]))
-  outcome.expect_true_samples(given, 1s)
+  outcome.expect_true_samples(1s)
 }
 
 test "the owner's rig has room for its slow thermocouples, and none goes stale" {
   given = slot_table.parse(bench.thermocouple_rig())
   outcome = poll_for(3500ms, given, [], own_turnarounds: given.devices.map(device => device.answer))
-  outcome.expect_true_samples(given, 3500ms)
+  outcome.expect_true_samples(3500ms)
   expect outcome.events.all(event => event.what is :sample(_))
 }
 
@@ -330,7 +264,7 @@ test "in any order of tasks, dead devices take no time from the one that answers
   })
 
   outcome = simulate(only: [], () => poll_for(1s, given, silences, turnaround: 8ms))
-  outcome.expect_true_samples(given, 1s)
+  outcome.expect_true_samples(1s)
   expect outcome.story("b") == "S" and outcome.story("d") == "S"
 }
 
@@ -418,8 +352,8 @@ test "wherever a stop comes, every answer is logged and nothing more is asked" (
       Bench = Wire.new(given, start, silences, 1ms),
       Line = FakeLine {} {
     tasks.limit_waits(1ms * stop, () => run(planned))
-    outcome = Outcome { events: Rig.take_events(), answers: Bench.answers() }
-    outcome.expect_true_samples(given, stopped_at: forever)
+    outcome = Outcome.collect(given, planned)
+    outcome.expect_true_samples(stopped_at: forever)
     expect Bench.requests().all(request => request.sent_at <= 1ms * stop)
     expect Rig.now().elapsed <= 1ms * stop + given.bus.slot
   }
@@ -443,8 +377,8 @@ test "however late a signal's cancel comes, every answer is logged and nothing m
       Line = FakeLine {},
       Stop = Watch { catcher } {
     tasks.limit_waits(1ms * (stop + lag), () => run(planned))
-    outcome = Outcome { events: Rig.take_events(), answers: Bench.answers() }
-    outcome.expect_true_samples(given, stopped_at: forever)
+    outcome = Outcome.collect(given, planned)
+    outcome.expect_true_samples(stopped_at: forever)
     expect Bench.requests().all(request => request.sent_at < 1ms * stop)
     expect Bench.requests().is_empty() == (stop == 0)
   }
@@ -470,8 +404,8 @@ test "after the master is held up, it keeps to the budget and owns up to the gap
         )
       },
     )
-    outcome = Outcome { events: Rig.take_events(), answers: Bench.answers() }
-    outcome.expect_true_samples(given, 1500ms)
+    outcome = Outcome.collect(given, planned)
+    outcome.expect_true_samples(1500ms)
     for device in given.devices { expect outcome.story(device.name).replace(".", "") == "SR" }
     expect Log.lines.any(line => line.starts_with("warn: poll missed"))
   }
@@ -541,10 +475,7 @@ test "whatever is lost or late, no slot is over its budget and no reply is talke
       () => is_within_budget(given) and Bench.collisions() == 0,
       () => simulate(() => tasks.limit_waits(600ms, () => run(planned))),
     )
-    Outcome { events: Rig.take_events(), answers: Bench.answers() }.expect_true_samples(
-      given,
-      600ms,
-    )
+    Outcome.collect(given, planned).expect_true_samples(600ms)
   }
 }
 
@@ -570,66 +501,6 @@ test "a line that fails stops the polling" {
   }
 }
 
-// The requests on the wire. A device's first in each of its own slots is its planned poll.
-data Traffic {
-  planned: Plan,
-  outcome: Outcome,
-  polls: List<Request> = [],
-  retries: List<Request> = [],
-}
-
-fn Traffic.entry(self, request: Request) -> Entry {
-  @planned.entries.first_where(entry => entry.device.address == request.address)
-    else panic("it's listed")
-}
-
-fn Traffic.slot(self, request: Request) -> Int { request.sent_at / @planned.bus.slot }
-
-fn Traffic.add(edit self, request: Request) {
-  is_planned = @slot(request) % @entry(request).gap == @entry(request).first
-    and not @polls.any(poll => poll.address == request.address and @slot(poll) == @slot(request))
-  if is_planned { @polls.push(request) } else { @retries.push(request) }
-}
-
-// Whether the poll went unanswered, and at that time its device is neither flagged nor due again.
-fn Traffic.may_retry(self, poll: Request, at: Duration) -> Bool {
-  flag = @outcome.events.last_where(event => {
-    event.device == @entry(poll).device.name
-      and event.what is not :sample(_)
-      and event.at.elapsed < at
-  })
-
-  not @outcome.answers.any(answer => answer.asked_at == poll.sent_at)
-    and poll.sent_at < at < @planned.bus.slot * (@slot(poll) + @entry(poll).gap)
-    and flag?.what != :stale
-}
-
-fn Traffic.expect_lawful_retries(self) {
-  for retry in @retries {
-    poll = @polls.last_where(one => one.address == retry.address and one.sent_at < retry.sent_at)
-      else panic("a retry follows a poll")
-    expect @may_retry(poll, retry.sent_at) and retry.sequence == poll.sequence +% 1
-  }
-
-  // No poll has two.
-  for i, retry in @retries {
-    for earlier in @retries[..i] {
-      expect earlier.address != retry.address
-        or @polls.any(
-          poll => poll.address == retry.address and earlier.sent_at < poll.sent_at < retry.sent_at
-        )
-    }
-  }
-}
-
-fn Traffic.expect_numbers_in_turn(self) {
-  for entry in @planned.entries {
-    own = (@polls + @retries).filter(request => request.address == entry.device.address)
-    expect own.sorted_by(request => request.sent_at).map(request => request.sequence)
-      == List.filled_by(own.size, i => u8.wrap(i))
-  }
-}
-
 // Polls with retries on a machine that keeps time, and checks the rules after every step. Each of
 // `damaged` is an address, and the number of a request whose reply is damaged.
 fn retry_for(
@@ -638,7 +509,7 @@ fn retry_for(
   damaged: [(u8, u8)],
   silences: [Silence] = [],
   own_turnarounds: [Duration] = [],
-) -> Traffic {
+) -> Outcome {
   sim.set_max_delay(0ms)
   planned = planner.make_plan(given)
   start = Clock.monotonic()
@@ -654,19 +525,17 @@ fn retry_for(
         and is_on_time(given, silences, damaged),
       () => with Timer = LinuxTimer {} { tasks.limit_waits(time * slowdown, () => run(planned)) },
     )
-    outcome = Outcome { events: Rig.take_events(), answers: Bench.answers() }
-    outcome.expect_true_samples(given, stopped_at: forever)
-    outcome.expect_timely_flags(given)
+    outcome = Outcome.collect(given, planned)
+    outcome.expect_true_samples(stopped_at: forever)
+    outcome.expect_timely_flags()
     expect Bench.requests().all(request => request.sent_at <= time)
     expect not Log.lines.any(line => line.contains("missed"))
 
-    var traffic = Traffic { planned, outcome }
-    for request in Bench.requests() { traffic.add(request) }
-    expect_planned_requests(planned, traffic.polls, time)
-    traffic.expect_lawful_retries()
-    traffic.expect_numbers_in_turn()
-    expect Log.lines.count(line => line.contains("retry")) == traffic.retries.size
-    traffic
+    outcome.expect_planned_polls(time)
+    outcome.expect_lawful_retries()
+    outcome.expect_numbers_in_turn()
+    expect Log.lines.count(line => line.contains("retry")) == outcome.retries.size
+    outcome
   }
 }
 
@@ -679,9 +548,9 @@ const lone_device = """
   """
 
 test "a damaged reply is asked for again, and costs no flag" {
-  traffic = retry_for(899ms, slot_table.parse(lone_device), [(1, 1)])
-  expect traffic.retries == [Request { address: 1, sequence: 2, sent_at: 500ms }]
-  expect traffic.outcome.story("a") == "..."
+  outcome = retry_for(899ms, slot_table.parse(lone_device), [(1, 1)])
+  expect outcome.retries == [Request { address: 1, sequence: 2, sent_at: 500ms }]
+  expect outcome.story("a") == "..."
   expect Log.lines == [
     `debug: poll device="a" slot=0 slot_bytes=20`,
     `warn: timeout device="a" slot=4 slot_bytes=20`,
@@ -700,25 +569,25 @@ test "a retry isn't retried" {
 }
 
 test "a device that's flagged stale isn't retried" {
-  traffic = retry_for(2s, slot_table.parse(lone_device), [], [Silence { address: 1 }])
-  expect traffic.retries.map(retry => retry.sent_at) == [100ms, 500ms]
+  outcome = retry_for(2s, slot_table.parse(lone_device), [], [Silence { address: 1 }])
+  expect outcome.retries.map(retry => retry.sent_at) == [100ms, 500ms]
 }
 
 test "a retry with no room gives way to the next planned poll, and leaves no record" {
-  traffic = retry_for(999ms, slot_table.parse(full_bus), [(3, 1)])
-  expect traffic.retries.is_empty()
+  outcome = retry_for(999ms, slot_table.parse(full_bus), [(3, 1)])
+  expect outcome.retries.is_empty()
   expect Log.lines.count(line => line.starts_with("warn")) == 1
 }
 
 test "a stop comes before a retry that's waiting, and lets one that's under way finish" {
   (stop, story) = each((50ms, ""), (150ms, "."))
-  traffic = retry_for(stop, slot_table.parse(lone_device), [(1, 0)], own_turnarounds: [90ms])
-  expect traffic.outcome.story("a") == story and traffic.retries.size == story.size
+  outcome = retry_for(stop, slot_table.parse(lone_device), [(1, 0)], own_turnarounds: [90ms])
+  expect outcome.story("a") == story and outcome.retries.size == story.size
 }
 
 // Whether the slot has the bytes and the given time for a retry of the poll at that time, and for
 // each planned poll that it hasn't sent by then.
-fn Traffic.has_room(self, poll: Request, at: Duration) -> Bool {
+fn Outcome.has_room(self, poll: Request, at: Duration) -> Bool {
   bus = @planned.bus
   slot = at / bus.slot
   sent = (@polls + @retries).filter(request => bus.slot * slot <= request.sent_at < at)
@@ -734,9 +603,9 @@ fn Traffic.has_room(self, poll: Request, at: Duration) -> Bool {
 
 // The bus is free as a slot begins, as an answer ends and just before a planned poll. If no retry
 // went then, none that was waiting had room.
-fn Traffic.expect_no_needless_wait(self, stop: Duration) {
+fn Outcome.expect_no_needless_wait(self, stop: Duration) {
   chances = List.filled_by(stop / @planned.bus.slot, slot => @planned.bus.slot * slot)
-    + @outcome.answers.map(answer => answer.arrives_at)
+    + @answers.map(answer => answer.arrives_at)
     + @polls.map(poll => poll.sent_at)
   for at in chances {
     if at >= stop or @retries.any(retry => retry.sent_at == at) { continue }
@@ -744,7 +613,7 @@ fn Traffic.expect_no_needless_wait(self, stop: Duration) {
       if not @may_retry(poll, at) or not @has_room(poll, at) { continue }
       expect @retries.any(
         retry => retry.address == poll.address and poll.sent_at < retry.sent_at < at
-      ) or @outcome.events.any(event => event.what is :stale and event.at.elapsed == at)
+      ) or @events.any(event => event.what is :stale and event.at.elapsed == at)
     }
   }
 }
@@ -784,8 +653,8 @@ test "on any bus, a retry goes as soon as there's room, and costs no other answe
 
   // Each device answers at once, or takes all of its given time.
   own_turnarounds = planned.entries.map(entry => given_time(planned, entry) * rng.below(2))
-  traffic = retry_for(1ms * stop, given, drawn_damage(given, edit rng), silences, own_turnarounds)
-  traffic.expect_no_needless_wait(1ms * stop)
+  outcome = retry_for(1ms * stop, given, drawn_damage(given, edit rng), silences, own_turnarounds)
+  outcome.expect_no_needless_wait(1ms * stop)
 }
 
 // Slot 0 is tight, so both devices are given 40 ms. In slot 1, `often` is alone.
@@ -800,16 +669,16 @@ const uneven_bus = """
 test "in any order of tasks, a retry goes ahead of a dead device that would use up the slot" {
   given = slot_table.parse(uneven_bus)
   silences = [Silence { address: 1 }]
-  traffic = simulate(only: [], () => retry_for(399ms, given, [(2, 0)], silences, [0ms, 40ms]))
-  expect traffic.retries.has(Request { address: 2, sequence: 1, sent_at: 100ms })
-  expect traffic.outcome.story("seldom") == ".."
+  outcome = simulate(only: [], () => retry_for(399ms, given, [(2, 0)], silences, [0ms, 40ms]))
+  expect outcome.retries.has(Request { address: 2, sequence: 1, sent_at: 100ms })
+  expect outcome.story("seldom") == ".."
 }
 
 test "in any order of tasks, a stop during a retry keeps back the planned poll behind it" {
   given = slot_table.parse(uneven_bus)
-  traffic =
+  outcome =
     simulate(only: [], () => retry_for(120ms, given, [(2, 0)], own_turnarounds: [0ms, 40ms]))
-  expect traffic.retries.size == 1 and traffic.polls.size == 2
+  expect outcome.retries.size == 1 and outcome.polls.size == 2
 }
 
 test "on a light bus, a shorter period saves the flag that a retry doesn't" {
@@ -821,8 +690,8 @@ test "on a light bus, a shorter period saves the flag that a retry doesn't" {
     device a address=1 period={period} reply=4 deadline=150ms
     device b address=2 period={period} reply=4 deadline=150ms
     """
-  traffic = retry_for(999ms, slot_table.parse(text), [(1, 3)], own_turnarounds: [2ms, 2ms])
-  expect traffic.outcome.story("a").contains("S") == is_flagged
+  outcome = retry_for(999ms, slot_table.parse(text), [(1, 3)], own_turnarounds: [2ms, 2ms])
+  expect outcome.story("a").contains("S") == is_flagged
 }
 
 test "on the owner's rig, retries save the flags that damaged replies would cost" {
@@ -837,9 +706,9 @@ test "on the owner's rig, retries save the flags that damaged replies would cost
   // One device of each kind has its second reply damaged.
   damaged = [1, 7, 15, 31, 35].map(address => (u8(address), u8(1)))
   own_turnarounds = given.devices.map(device => if device.answer == 10ms { 10ms } else { 1ms })
-  traffic = retry_for(1700ms, given, damaged, own_turnarounds: own_turnarounds)
-  expect traffic.retries.map(retry => retry.address).sorted() == [1, 7, 15, 31, 35]
-  expect traffic.outcome.events.all(event => event.what is :sample(_))
+  outcome = retry_for(1700ms, given, damaged, own_turnarounds: own_turnarounds)
+  expect outcome.retries.map(retry => retry.address).sorted() == [1, 7, 15, 31, 35]
+  expect outcome.events.all(event => event.what is :sample(_))
 }
 
 test "whatever the stalls, retries keep to the budget, and only follow a timeout" (
@@ -868,10 +737,8 @@ test "whatever the stalls, retries keep to the budget, and only follow a timeout
         )
       },
     )
-    outcome = Outcome { events: Rig.take_events(), answers: Bench.answers() }
-    outcome.expect_true_samples(given, stopped_at: forever)
-    var traffic = Traffic { planned, outcome }
-    for request in Bench.requests() { traffic.add(request) }
-    traffic.expect_lawful_retries()
+    outcome = Outcome.collect(given, planned)
+    outcome.expect_true_samples(stopped_at: forever)
+    outcome.expect_lawful_retries()
   }
 }
