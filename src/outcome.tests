@@ -120,7 +120,7 @@ pub fn Outcome.story(self, device: Str) -> Text {
 
 // Every sample is one that its device sent, in order and with the time of its request, and none
 // that arrived is missing.
-pub fn Outcome.expect_true_samples(self, stopped_at: Duration) {
+pub fn Outcome.expect_true_samples(self, arrived_by: Duration = forever) {
   for device in @given.devices {
     sent = @answers.filter(answer => answer.address == device.address)
     logged = @events.filter_map(event => {
@@ -132,7 +132,7 @@ pub fn Outcome.expect_true_samples(self, stopped_at: Duration) {
     })
 
     expect logged == sent.first_items(logged.size).map(answer => (answer.asked_at, answer.reading))
-    expect logged.size >= sent.count(answer => answer.arrives_at < stopped_at)
+    expect logged.size >= sent.count(answer => answer.arrives_at < arrived_by)
   }
 }
 

@@ -6,10 +6,9 @@ import ./bench { Answer, Bench, FakeLine, FineTime, LinuxTimer, Request, Silence
 import ./dry_run
 import ./outcome { Outcome }
 import ./planner
-import ./retries { Retries }
-import ./rig { Event, State }
 import ./slot_table { Table }
 import ./stop { Stop, Watch }
+import ./trial { Trial }
 
 // Every slot is full, and a byte takes 0.5 ms.
 const full_bus = """
@@ -24,59 +23,9 @@ const full_bus = """
 
 with Log = FakeLog.new(), Stop = Watch {}
 
-fn is_within_budget(given: Table) -> Bool {
-  Bench.fullest_slot() <= given.bus.budget and Rig.slot_load() <= given.bus.budget
-}
-
-// The ages come from the wire's own account of the replies that it has delivered.
-fn is_on_time(given: Table, silences: [Silence], damaged: [(u8, u8)] = []) -> Bool {
-  now = Rig.now().elapsed
-  answers = Bench.answers()
-  for index, device in given.devices {
-    newest = answers.last_where(a => a.address == device.address and a.arrives_at <= now)
-    age = now - (newest?.asked_at else 0s)
-    state = Rig.freshness(index)
-    always_answers = silences.all(silence => silence.address != device.address)
-      and damaged.all(((address, _)) => address != device.address)
-    if always_answers and (now - state.newest > device.deadline or state.is_stale) { return false }
-    if age > device.deadline + given.bus.slot and not state.is_stale { return false }
-  }
-
-  true
-}
-
-// Polls on a machine that keeps time, and checks the rules after every step.
-fn poll_for(
-  time: Duration,
-  given: Table,
-  silences: [Silence],
-  turnaround: Duration = 0s,
-  own_turnarounds: [Duration] = [],
-) -> Outcome {
-  sim.set_max_delay(0ms)
-  planned = planner.make_plan(given)
-  (start, began) = (Clock.monotonic(), Clock.now())
-  with Clock, Timer = FineTime.new(),
-      Rig = State.new(planned, start),
-      Bench = Wire.new(given, start, silences, turnaround),
-      Line = FakeLine {} {
-    for i, own in own_turnarounds { Bench.set_turnaround(given.devices[i].address, own) }
-    always(
-      () => is_within_budget(given) and Bench.collisions() == 0 and is_on_time(given, silences),
-      () => with Timer = LinuxTimer {} { tasks.limit_waits(time * slowdown, () => run(planned)) },
-    )
-    outcome = Outcome.collect(given, planned)
-    outcome.expect_planned_polls(time)
-    expect outcome.retries.is_empty()
-    expect outcome.events.all(event => event.at.time == began + event.at.elapsed)
-    outcome.expect_timely_flags()
-    outcome
-  }
-}
-
 test "a device that goes silent is flagged, and cleared when it answers again" {
   silences = [Silence { address: 1, from: 300ms, until: 800ms }]
-  outcome = poll_for(999ms, slot_table.parse(full_bus), silences)
+  outcome = Trial { given: slot_table.parse(full_bus), silences }.poll_on_time(999ms)
   expect outcome.story("a") == "...S.R."
   expect outcome.story("b") == ".........."
   expect outcome.story("c") == "....." and outcome.story("d") == "....."
@@ -96,7 +45,7 @@ test "a small instrument beside a large one gets all of its samples" {
     device temp  address=1 period=100ms reply=2   deadline=300ms
     device scope address=2 period=100ms reply=500 deadline=300ms
     """
-  outcome = poll_for(2999ms, slot_table.parse(text), [], turnaround: 3ms)
+  outcome = Trial { given: slot_table.parse(text), turnaround: 3ms }.poll_on_time(2999ms)
   expect outcome.story("temp") == ".".repeat(30) and outcome.story("scope") == ".".repeat(30)
 }
 
@@ -108,7 +57,8 @@ test "a long wait for a silent device takes no time from the next one" {
     device scope address=1 period=2s reply=1890 deadline=4s
     device temp  address=2 period=2s reply=2    deadline=4s
     """
-  outcome = poll_for(2s, slot_table.parse(text), [Silence { address: 1 }], turnaround: 4ms)
+  silences = [Silence { address: 1 }]
+  outcome = Trial { given: slot_table.parse(text), silences, turnaround: 4ms }.poll_on_time(2s)
   expect outcome.story("temp") == "."
 }
 
@@ -139,13 +89,15 @@ fn describe(instruments: [Instrument]) -> (Text, List<Silence>) {
 test "on any bus, samples stay fresh and silent devices are flagged in time" (
   instruments: Instruments,
 ) {
-  (text, silences) = describe(instruments)
-  given = tightest_table(text)
-  outcome = poll_for(2s, given, silences, turnaround: 1ms)
-  outcome.expect_true_samples(2s)
+  outcome = tightest_trial(instruments).poll_on_time(2s)
   expect Log.lines.filter(line => not line.starts_with("debug") and not line.starts_with("warn"))
     == outcome.announcements()
-  expect not Log.lines.any(line => line.contains("missed"))
+}
+
+// The instruments answer in 1 ms, on the tightest bus that has room for them.
+fn tightest_trial(instruments: [Instrument]) -> Trial {
+  (text, silences) = describe(instruments)
+  Trial { given: tightest_table(text), silences, turnaround: 1ms }
 }
 
 // Gives the devices the least budget that's accepted, and a line on which that takes half a slot.
@@ -195,12 +147,10 @@ test "a device that takes all of its time to answer is heard, beside any others"
   dry_run.print(planned, piece => printed.extend(piece))
   expect printed.ends_with("Each device has {turnaround.ms()}ms to answer.\n")
 
-  outcome = poll_for(1200ms, given, silences, turnaround)
-  outcome.expect_true_samples(1200ms)
-  expect not Log.lines.any(line => line.contains("missed"))
+  Trial { given, silences, turnaround }.poll_on_time(1200ms).expect_true_samples()
 }
 
-// The ticket's definition: the answer time and an equal share of the spare, in the tightest slot.
+// As README.md defines it: the answer time and an equal share of the spare, in the tightest slot.
 fn given_time(planned: Plan, own: Entry) -> Duration {
   var least = forever
   for slot in own.first..planned.cycle by own.gap {
@@ -234,9 +184,7 @@ test "a device that takes all of its given time is heard, beside slower and quic
   own_turnarounds = planned.entries.map(entry => given_time(planned, entry))
   expect planned.given_times() == own_turnarounds
 
-  outcome = poll_for(1200ms, given, silences, own_turnarounds: own_turnarounds)
-  outcome.expect_true_samples(1200ms)
-  expect not Log.lines.any(line => line.contains("missed"))
+  Trial { given, silences, own_turnarounds }.poll_on_time(1200ms).expect_true_samples()
 }
 
 test "in any order of tasks, a slot with no time to spare gives each device its answer time" {
@@ -244,15 +192,14 @@ test "in any order of tasks, a slot with no time to spare gives each device its 
     full_bus.replace("reply=40", "reply=40 answer=40ms").replace("reply=20", "reply=20 answer=9ms")
   )
   silences = [Silence { address: each(1, 3), from: 500ms }]
-  outcome =
-    simulate(only: [], () => poll_for(1s, given, silences, own_turnarounds: [1ms, 9ms, 40ms, 40ms]))
-  outcome.expect_true_samples(1s)
+  trial = Trial { given, silences, own_turnarounds: [1ms, 9ms, 40ms, 40ms] }
+  simulate(only: [], () => trial.poll_on_time(1s)).expect_true_samples()
 }
 
 test "the owner's rig has room for its slow thermocouples, and none goes stale" {
   given = slot_table.parse(bench.thermocouple_rig())
-  outcome = poll_for(3500ms, given, [], own_turnarounds: given.devices.map(device => device.answer))
-  outcome.expect_true_samples(3500ms)
+  own_turnarounds = given.devices.map(device => device.answer)
+  outcome = Trial { given, own_turnarounds }.poll_on_time(3500ms)
   expect outcome.events.all(event => event.what is :sample(_))
 }
 
@@ -263,100 +210,64 @@ test "in any order of tasks, dead devices take no time from the one that answers
     if device.address == alive { none } else { Silence { address: device.address } }
   })
 
-  outcome = simulate(only: [], () => poll_for(1s, given, silences, turnaround: 8ms))
-  outcome.expect_true_samples(1s)
+  outcome = simulate(only: [], () => Trial { given, silences, turnaround: 8ms }.poll_on_time(1s))
   expect outcome.story("b") == "S" and outcome.story("d") == "S"
 }
 
 test "a device is flagged after its deadline, and within a slot of it" {
   given = slot_table.parse(full_bus)
   began = Clock.now()
-  outcome = poll_for(1s, given, [Silence { address: 2, from: 300ms }])
+  outcome = Trial { given, silences: [Silence { address: 2, from: 300ms }] }.poll_on_time(1s)
   last = outcome.answers.last_where(answer => answer.address == 2) else panic("b answers at first")
   flag = outcome.events.first_where(event => event.what is :stale) else panic("b is flagged")
   expect 250ms < flag.at.time - began - last.asked_at <= 350ms
 }
 
+const every_10ms = """
+  slot 10ms
+  budget 11
+  baud 115200
+  device a address=0 period=10ms reply=1 deadline=20ms
+  """
+
 test "polling goes on after the sequence number wraps" {
-  text = "slot 10ms\nbudget 11\nbaud 115200\ndevice a address=0 period=10ms reply=1 deadline=20ms"
-  expect poll_for(2999ms, slot_table.parse(text), []).story("a") == ".".repeat(300)
+  outcome = Trial { given: slot_table.parse(every_10ms) }.poll_on_time(2999ms)
+  expect outcome.story("a") == ".".repeat(300)
 }
 
 test "a reply that comes after its turn isn't taken for the next poll's" {
-  sim.set_max_delay(0ms)
-  text = "slot 10ms\nbudget 11\nbaud 115200\ndevice a address=0 period=10ms reply=1 deadline=20ms"
-  given = slot_table.parse(text)
-  planned = planner.make_plan(given)
-  start = Clock.monotonic()
-  with Rig = State.new(planned, start),
-      Bench = Wire.new(given, start, [], 12ms),
-      Line = FakeLine {} {
-    tasks.limit_waits(100ms, () => run(planned))
-    expect Rig.take_events().map(event => event.what) == [:stale]
-  }
+  outcome = Trial { given: slot_table.parse(every_10ms), turnaround: 12ms }.poll(100ms)
+  expect outcome.events.map(event => event.what) == [:stale]
 }
 
 test "a reply that was left over from an earlier run isn't a sample" {
-  sim.set_max_delay(0ms)
-  text = "slot 10ms\nbudget 11\nbaud 115200\ndevice a address=0 period=10ms reply=1 deadline=20ms"
-  given = slot_table.parse(text)
-  planned = planner.make_plan(given)
-  start = Clock.monotonic()
-  with Rig = State.new(planned, start), Bench = Wire.new(given, start, []), Line = FakeLine {} {
-    Bench.leave_input(frame.reply(address: 0, sequence: 0, reading: [0xee]))
-    tasks.limit_waits(15ms, () => run(planned))
-    expect Rig.take_events().map(event => event.what) == [:sample([0]), :sample([1])]
-  }
+  left_over = frame.reply(address: 0, sequence: 0, reading: [0xee])
+  outcome = Trial { given: slot_table.parse(every_10ms), left_over }.poll(15ms)
+  expect outcome.events.map(event => event.what) == [:sample([0]), :sample([1])]
 }
 
 test "an answer that's on its way when the polling stops is logged" {
-  sim.set_max_delay(0ms)
   text = "slot 1s\nbudget 11\nbaud 9600\ndevice a address=0 period=1s reply=1 deadline=2s"
-  given = slot_table.parse(text)
-  planned = planner.make_plan(given)
-  start = Clock.monotonic()
-  with Rig = State.new(planned, start),
-      Bench = Wire.new(given, start, [], 400ms),
-      Line = FakeLine {} {
-    tasks.limit_waits(1200ms, () => run(planned))
-    expect Rig.take_events().map(event => event.what) == [:sample([0]), :sample([1])]
-  }
+  outcome = Trial { given: slot_table.parse(text), turnaround: 400ms }.poll(1200ms)
+  expect outcome.events.map(event => event.what) == [:sample([0]), :sample([1])]
 }
 
 test "a stop waits for a silent device until its turn ends, but no more than 5 s" {
-  sim.set_max_delay(0ms)
   (slot, stopped_by, timeouts) = each((3s, 3s, 1), (1h, 6s, 0))
   device = "device a address=0 period=1h reply=1 deadline=2h"
   given = slot_table.parse("slot {slot}\nbudget 11\nbaud 9600\n{device}")
-  planned = planner.make_plan(given)
-  start = Clock.monotonic()
-  with Rig = State.new(planned, start),
-      Bench = Wire.new(given, start, [Silence { address: 0 }]),
-      Line = FakeLine {} {
-    tasks.limit_waits(1s, () => run(planned))
-    expect Rig.now().elapsed == stopped_by
-    expect Log.lines.count(line => line.starts_with("warn: timeout")) == timeouts
-  }
+  expect Trial { given, silences: [Silence { address: 0 }] }.poll(1s).took == stopped_by
+  expect Log.lines.count(line => line.starts_with("warn: timeout")) == timeouts
 }
 
 test "wherever a stop comes, every answer is logged and nothing more is asked" (
   instruments: Instruments,
   stop: Millis,
 ) {
-  sim.set_max_delay(0ms)
-  (text, silences) = describe(instruments)
-  given = tightest_table(text)
-  planned = planner.make_plan(given)
-  start = Clock.monotonic()
-  with Rig = State.new(planned, start),
-      Bench = Wire.new(given, start, silences, 1ms),
-      Line = FakeLine {} {
-    tasks.limit_waits(1ms * stop, () => run(planned))
-    outcome = Outcome.collect(given, planned)
-    outcome.expect_true_samples(stopped_at: forever)
-    expect Bench.requests().all(request => request.sent_at <= 1ms * stop)
-    expect Rig.now().elapsed <= 1ms * stop + given.bus.slot
-  }
+  outcome = tightest_trial(instruments).poll(1ms * stop)
+  outcome.expect_true_samples()
+  expect outcome.requests.all(request => request.sent_at <= 1ms * stop)
+  expect outcome.took <= 1ms * stop + outcome.given.bus.slot
 }
 
 test "however late a signal's cancel comes, every answer is logged and nothing more is asked" (
@@ -364,68 +275,23 @@ test "however late a signal's cancel comes, every answer is logged and nothing m
   stop: Millis,
   lag: Millis,
 ) with Signals = FakeSignals.new() {
-  sim.set_max_delay(0ms)
-  (text, silences) = describe(instruments)
-  given = tightest_table(text)
-  planned = planner.make_plan(given)
-  start = Clock.monotonic()
+  trial = Trial { ..tightest_trial(instruments), retry: each(false, true) }
   :held(catcher, _) =
     Signals.catch([:term], mutes: false, ms: 60_000) else panic("a fake catches it")
   Signals.after(1ms * stop, :term)
-  with Rig = State.new(planned, start, each(none, some(Retries.new(planned)))),
-      Bench = Wire.new(given, start, silences, 1ms),
-      Line = FakeLine {},
-      Stop = Watch { catcher } {
-    tasks.limit_waits(1ms * (stop + lag), () => run(planned))
-    outcome = Outcome.collect(given, planned)
-    outcome.expect_true_samples(stopped_at: forever)
-    expect Bench.requests().all(request => request.sent_at < 1ms * stop)
-    expect Bench.requests().is_empty() == (stop == 0)
-  }
+  outcome = with Stop = Watch { catcher } { trial.poll(1ms * (stop + lag)) }
+  outcome.expect_true_samples()
+  expect outcome.requests.all(request => request.sent_at < 1ms * stop)
+  expect outcome.requests.is_empty() == (stop == 0)
 }
 
 test "after the master is held up, it keeps to the budget and owns up to the gap" {
-  sim.set_max_delay(0ms)
   given = slot_table.parse(full_bus)
-  planned = planner.make_plan(given)
-  start = Clock.monotonic()
-  stall_at = 1ms * each(200, 215, 260)
-  stall = 1ms * each(500, 540, 585)
-  with Rig = State.new(planned, start), Bench = Wire.new(given, start, []), Line = FakeLine {} {
-    always(
-      () => is_within_budget(given) and Bench.collisions() == 0,
-      () => {
-        _ = tasks.all(
-          () => tasks.limit_waits(1500ms, () => run(planned)),
-          () => {
-            _ = tasks.sleep(stall_at)
-            Timer.block_core(stall)
-          },
-        )
-      },
-    )
-    outcome = Outcome.collect(given, planned)
-    outcome.expect_true_samples(1500ms)
-    for device in given.devices { expect outcome.story(device.name).replace(".", "") == "SR" }
-    expect Log.lines.any(line => line.starts_with("warn: poll missed"))
-  }
-}
-
-// Polls until `stop`, on a machine that's held up at each of those times, for that long.
-fn poll_with_stalls(stop: Duration, given: Table, stalls: [(Duration, Duration)]) -> List<Request> {
-  sim.set_max_delay(0ms)
-  planned = planner.make_plan(given)
-  start = Clock.monotonic()
-  with Rig = State.new(planned, start), Bench = Wire.new(given, start, []), Line = FakeLine {} {
-    _ = tasks.all(
-      () => tasks.limit_waits(stop, () => run(planned)),
-      () => for (at, length) in stalls.sorted() {
-        _ = tasks.sleep(at - Rig.now().elapsed)
-        Timer.block_core(length)
-      },
-    )
-    Bench.requests()
-  }
+  stalls = [(1ms * each(200, 215, 260), 1ms * each(500, 540, 585))]
+  outcome = Trial { given, stalls }.poll(1500ms, checking: :wire)
+  outcome.expect_true_samples(arrived_by: 1500ms)
+  for device in given.devices { expect outcome.story(device.name).replace(".", "") == "SR" }
+  expect Log.lines.any(line => line.starts_with("warn: poll missed"))
 }
 
 // The slots that the records say the device missed.
@@ -442,7 +308,7 @@ test "every poll of a long stall is reported as missed" {
   text = "slot 100ms\nbudget 11\nbaud 9600\ndevice a address=0 period=200ms reply=1 deadline=1h"
 
   // The stall comes either during a poll or between two.
-  _ = poll_with_stalls(2s, slot_table.parse(text), [(each(205ms, 250ms), 900ms)])
+  _ = Trial { given: slot_table.parse(text), stalls: [(each(205ms, 250ms), 900ms)] }.poll(2s)
   expect missed_slots("a", gap: 2) == [4, 6, 8, 10]
 }
 
@@ -452,91 +318,35 @@ test "whatever the stalls, each planned poll is either sent or reported as misse
   instruments: Instruments,
   stalls: Stalls,
 ) {
-  given = tightest_table(describe(instruments).0)
-  requests = poll_with_stalls(6999ms, given, stalls.map(((at, length)) => (1ms * at, 1ms * length)))
-  for entry in planner.make_plan(given).entries {
-    sent = requests
+  held_up = stalls.map(((at, length)) => (1ms * at, 1ms * length))
+  outcome = Trial { given: tightest_table(describe(instruments).0), stalls: held_up }.poll(6999ms)
+  for entry in outcome.planned.entries {
+    sent = outcome.requests
       .filter(request => request.address == entry.device.address)
-      .map(request => request.sent_at / given.bus.slot)
+      .map(request => outcome.slot(request))
     own = List.filled_by(70, slot => slot).filter(slot => slot % entry.gap == entry.first)
     expect (sent + missed_slots(entry.device.name, entry.gap)).sorted() == own
   }
 }
 
 test "whatever is lost or late, no slot is over its budget and no reply is talked over" {
-  given = slot_table.parse(full_bus)
-  planned = planner.make_plan(given)
-  start = Clock.monotonic()
   silences = [Silence { address: 2, from: 100ms }]
-  with Rig = State.new(planned, start),
-      Bench = Wire.new(given, start, silences),
-      Line = FakeLine {} {
-    always(
-      () => is_within_budget(given) and Bench.collisions() == 0,
-      () => simulate(() => tasks.limit_waits(600ms, () => run(planned))),
-    )
-    Outcome.collect(given, planned).expect_true_samples(600ms)
-  }
+  trial = Trial { given: slot_table.parse(full_bus), silences }
+  trial.poll(600ms, checking: :wire_under_faults).expect_true_samples(arrived_by: 600ms)
 }
 
 test "a line that fails stops the polling" {
-  given = slot_table.parse(full_bus)
-  planned = planner.make_plan(given)
-  start = Clock.monotonic()
-  with Rig = State.new(planned, start), Bench = Wire.new(given, start, []), Line = FakeLine {} {
-    Line.send.answer_next(:stuck)
-    expect run(planned) fails :stuck
-  }
+  trial = Trial { given: slot_table.parse(full_bus) }
+  Line.send.answer_next(:stuck)
+  expect trial.poll(forever) fails LineFailure.stuck
 
-  with Rig = State.new(planned, start), Bench = Wire.new(given, start, []), Line = FakeLine {} {
-    Line.send.answer_next(:closed)
-    expect run(planned) fails :closed
-  }
+  Line.send.answer_next(:closed)
+  expect trial.poll(forever) fails LineFailure.closed
 
-  with Rig = State.new(planned, start), Bench = Wire.new(given, start, []), Line = FakeLine {} {
-    // It's read once before the request, and then for the reply.
-    if each(false, true) { Line.read.answer_next(:ok([])) }
-    Line.read.answer_next(:closed)
-    expect run(planned) fails :closed
-  }
-}
-
-// Polls with retries on a machine that keeps time, and checks the rules after every step. Each of
-// `damaged` is an address, and the number of a request whose reply is damaged.
-fn retry_for(
-  time: Duration,
-  given: Table,
-  damaged: [(u8, u8)],
-  silences: [Silence] = [],
-  own_turnarounds: [Duration] = [],
-) -> Outcome {
-  sim.set_max_delay(0ms)
-  planned = planner.make_plan(given)
-  start = Clock.monotonic()
-  with Clock, Timer = FineTime.new(),
-      Rig = State.new(planned, start, Retries.new(planned)),
-      Bench = Wire.new(given, start, silences),
-      Line = FakeLine {} {
-    for i, own in own_turnarounds { Bench.set_turnaround(given.devices[i].address, own) }
-    for (address, sequence) in damaged { Bench.damage(address, sequence) }
-    always(
-      () => is_within_budget(given)
-        and Bench.collisions() == 0
-        and is_on_time(given, silences, damaged),
-      () => with Timer = LinuxTimer {} { tasks.limit_waits(time * slowdown, () => run(planned)) },
-    )
-    outcome = Outcome.collect(given, planned)
-    outcome.expect_true_samples(stopped_at: forever)
-    outcome.expect_timely_flags()
-    expect Bench.requests().all(request => request.sent_at <= time)
-    expect not Log.lines.any(line => line.contains("missed"))
-
-    outcome.expect_planned_polls(time)
-    outcome.expect_lawful_retries()
-    outcome.expect_numbers_in_turn()
-    expect Log.lines.count(line => line.contains("retry")) == outcome.retries.size
-    outcome
-  }
+  // It's read once before the request, and then for the reply.
+  if each(false, true) { Line.read.answer_next(:ok([])) }
+  Line.read.answer_next(:closed)
+  expect trial.poll(forever) fails LineFailure.closed
 }
 
 // Its device is given all of its slot, and the next three are empty.
@@ -547,8 +357,12 @@ const lone_device = """
   device a address=1 period=400ms reply=10 deadline=600ms
   """
 
+fn retrying(text: Str, damaged: [(u8, u8)]) -> Trial {
+  Trial { given: slot_table.parse(text), retry: true, damaged }
+}
+
 test "a damaged reply is asked for again, and costs no flag" {
-  outcome = retry_for(899ms, slot_table.parse(lone_device), [(1, 1)])
+  outcome = retrying(lone_device, damaged: [(1, 1)]).poll_on_time(899ms)
   expect outcome.retries == [Request { address: 1, sequence: 2, sent_at: 500ms }]
   expect outcome.story("a") == "..."
   expect Log.lines == [
@@ -560,7 +374,7 @@ test "a damaged reply is asked for again, and costs no flag" {
 }
 
 test "a retry isn't retried" {
-  _ = retry_for(499ms, slot_table.parse(lone_device), [(1, 0), (1, 1)])
+  _ = retrying(lone_device, damaged: [(1, 0), (1, 1)]).poll_on_time(499ms)
   expect Log.lines == [
     `warn: timeout device="a" slot=0 slot_bytes=20`,
     `warn: timeout device="a" slot=1 slot_bytes=20 retry=1`,
@@ -569,19 +383,21 @@ test "a retry isn't retried" {
 }
 
 test "a device that's flagged stale isn't retried" {
-  outcome = retry_for(2s, slot_table.parse(lone_device), [], [Silence { address: 1 }])
+  trial = Trial { ..retrying(lone_device, damaged: []), silences: [Silence { address: 1 }] }
+  outcome = trial.poll_on_time(2s)
   expect outcome.retries.map(retry => retry.sent_at) == [100ms, 500ms]
 }
 
 test "a retry with no room gives way to the next planned poll, and leaves no record" {
-  outcome = retry_for(999ms, slot_table.parse(full_bus), [(3, 1)])
+  outcome = retrying(full_bus, damaged: [(3, 1)]).poll_on_time(999ms)
   expect outcome.retries.is_empty()
   expect Log.lines.count(line => line.starts_with("warn")) == 1
 }
 
 test "a stop comes before a retry that's waiting, and lets one that's under way finish" {
   (stop, story) = each((50ms, ""), (150ms, "."))
-  outcome = retry_for(stop, slot_table.parse(lone_device), [(1, 0)], own_turnarounds: [90ms])
+  trial = Trial { ..retrying(lone_device, damaged: [(1, 0)]), turnaround: 90ms }
+  outcome = trial.poll_on_time(stop)
   expect outcome.story("a") == story and outcome.retries.size == story.size
 }
 
@@ -618,16 +434,16 @@ fn Outcome.expect_no_needless_wait(self, stop: Duration) {
   }
 }
 
-// Returns a table with room for the instruments in one slot, and when they're silent. Their
-// periods, deadlines and answer times are drawn too, so some slots have room for retries and others
-// don't.
-fn drawn_table(instruments: [Instrument], edit rng: random.Rng) -> (Table, List<Silence>) {
+// The table has room for the instruments in one slot. Their periods, deadlines and answer times are
+// drawn too, so some slots have room for retries and others don't.
+fn noisy_trial(instruments: [Instrument], edit rng: random.Rng) -> Trial {
   (lines, silences) = describe(instruments)
   var text = ""
   for line in lines.lines() { text.add("{line} answer={1 + rng.below(8)}ms\n") }
   budget = instruments.sum(one => one.reply_size + 10) + rng.below(2) * rng.below(1000)
   baud = budget * (200 + rng.below(800))
-  (slot_table.parse("slot 100ms\nbudget {budget}\nbaud {baud}\n{text}"), silences)
+  given = slot_table.parse("slot 100ms\nbudget {budget}\nbaud {baud}\n{text}")
+  Trial { given, retry: true, silences, damaged: drawn_damage(given, edit rng) }
 }
 
 // About one reply in three.
@@ -648,13 +464,12 @@ test "on any bus, a retry goes as soon as there's room, and costs no other answe
   seed: u16,
 ) {
   var rng = random.new(u64(seed))
-  (given, silences) = drawn_table(instruments, edit rng)
-  planned = planner.make_plan(given)
+  trial = noisy_trial(instruments, edit rng)
+  planned = planner.make_plan(trial.given)
 
   // Each device answers at once, or takes all of its given time.
   own_turnarounds = planned.entries.map(entry => given_time(planned, entry) * rng.below(2))
-  outcome = retry_for(1ms * stop, given, drawn_damage(given, edit rng), silences, own_turnarounds)
-  outcome.expect_no_needless_wait(1ms * stop)
+  Trial { ..trial, own_turnarounds }.poll_on_time(1ms * stop).expect_no_needless_wait(1ms * stop)
 }
 
 // Slot 0 is tight, so both devices are given 40 ms. In slot 1, `often` is alone.
@@ -666,18 +481,21 @@ const uneven_bus = """
   device seldom address=2 period=200ms reply=10 deadline=1s
   """
 
+// The first reply of `seldom` is damaged, and it takes all of its given time to answer.
+fn slow_retry_on_uneven_bus() -> Trial {
+  Trial { ..retrying(uneven_bus, damaged: [(2, 0)]), own_turnarounds: [0ms, 40ms] }
+}
+
 test "in any order of tasks, a retry goes ahead of a dead device that would use up the slot" {
-  given = slot_table.parse(uneven_bus)
-  silences = [Silence { address: 1 }]
-  outcome = simulate(only: [], () => retry_for(399ms, given, [(2, 0)], silences, [0ms, 40ms]))
+  trial = Trial { ..slow_retry_on_uneven_bus(), silences: [Silence { address: 1 }] }
+  outcome = simulate(only: [], () => trial.poll_on_time(399ms))
   expect outcome.retries.has(Request { address: 2, sequence: 1, sent_at: 100ms })
   expect outcome.story("seldom") == ".."
 }
 
 test "in any order of tasks, a stop during a retry keeps back the planned poll behind it" {
-  given = slot_table.parse(uneven_bus)
-  outcome =
-    simulate(only: [], () => retry_for(120ms, given, [(2, 0)], own_turnarounds: [0ms, 40ms]))
+  trial = slow_retry_on_uneven_bus()
+  outcome = simulate(only: [], () => trial.poll_on_time(120ms))
   expect outcome.retries.size == 1 and outcome.polls.size == 2
 }
 
@@ -690,7 +508,7 @@ test "on a light bus, a shorter period saves the flag that a retry doesn't" {
     device a address=1 period={period} reply=4 deadline=150ms
     device b address=2 period={period} reply=4 deadline=150ms
     """
-  outcome = retry_for(999ms, slot_table.parse(text), [(1, 3)], own_turnarounds: [2ms, 2ms])
+  outcome = Trial { ..retrying(text, damaged: [(1, 3)]), turnaround: 2ms }.poll_on_time(999ms)
   expect outcome.story("a").contains("S") == is_flagged
 }
 
@@ -706,7 +524,7 @@ test "on the owner's rig, retries save the flags that damaged replies would cost
   // One device of each kind has its second reply damaged.
   damaged = [1, 7, 15, 31, 35].map(address => (u8(address), u8(1)))
   own_turnarounds = given.devices.map(device => if device.answer == 10ms { 10ms } else { 1ms })
-  outcome = retry_for(1700ms, given, damaged, own_turnarounds: own_turnarounds)
+  outcome = Trial { given, retry: true, damaged, own_turnarounds }.poll_on_time(1700ms)
   expect outcome.retries.map(retry => retry.address).sorted() == [1, 7, 15, 31, 35]
   expect outcome.events.all(event => event.what is :sample(_))
 }
@@ -716,29 +534,10 @@ test "whatever the stalls, retries keep to the budget, and only follow a timeout
   stalls: Stalls,
   seed: u16,
 ) {
-  sim.set_max_delay(0ms)
   var rng = random.new(u64(seed))
-  (given, silences) = drawn_table(instruments, edit rng)
-  planned = planner.make_plan(given)
-  start = Clock.monotonic()
-  with Rig = State.new(planned, start, Retries.new(planned)),
-      Bench = Wire.new(given, start, silences),
-      Line = FakeLine {} {
-    for (address, sequence) in drawn_damage(given, edit rng) { Bench.damage(address, sequence) }
-    always(
-      () => is_within_budget(given) and Bench.collisions() == 0,
-      () => {
-        _ = tasks.all(
-          () => tasks.limit_waits(2s, () => run(planned)),
-          () => for (at, length) in stalls.sorted() {
-            _ = tasks.sleep(1ms * at - Rig.now().elapsed)
-            Timer.block_core(1ms * (length / 5))
-          },
-        )
-      },
-    )
-    outcome = Outcome.collect(given, planned)
-    outcome.expect_true_samples(stopped_at: forever)
-    outcome.expect_lawful_retries()
-  }
+  held_up = stalls.map(((at, length)) => (1ms * at, 1ms * (length / 5)))
+  trial = Trial { ..noisy_trial(instruments, edit rng), stalls: held_up }
+  outcome = trial.poll(2s, checking: :wire)
+  outcome.expect_true_samples()
+  outcome.expect_lawful_retries()
 }
