@@ -164,8 +164,8 @@ test "a reply that was left over from an earlier run isn't a sample" {
 
 test "whatever is lost or late, no slot is over its budget and no reply is talked over" {
   silences = [Silence { address: 2, from: 100ms }]
-  trial = Trial { given: slot_table.parse(full_bus), silences }
-  trial.poll(600ms, checking: :wire_under_faults).expect_true_samples(arrived_by: 600ms)
+  trial = Trial { given: slot_table.parse(full_bus), silences, may_wake_late: true }
+  simulate(() => trial.poll(600ms, checking: :wire)).expect_true_samples(arrived_by: 600ms)
 }
 
 test "a line that fails stops the polling" {

@@ -23,18 +23,18 @@ pub data Trial {
   damaged: List<(u8, u8)> = [],             // the address and the number of each damaged reply
   left_over: List<u8> = [],                 // bytes that are waiting on the line at the start
   stalls: List<(Duration, Duration)> = [],  // when the machine is held up, and for how long
+  may_wake_late: Bool = false,              // whether a simulation may resume tasks late
 }
 
 // What's checked after every step.
 pub type Scrutiny =
   | nothing
-  | wire  // No slot is over its budget, and nothing is talked over.
-  | wire_under_faults  // The same, while calls are lost or late.
+  | wire           // No slot is over its budget, and nothing is talked over.
   | wire_and_ages  // Samples also stay fresh, and flags come in time, despite Linux's late timer.
 
 // Polls until a stop at that time.
 pub fn Trial.poll(self, time: Duration, checking: Scrutiny = :nothing) -> Outcome {
-  if checking is not :wire_under_faults { sim.set_max_delay(0ms) }
+  if not @may_wake_late { sim.set_max_delay(0ms) }
   planned = planner.make_plan(@given)
   start = Clock.monotonic()
   with Rig = State.new(planned, start, if @retry { Retries.new(planned) } else { none }),
@@ -46,8 +46,6 @@ pub fn Trial.poll(self, time: Duration, checking: Scrutiny = :nothing) -> Outcom
     match checking {
       :nothing => @run(planned, time)
       :wire => always(() => @is_wire_sound(), () => @run(planned, time))
-      :wire_under_faults =>
-        always(() => @is_wire_sound(), () => simulate(() => @run(planned, time)))
       :wire_and_ages => always(
         () => @is_wire_sound() and @is_on_time(),
         () => with Timer = LinuxTimer {} { @run(planned, time) },
