@@ -1,4 +1,5 @@
 # Starts the built program against instruments on a pseudo-terminal, and reads what it wrote.
+import ast
 import csv
 import fcntl
 import os
@@ -8,6 +9,7 @@ import sys
 import tempfile
 import time
 import tty
+from pathlib import Path
 
 sys.path.insert(0, os.path.join(os.path.dirname(os.path.abspath(__file__)), "..", "demo"))
 from instruments import Instruments, with_checksum
@@ -69,3 +71,34 @@ def serve_to_the_end(rig, master):
     give_up = time.monotonic() + 30
     while master.poll() is None and time.monotonic() < give_up:
         rig.serve(0.05)
+
+
+# Makes the devices at those addresses slow. Returns a list that gets the time of each request.
+def delay_answers(rig, seconds_by_address):
+    answer, heard = rig.answer, []
+
+    def answer_slowly(request):
+        heard.append(time.time())
+        time.sleep(seconds_by_address.get(request[1], 0))
+        answer(request)
+
+    rig.answer = answer_slowly
+    return heard
+
+
+# The system keeps other users from opening a reserved port, with a reason of its own.
+def needs_root(test):
+    return test if os.geteuid() == 0 else lambda: print("  skipped, since it needs root")
+
+
+# Runs every function of the script, unless its name begins with an underscore. The names come from
+# the script's text, so a test that's written below this call fails, and isn't skipped.
+def run_tests():
+    script = sys.modules["__main__"]
+    items = ast.parse(Path(script.__file__).read_text()).body
+    names = [item.name for item in items if isinstance(item, ast.FunctionDef)]
+    assert len(set(names)) == len(names), "two functions have the same name"
+    for name in names:
+        if not name.startswith("_"):
+            print(name, flush=True)
+            getattr(script, name)()

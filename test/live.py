@@ -20,9 +20,12 @@ sys.dont_write_bytecode = True
 from harness import (
     TABLE,
     Instruments,
+    delay_answers,
     finish,
     modes_of,
+    needs_root,
     rows_in,
+    run_tests,
     samples_in,
     serve_to_the_end,
     start,
@@ -34,7 +37,7 @@ from harness import (
 NO_FOLDER = 'buspoll: can\'t write the log: "no/log.csv": no such file or folder\n'
 
 
-def seconds(row):
+def _seconds(row):
     return datetime.strptime(row["time"], "%Y-%m-%dT%H:%M:%S.%f%z").timestamp()
 
 
@@ -57,7 +60,7 @@ def a_device_goes_silent_and_recovers():
     events = [row["event"] for row in flow]
     assert [event for event in events if event != "sample"] == ["stale", "recovered"], events
     flag = events.index("stale")
-    assert 1000 <= round(1000 * (seconds(flow[flag]) - seconds(flow[flag - 1]))) <= 1400
+    assert 1000 <= round(1000 * (_seconds(flow[flag]) - _seconds(flow[flag - 1]))) <= 1400
 
 
 def a_small_instrument_has_as_long_to_answer_as_a_large_one():
@@ -69,28 +72,12 @@ device temp  address=1 period=400ms reply=2   deadline=800ms
 device scope address=2 period=400ms reply=500 deadline=800ms
 """
     rig, master = start("slow.csv", "--for", "1.55s", table=table)
-    answer = rig.answer
-
-    def answer_slowly(request):
-        time.sleep(0.03)
-        answer(request)
-
-    rig.answer = answer_slowly
+    delay_answers(rig, {1: 0.03, 2: 0.03})
     wait_for_first_poll(rig)
     rig.serve(1.6)
     assert finish(master) == ""
     for device, sent in rig.sent.items():
         assert samples_in("slow.csv", device) == sent and len(sent) == 4, device
-
-
-def delay_answers(rig, seconds_by_address):
-    answer = rig.answer
-
-    def answer_slowly(request):
-        time.sleep(seconds_by_address.get(request[1], 0))
-        answer(request)
-
-    rig.answer = answer_slowly
 
 
 def a_slow_instrument_is_given_its_own_time():
@@ -115,7 +102,7 @@ device b    address=3 period=1s reply=2 deadline=2s
 
 # Damages the replies to the requests with those numbers. Returns a list that gets each request's
 # number, and when it came.
-def damage_replies(rig, numbers):
+def _damage_replies(rig, numbers):
     answer, heard = rig.answer, []
 
     def answer_noisily(request):
@@ -142,30 +129,23 @@ def a_damaged_reply_costs_a_flag_unless_it_is_retried():
     for options, rest in cases:
         log = f"noisy{len(options)}.csv"
         rig, master = start(log, "--for", "2.65s", "-v", *options, table=table)
-        heard = damage_replies(rig, {1})
+        heard = _damage_replies(rig, {1})
         serve_to_the_end(rig, master)
         records = [json.loads(line) for line in finish(master).splitlines()]
         assert [(r["msg"], r.get("slot"), r.get("retry")) for r in records] == first + rest, records
         assert [number for number, _ in heard] == list(range(3 + len(options)))
         assert samples_in(log, "a") == rig.sent["a"]
-        assert 0 <= heard[2][1] - [seconds(row) for row in rows_in(log, "a") if row["data"]][1] < 0.25
+        assert 0 <= heard[2][1] - [_seconds(row) for row in rows_in(log, "a") if row["data"]][1] < 0.25
 
 
 def a_sample_has_the_time_of_its_request():
     table = "slot 1s\nbudget 20\nbaud 9600\ndevice slow address=1 period=1s reply=2 deadline=2s"
     rig, master = start("timed.csv", "--for", "1.9s", table=table)
-    answer, heard = rig.answer, []
-
-    def answer_slowly(request):
-        heard.append(time.time())
-        time.sleep(0.4)
-        answer(request)
-
-    rig.answer = answer_slowly
+    heard = delay_answers(rig, {1: 0.4})
     wait_for_first_poll(rig)
     rig.serve(2)
     assert finish(master) == ""
-    times = [seconds(row) for row in rows_in("timed.csv", "slow")]
+    times = [_seconds(row) for row in rows_in("timed.csv", "slow")]
     assert len(times) == len(heard) == 2
     assert all(0 <= heard_at - logged < 0.3 for logged, heard_at in zip(times, heard)), (times, heard)
 
@@ -181,7 +161,7 @@ def a_reply_that_was_waiting_is_not_a_sample_whatever_is_before_it():
     assert samples_in("waiting.csv", "a") == rig.sent["a"] != []
 
 
-def is_reserved(terminal):
+def _is_reserved(terminal):
     # Root can open a reserved port, so this asks Linux for the flag.
     tiocgexcl = 0x80045440
     return any(fcntl.ioctl(terminal, tiocgexcl, bytes(4)))
@@ -189,12 +169,12 @@ def is_reserved(terminal):
 
 def the_port_is_reserved_and_set_up_before_the_first_poll():
     unused = Instruments(TABLE)
-    assert not is_reserved(unused.far_end)
+    assert not _is_reserved(unused.far_end)
     unused.unplug()
 
     rig, master = start("port.csv")
     wait_for_first_poll(rig)
-    assert is_reserved(rig.far_end)
+    assert _is_reserved(rig.far_end)
 
     inputs, outputs, control, local, *speeds = struct.unpack("4I20x2I", modes_of(rig.far_end))
     assert (inputs, outputs, local, speeds) == (0, 0, 0, [115200, 115200])
@@ -207,31 +187,33 @@ def the_port_is_given_back_after_a_run():
     for log, ending in [("free.csv", ()), ("no/log.csv", (2, NO_FOLDER))]:
         rig, master = start(log, "--for", "0.1s")
         finish(master, *ending)
-        assert not is_reserved(rig.far_end), log
+        assert not _is_reserved(rig.far_end), log
 
 
-def in_use(bus):
+def _in_use(bus):
     return 2, f"buspoll: can't use the bus {bus}: it's in use\n"
 
 
+@needs_root
 def a_second_run_is_refused_and_the_first_goes_on():
     rig, first = start("first.csv", "--for", "1.55s")
     wait_for_first_poll(rig)
     rig.serve(0.2)
     second = start_on(rig.port, "second.csv", "--for", "1s")
     rig.serve(1.4)
-    assert finish(second, *in_use(rig.port)) == ""
+    assert finish(second, *_in_use(rig.port)) == ""
     assert not os.path.exists("second.csv")
     assert finish(first) == ""
     assert samples_in("first.csv", "strain") == rig.sent["strain"] and len(rig.sent["strain"]) == 4
 
 
-def unread_bytes(terminal):
+def _unread_bytes(terminal):
     # The select makes Linux deliver what's on its way.
     select.select([terminal], [], [], 0)
     return struct.unpack("i", fcntl.ioctl(terminal, termios.FIONREAD, bytes(4)))[0]
 
 
+@needs_root
 def a_refused_run_changes_nothing_whatever_it_calls_the_port():
     rig, first = start("held.csv")
     wait_for_first_poll(rig)
@@ -244,9 +226,9 @@ def a_refused_run_changes_nothing_whatever_it_calls_the_port():
     Path("old.csv").write_text("time,device,data,event\na row cut short")
 
     def state():
-        port = modes_of(rig.far_end), is_reserved(rig.far_end), unread_bytes(rig.far_end)
+        port = modes_of(rig.far_end), _is_reserved(rig.far_end), _unread_bytes(rig.far_end)
         logs = {log.name: log.read_bytes() for log in Path().glob("*.csv")}
-        return port, unread_bytes(rig.line), logs
+        return port, _unread_bytes(rig.line), logs
 
     def make_it_the_terminal():
         os.setsid()
@@ -257,7 +239,7 @@ def a_refused_run_changes_nothing_whatever_it_calls_the_port():
     os.symlink(os.path.dirname(rig.port), "ports")
     names = [rig.port, "link", "./link to link", f"ports/{os.path.basename(rig.port)}"]
     names.append(f"/proc/{os.getpid()}/fd/{rig.far_end}")
-    cases = [(name, None, in_use(name)) for name in names]
+    cases = [(name, None, _in_use(name)) for name in names]
     is_own = "buspoll: can't use the bus /dev/tty: it can't be reserved: access is denied\n"
     cases.append(("/dev/tty", make_it_the_terminal, (2, is_own)))
 
@@ -269,6 +251,7 @@ def a_refused_run_changes_nothing_whatever_it_calls_the_port():
             assert state() == before, (bus, log)
 
 
+@needs_root
 def one_of_the_runs_that_start_together_polls():
     table = "slot 1h\nbudget 20\nbaud 9600\ndevice a address=1 period=1h reply=2 deadline=2h"
     for attempt in range(10):
@@ -287,11 +270,12 @@ def one_of_the_runs_that_start_together_polls():
                 finish(run)
                 assert samples_in(log, "a") == rig.sent["a"]
             else:
-                finish(run, *in_use(rig.port))
+                finish(run, *_in_use(rig.port))
                 assert not os.path.exists(log)
         assert len(rig.sent["a"]) == 1
 
 
+@needs_root
 def the_next_run_can_start_however_the_last_ended():
     rig = Instruments(TABLE)
     for kind, exit_code in (signal.SIGKILL, -signal.SIGKILL), (signal.SIGTERM, 0):
@@ -360,7 +344,7 @@ def an_unplugged_bus_ends_the_run():
     assert samples_in("unplugged.csv", "strain") == rig.sent["strain"] != []
 
 
-def incomplete(reason):
+def _incomplete(reason):
     return 3, f'buspoll: the output is incomplete: "standard output": {reason}\n'
 
 
@@ -369,7 +353,7 @@ def records_that_are_lost_fail_the_run_and_cost_no_sample():
         rig, master = start("full.csv", "--verbose", "--for", "1.15s", stdout=full)
     wait_for_first_poll(rig)
     rig.serve(1.2)
-    finish(master, *incomplete("the disk is full"))
+    finish(master, *_incomplete("the disk is full"))
     assert samples_in("full.csv", "strain") == rig.sent["strain"] and len(rig.sent["strain"]) == 3
 
 
@@ -391,10 +375,10 @@ def only_an_output_that_fails_changes_the_exit_code():
         return {"stdout": file, "preexec_fn": lambda: resource.setrlimit(*limit)}
 
     full = {"stdout": os.open("/dev/full", os.O_WRONLY)}
-    error = incomplete("the system reported an error")
+    error = _incomplete("the system reported an error")
     cases = [
-        (["-v"], full, incomplete("the disk is full")),
-        (["-v"], file_that_fills(), incomplete("it's too large")),
+        (["-v"], full, _incomplete("the disk is full")),
+        (["-v"], file_that_fills(), _incomplete("it's too large")),
         (["-v"], closed(os.openpty()), error),
         (["-v"], {"preexec_fn": lambda: os.close(1)}, error),
         (["-v"], closed(os.pipe()), ()),
@@ -480,7 +464,7 @@ def a_probe_finds_the_slow_instrument():
         line = r"5 of 5 answered, slowest (\d+)ms, given 299ms"
         found = re.fullmatch(f"quick: {line}: ok\noven: {line}: {verdict}\n", output)
         assert found and int(found[2]) >= 1000 * delay, output
-        assert not is_reserved(rig.far_end)
+        assert not _is_reserved(rig.far_end)
 
 
 def a_signal_cuts_a_probe_short():
@@ -491,10 +475,10 @@ def a_signal_cuts_a_probe_short():
         # The first device's line comes while the probe goes on.
         while not select.select([master.stdout], [], [], 0)[0]:
             rig.serve(0.05)
-        assert is_reserved(rig.far_end)
+        assert _is_reserved(rig.far_end)
         master.send_signal(kind)
         assert re.fullmatch("quick: .*: ok\n", finish(master, 4))
-        assert not is_reserved(rig.far_end)
+        assert not _is_reserved(rig.far_end)
 
 
 def a_probe_fails_as_a_run_does():
@@ -506,11 +490,11 @@ def a_probe_fails_as_a_run_does():
     reader, closed_pipe = os.pipe()
     os.close(reader)
     full = os.open("/dev/full", os.O_WRONLY)
-    for stdout, ending in (full, incomplete("the disk is full")), (closed_pipe, ()):
+    for stdout, ending in (full, _incomplete("the disk is full")), (closed_pipe, ()):
         rig, master = start(None, table=PROBED, stdout=stdout)
         serve_to_the_end(rig, master)
         finish(master, *ending)
-        assert not is_reserved(rig.far_end)
+        assert not _is_reserved(rig.far_end)
 
 
 def every_address_is_probed():
@@ -522,44 +506,15 @@ def every_address_is_probed():
     assert all(len(sent) == 5 for sent in rig.sent.values())
 
 
+@needs_root
 def a_probe_and_a_run_keep_each_other_out():
     for first_log, second_log in (None, "kept_out.csv"), ("holder.csv", None), (None, None):
         rig, first = start(first_log)
         wait_for_first_poll(rig)
-        assert finish(start_on(rig.port, second_log), *in_use(rig.port)) == ""
+        assert finish(start_on(rig.port, second_log), *_in_use(rig.port)) == ""
         first.terminate()
         finish(first, 0 if first_log else 4)
     assert not os.path.exists("kept_out.csv")
 
 
-a_device_goes_silent_and_recovers()
-a_small_instrument_has_as_long_to_answer_as_a_large_one()
-a_slow_instrument_is_given_its_own_time()
-a_damaged_reply_costs_a_flag_unless_it_is_retried()
-a_sample_has_the_time_of_its_request()
-a_reply_that_was_waiting_is_not_a_sample_whatever_is_before_it()
-the_port_is_reserved_and_set_up_before_the_first_poll()
-the_port_is_given_back_after_a_run()
-a_run_only_hinders_other_runs_on_its_port()
-a_signal_loses_no_sample()
-a_signal_lets_the_poll_that_is_under_way_finish()
-a_last_write_that_fails_is_not_a_normal_stop()
-an_unplugged_bus_ends_the_run()
-records_that_are_lost_fail_the_run_and_cost_no_sample()
-only_an_output_that_fails_changes_the_exit_code()
-a_failure_of_the_bus_or_the_log_is_reported_before_one_of_the_output()
-a_run_that_cannot_begin_sends_nothing()
-a_bus_that_is_not_a_port_is_refused_and_no_file_is_made()
-every_address_is_polled_though_nobody_reads_the_output()
-a_probe_finds_the_slow_instrument()
-a_signal_cuts_a_probe_short()
-a_probe_fails_as_a_run_does()
-every_address_is_probed()
-
-# The system keeps other users from opening a reserved port, with a reason of its own.
-if os.geteuid() == 0:
-    a_second_run_is_refused_and_the_first_goes_on()
-    a_refused_run_changes_nothing_whatever_it_calls_the_port()
-    one_of_the_runs_that_start_together_polls()
-    the_next_run_can_start_however_the_last_ended()
-    a_probe_and_a_run_keep_each_other_out()
+run_tests()

@@ -22,6 +22,7 @@ from harness import (
     Instruments,
     finish,
     modes_of,
+    run_tests,
     samples_in,
     serve_to_the_end,
     start,
@@ -31,7 +32,7 @@ from harness import (
 
 
 # Does as a shell does for Ctrl-Z and `kill %1`, and returns what's sent once the program wakes.
-def stop_while_paused(rig, master, pause, kind=signal.SIGTERM):
+def _stop_while_paused(rig, master, pause, kind=signal.SIGTERM):
     atexit.register(master.kill)
     master.send_signal(signal.SIGSTOP)
     os.waitpid(master.pid, os.WUNTRACED)
@@ -49,7 +50,7 @@ def a_run_that_is_paused_and_then_stopped_sends_no_more():
         rig.silent = {"a"}
         wait_for_first_poll(rig)
         rig.serve(0.1)
-        assert stop_while_paused(rig, master, 0.6) == b"", options
+        assert _stop_while_paused(rig, master, 0.6) == b"", options
         finish(master)
 
 
@@ -73,7 +74,7 @@ device c address=3 period=1.8s  reply=4 deadline=1m
 
         # A request may follow an answer at once, and one that's being written can't be held back.
         time.sleep(0.02)
-        assert stop_while_paused(rig, master, rng.uniform(0.3, 1.5), kind) == b"", (seed, job, kind)
+        assert _stop_while_paused(rig, master, rng.uniform(0.3, 1.5), kind) == b"", (seed, job, kind)
         finish(master, 0 if log else 4)
         for device, sent in rig.sent.items():
             assert not log or samples_in(log, device) == sent, (seed, job, kind)
@@ -101,7 +102,7 @@ def a_signal_that_was_ignored_at_the_start_is_not_a_stop():
 
 
 # The records of its first slot are more than a terminal, a pipe or a small socket holds.
-def talkative_table(name_size):
+def _talkative_table(name_size):
     names = [f"{'d' * name_size}{i}" for i in range(100)]
     devices = [f"device {names[i]} address={i} period=8s reply=2 deadline=1m" for i in range(100)]
     return "\n".join(["slot 8s", "budget 2000", "baud 921600", *devices])
@@ -112,10 +113,10 @@ HALF_PRINTED = 3, "buspoll: the output is incomplete: a record was left half pri
 
 def a_stop_with_a_terminal_that_has_stopped_reading_has_a_known_exit_code():
     reader, terminal = os.openpty()
-    rig, master = start("unread.csv", "-v", "--for", "1s", table=talkative_table(800), stdout=terminal)
+    rig, master = start("unread.csv", "-v", "--for", "1s", table=_talkative_table(800), stdout=terminal)
     serve_to_the_end(rig, master)
     os.close(terminal)
-    finish(master, *(() if read_rest(reader).endswith(b"\n") else HALF_PRINTED))
+    finish(master, *(() if _read_rest(reader).endswith(b"\n") else HALF_PRINTED))
 
 
 def whatever_has_stopped_reading_a_stop_ends_the_run_and_says_if_a_record_was_cut():
@@ -137,7 +138,7 @@ def whatever_has_stopped_reading_a_stop_ends_the_run_and_says_if_a_record_was_cu
         reader, writer = make_output()
         options = ["-v"] if kind else ["-v", "--for", "3s"]
         errors = writer if has_errors_too else subprocess.PIPE
-        table = talkative_table(700 + 13 * i)
+        table = _talkative_table(700 + 13 * i)
         rig, master = start(f"stalled{i}.csv", *options, table=table, stdout=writer, stderr=errors)
         atexit.register(master.kill)
         while not all(rig.sent.values()) and master.poll() is None:
@@ -149,7 +150,7 @@ def whatever_has_stopped_reading_a_stop_ends_the_run_and_says_if_a_record_was_cu
     for i, (rig, master, reader, writer) in enumerate(runs):
         errors = master.communicate(timeout=20)[1]
         os.close(writer)
-        rest = read_rest(reader)
+        rest = _read_rest(reader)
         exit_code, message = (0, "") if rest[-1:] in (b"", b"\n") else HALF_PRINTED
         assert master.returncode == exit_code, (i, master.returncode, errors, rest[-100:])
         assert errors is None or errors.decode() == message, (i, errors)
@@ -159,7 +160,7 @@ def whatever_has_stopped_reading_a_stop_ends_the_run_and_says_if_a_record_was_cu
 
 
 # The other end has to be closed.
-def read_rest(reader):
+def _read_rest(reader):
     rest = b""
     with contextlib.suppress(OSError):
         while more := os.read(reader, 65536):
@@ -167,7 +168,7 @@ def read_rest(reader):
     return rest
 
 
-def not_plain(log):
+def _not_plain(log):
     return 2, f"buspoll: the log {log} isn't a plain file\n"
 
 
@@ -175,7 +176,7 @@ def a_stream_is_refused_as_the_log():
     _, writer = os.pipe()
     for log in f"/dev/fd/{writer}", "/dev/stdout":
         _, master = start(log, "-v", "--for", "1s", pass_fds=[writer])
-        assert finish(master, *not_plain(log)) == ""
+        assert finish(master, *_not_plain(log)) == ""
 
 
 def every_kind_of_log_gets_one_header_or_is_refused_with_nothing_touched():
@@ -192,7 +193,7 @@ def every_kind_of_log_gets_one_header_or_is_refused_with_nothing_touched():
     rig = Instruments(TABLE)
     before = modes_of(rig.far_end), sorted(os.listdir("kinds"))
     for log in others:
-        assert finish(start_on(rig.port, log, "--for", "0.1s"), *not_plain(log)) == ""
+        assert finish(start_on(rig.port, log, "--for", "0.1s"), *_not_plain(log)) == ""
         assert (modes_of(rig.far_end), sorted(os.listdir("kinds"))) == before, log
         assert not select.select([rig.line], [], [], 0)[0], log
 
@@ -217,10 +218,4 @@ def every_kind_of_log_gets_one_header_or_is_refused_with_nothing_touched():
         assert samples_in("kinds/plain.csv", "strain") == samples and rig.sent["strain"], log
 
 
-a_run_that_is_paused_and_then_stopped_sends_no_more()
-wherever_a_job_is_paused_a_stop_sends_no_more_and_loses_no_sample()
-a_signal_that_was_ignored_at_the_start_is_not_a_stop()
-a_stop_with_a_terminal_that_has_stopped_reading_has_a_known_exit_code()
-whatever_has_stopped_reading_a_stop_ends_the_run_and_says_if_a_record_was_cut()
-a_stream_is_refused_as_the_log()
-every_kind_of_log_gets_one_header_or_is_refused_with_nothing_touched()
+run_tests()
