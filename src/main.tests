@@ -374,7 +374,7 @@ test "a deadline under two slots is reported before an option that's wrong" with
   )
 }
 
-// test/live.py does the polling, since the simulated machine has no serial port.
+// The scripts in test/ do the polling, since the simulated machine has no serial port.
 test "a run that can't begin leaves no log" with scenarios {
   with_table(three_devices, () => {
     expect run_command("rig --log out").stderr

@@ -14,6 +14,7 @@ from pathlib import Path
 sys.path.insert(0, os.path.join(os.path.dirname(os.path.abspath(__file__)), "..", "demo"))
 from instruments import Instruments, with_checksum
 
+# The slots are long, so that a busy machine doesn't make the program miss one.
 TABLE = """
 slot 400ms
 budget 200
@@ -52,6 +53,14 @@ def finish(master, exit_code=0, message=""):
     return (output or b"").decode()
 
 
+def in_use(bus):
+    return 2, f"buspoll: can't use the bus {bus}: it's in use\n"
+
+
+def incomplete(reason):
+    return 3, f'buspoll: the output is incomplete: "standard output": {reason}\n'
+
+
 def rows_in(log, device):
     with open(log) as file:
         return [row for row in csv.DictReader(file) if row["device"] == device]
@@ -65,6 +74,12 @@ def modes_of(terminal):
     # tcgetattr doesn't show a speed that was set as a number.
     tcgets2 = 0x802C542A
     return fcntl.ioctl(terminal, tcgets2, bytes(44))
+
+
+def is_reserved(terminal):
+    # Root can open a reserved port, so this asks Linux for the flag.
+    tiocgexcl = 0x80045440
+    return any(fcntl.ioctl(terminal, tiocgexcl, bytes(4)))
 
 
 def serve_to_the_end(rig, master):
