@@ -19,7 +19,8 @@
    No request is sent after it, even by a run or a probe that was paused when it came, unless that
    request was within microseconds of being written.
 8. A planned poll is retried at most once, only with `--retry`, and only after it has timed out.
-9. A dry run never touches the bus. Nor does a run that's refused for its log, which changes no file.
+9. A dry run never touches the bus. Nor does a run that's refused for its log, which changes no
+   file.
 10. At most one run or probe uses a port's device file at a time, and a refused one doesn't disturb
     it.
 11. A failure of standard output costs no sample, and unless its reader closed the pipe, the run
