@@ -112,6 +112,8 @@ pub fn Load.time(self, bus: Bus) -> Duration {
   bus.wire_time(u32(@bytes)) + @waits * 1us
 }
 
+fn Load.fits(self, bus: Bus) -> Bool { @bytes <= bus.budget and @time(bus) <= bus.slot }
+
 // Each poll's equal part of the `time` that they don't need. It's negative if they need more.
 pub fn Load.spare_each(self, bus: Bus, time: Duration) -> Duration {
   require @polls > 0, @bytes <= bus.budget, 0s <= time <= bus.slot
@@ -133,6 +135,7 @@ fn Load.share_of_spare(self, bus: Bus) -> Duration {
 
 fn load_of(entries: [Entry], slot: Size) -> Load {
   claim result.is_of(entries, slot)
+  claim if result.polls == 0 { result == Load {} }
 
   var load = Load {}
   for entry in entries {
@@ -282,20 +285,35 @@ pub fn check(given: Table, entries: [Entry], cycle: SlotCount) -> Plan {
     }
   }
 
-  bus = given.bus
-  loads = List.filled_by(cycle, slot => load_of(entries, slot))
-  fullest = fullest_slot(loads)
-  if loads[fullest].bytes > bus.budget { fail overflow_at(bus, entries, fullest) }
-
-  // If any slot is short of time, both of these are. Each suits the words of its table's refusal.
-  tightest = if given.sets_answer_times {
-    slot_needing_most_time(bus, loads)
-  } else {
-    slot_with_least_spare_each(bus, loads)
+  for slot in 0..cycle {
+    if not load_of(entries, slot).fits(given.bus) {
+      loads = List.filled_by(cycle, other => load_of(entries, other))
+      prove loads[slot].polls > 0 and not loads[slot].fits(given.bus)
+      fail overflow_at(given.bus, entries, worst_slot(given, loads))
+    }
   }
 
-  if loads[tightest].time(bus) > bus.slot { fail overflow_at(bus, entries, tightest) }
-  Plan { bus, entries, cycle, sets_answer_times: given.sets_answer_times }
+  Plan { bus: given.bus, entries, cycle, sets_answer_times: given.sets_answer_times }
+}
+
+// The slot that a refusal names. One for time speaks of the slot's whole need if the table sets
+// answer times, and otherwise of what's left for each poll.
+fn worst_slot(given: Table, loads: [Load]) -> Size {
+  claim result < loads.size
+
+  // If that slot fits, so does every slot that has a poll.
+  claim if loads[result].fits(given.bus) {
+    every load in loads { load.polls == 0 or load.fits(given.bus) }
+  }
+
+  fullest = fullest_slot(loads)
+  if loads[fullest].bytes > given.bus.budget {
+    fullest
+  } else if given.sets_answer_times {
+    slot_needing_most_time(given.bus, loads)
+  } else {
+    slot_with_least_spare_each(given.bus, loads)
+  }
 }
 
 // Here and in the next two, a tie goes to the earliest slot.
